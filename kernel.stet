@@ -1,0 +1,181 @@
+// Kernels, which say how alike the surface's values at two locations should be.
+
+import printf
+import ./problem { Problem }
+
+// The amplitude and the offset are in the values' units, the length and the period are in the
+// locations', the slope is one over the other, and the smoothness has no unit.
+pub type ScaleKind = amplitude | length | period | smoothness | offset | slope
+
+// One of a kernel's positive numbers. Tuning may change it, unless it's fixed.
+pub data Scale { kind: ScaleKind, value: F64, is_fixed: Bool = false }
+
+pub type Kernel { form: Form }
+
+// A sum or a product has two or more kernels, none of which has the same form as it does.
+type Form = basic(Basic) | sum(List<Kernel>) | product(List<Kernel>)
+
+// The scales are in the order that Shape gives. With no list of axes, it looks at all of them.
+type Basic { shape: Shape, scales: List<Scale>, axes: List<Size>? = none }
+
+type Shape =
+  | smooth             // An amplitude, and then one length, or one for each axis.
+  | periodic           // An amplitude, a period and a smoothness.
+  | linear(List<F64>)  // An offset and a slope. It holds the center, which is empty for the origin.
+
+Kernel is Equal
+Basic is Equal
+
+// A surface that wanders by about `amplitude`, and changes little over distances much less than
+// `length`. This is the squared exponential kernel.
+pub fn Kernel.smooth(length: F64 = 1.0, amplitude: F64 = 1.0) -> Kernel {
+  Kernel.smooth_per_axis([length], amplitude)
+}
+
+// Like `smooth`, with a length for each axis. Use it when the axes have different units, or when
+// some may matter more than others.
+pub fn Kernel.smooth_per_axis(lengths: [F64], amplitude: F64 = 1.0) -> Kernel {
+  var scales: List<Scale> = [Scale { kind: :amplitude, value: amplitude }]
+  for length in lengths { scales.push(Scale { kind: :length, value: length }) }
+  basic_kernel(:smooth, scales)
+}
+
+// A pattern that repeats exactly after each `period`, along each axis. A smoothness of 2 or more is
+// close to a sine wave, and a smaller one allows finer detail within a cycle.
+pub fn Kernel.periodic(period: F64, smoothness: F64 = 1.0, amplitude: F64 = 1.0) -> Kernel {
+  basic_kernel(:periodic, [
+    Scale { kind: :amplitude, value: amplitude },
+    Scale { kind: :period, value: period },
+    Scale { kind: :smoothness, value: smoothness },
+  ])
+}
+
+// A straight line or a flat plane, which rises or falls by about `slope` along each axis, and is
+// within about `offset` of the baseline at `center`. The center is the origin unless you give one,
+// which you should if the locations are far from there, as timestamps are.
+pub fn Kernel.linear(slope: F64 = 1.0, offset: F64 = 1.0, take center: List<F64> = []) -> Kernel {
+  basic_kernel(:linear(center), [
+    Scale { kind: :offset, value: offset },
+    Scale { kind: :slope, value: slope },
+  ])
+}
+
+fn basic_kernel(take shape: Shape, take scales: List<Scale>) -> Kernel {
+  Kernel { form: :basic(Basic { shape, scales }) }
+}
+
+// The sum of two independent surfaces, such as a trend and a season.
+pub fn Kernel.plus(self, other: Kernel) -> Kernel {
+  Kernel { form: :sum(@parts() + other.parts()) }
+}
+
+// Values are alike only where both kernels say that they are. So a periodic kernel times a smooth
+// one is a pattern that slowly changes its shape.
+pub fn Kernel.times(self, other: Kernel) -> Kernel {
+  Kernel { form: :product(@factors() + other.factors()) }
+}
+
+// Returns the kernels that were added to make this one, in order. A product is a single part.
+pub fn Kernel.parts(self) -> List<Kernel> {
+  if @form is :sum(parts) { parts } else { [self] }
+}
+
+fn Kernel.factors(self) -> List<Kernel> {
+  if @form is :product(factors) { factors } else { [self] }
+}
+
+// Returns a kernel that only looks at these axes of a location, counting from 0. Any piece of it
+// that was already given axes keeps them.
+pub fn Kernel.along(take self, axes: [Size]) -> Kernel {
+  @edit_basics((edit basic) => if basic.axes is none { basic.axes = copy axes })
+  self
+}
+
+// Returns a kernel in which tuning leaves each scale of this kind alone.
+pub fn Kernel.fixing(take self, kind: ScaleKind) -> Kernel {
+  @edit_basics((edit basic) => {
+    for edit scale in basic.scales {
+      if scale.kind == kind { scale.is_fixed = true }
+    }
+  })
+
+  self
+}
+
+// Returns every scale, in the order that the kernel's text shows them.
+pub fn Kernel.scales(self) -> List<Scale> { @basics().flat_map(basic => basic.scales) }
+
+// Fails unless the kernel makes sense for locations with this many coordinates.
+internal fn Kernel.check(self, dimensions: Size) fails Problem {
+  for basic in @basics() {
+    for scale in basic.scales {
+      if not (scale.value.is_finite() and scale.value > 0.0) { fail :bad_scale(scale) }
+    }
+
+    axes = basic.axes_in(dimensions)
+    if axes.first_where(axis => axis >= dimensions) is some(axis) { fail :no_such_axis(axis) }
+
+    match basic.shape {
+      :smooth => {
+        length_count = basic.scales.size - 1
+        if length_count != 1 and length_count != axes.size { fail :bad_lengths }
+      }
+      :periodic => {}
+      :linear(center) => {
+        if not center.is_empty() and center.size != axes.size { fail :bad_center }
+        if center.any(x => not x.is_finite()) { fail :bad_center }
+      }
+    }
+  }
+}
+
+fn Basic.axes_in(self, dimensions: Size) -> List<Size> {
+  if @axes is some(axes) { axes } else { List.filled_by(dimensions, axis => Size(axis)) }
+}
+
+fn Kernel.basics(self) -> List<Basic> {
+  match @form {
+    :basic(basic) => [basic]
+    :sum(kernels) | :product(kernels) => kernels.flat_map(kernel => kernel.basics())
+  }
+}
+
+fn Kernel.edit_basics(edit self, change: fn(edit Basic)) {
+  match edit @form {
+    :basic(basic) => change(edit basic)
+    :sum(kernels) | :product(kernels) => for edit kernel in kernels { kernel.edit_basics(change) }
+  }
+}
+
+// Shows each scale to four digits, as in "smooth(amplitude 1, length 2.5) + linear(…)".
+Kernel is Shown {
+  fn text(self) -> Text {
+    match @form {
+      :basic(basic) => basic.description()
+      :sum(parts) => parts.map(part => part.text()).join(" + ")
+      :product(factors) => {
+        factors
+          .map(factor => if factor.form is :sum(_) { "({factor})" } else { factor.text() })
+          .join(" * ")
+      }
+    }
+  }
+}
+
+fn Basic.description(self) -> Text {
+  var details: List<Text> = @scales.map(scale => {
+    prefix = if scale.is_fixed { "fixed " } else { "" }
+    "{prefix}{scale.kind.name} {printf.format_double(scale.value, 'g', 4)}"
+  })
+
+  if @shape is :linear(center) and not center.is_empty() { details.push("center {center}") }
+  if @axes is some(axes) { details.push("along {axes}") }
+
+  name = match @shape {
+    :smooth => "smooth"
+    :periodic => "periodic"
+    :linear(_) => "linear"
+  }
+
+  "{name}({details.join(", ")})"
+}

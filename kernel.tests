@@ -1,0 +1,43 @@
+test "a sum's parts are the kernels that were added, however they were grouped" {
+  (a, b, c) = (Kernel.smooth(), Kernel.periodic(7.0), Kernel.linear())
+  expect a.plus(b).plus(c).parts() == [a, b, c]
+  expect a.plus(b.plus(c)).parts() == [a, b, c]
+  expect a.plus(b).times(c).parts() == [a.plus(b).times(c)]
+}
+
+test "a kernel's text shows its structure and its scales" {
+  season = Kernel.periodic(12.0, smoothness: 0.123456).fixing(:period).along([1])
+  trend = Kernel.linear(slope: 2.0, center: [2000.0]).plus(Kernel.smooth(30.0)).along([0])
+  expect "{season}" == "periodic(amplitude 1, fixed period 12, smoothness 0.1235, along [1])"
+  expect "{trend.times(Kernel.smooth_per_axis([1.5, 2.0]))}"
+    == "(linear(offset 1, slope 2, center [2000], along [0])"
+      + " + smooth(amplitude 1, length 30, along [0]))"
+      + " * smooth(amplitude 1, length 1.5, length 2)"
+}
+
+test "a piece that has axes keeps them" {
+  (a, b) = (Kernel.smooth().along([1]), Kernel.linear())
+  expect a.plus(b).along([0]) == a.plus(b.along([0]))
+}
+
+test "fixing covers each scale of that kind so far, and no other" {
+  kernel = Kernel.smooth().times(Kernel.periodic(3.0)).fixing(:amplitude).plus(Kernel.smooth())
+  expect kernel.scales().map(scale => scale.is_fixed)
+    == [true, false, true, false, false, false, false]
+}
+
+test "a scale has to be positive and finite" {
+  bad = each(0.0, -1.0, F64.nan(), F64.infinity())
+  kernel = Kernel.linear().plus(Kernel.smooth().times(Kernel.periodic(bad)))
+  expect kernel.check(1) fails :bad_scale(Scale { kind: :period, .. })
+}
+
+test "a kernel has to suit the locations' axes" {
+  expect Kernel.smooth().along([0, 2]).check(2) fails :no_such_axis(2)
+  expect Kernel.smooth_per_axis([1.0, 2.0]).check(3) fails :bad_lengths
+  expect Kernel.smooth_per_axis([]).check(1) fails :bad_lengths
+  expect Kernel.smooth_per_axis([1.0, 2.0]).along([0, 2]).check(3) succeeds
+  expect Kernel.linear(center: [1.0]).check(2) fails :bad_center
+  expect Kernel.linear(center: [F64.nan()]).check(1) fails :bad_center
+  expect Kernel.linear(center: [1.0]).along([1]).check(2) succeeds
+}

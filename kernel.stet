@@ -1,5 +1,8 @@
 // Kernels, which say how alike the surface's values at two locations should be.
 
+part covariance
+
+import math { pi }
 import printf
 import ./problem { Problem }
 

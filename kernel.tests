@@ -1,3 +1,6 @@
+import random
+import ./textbook { agree, random_formula, random_location }
+
 test "a sum's parts are the kernels that were added, however they were grouped" {
   (a, b, c) = (Kernel.smooth(), Kernel.periodic(7.0), Kernel.linear())
   expect a.plus(b).plus(c).parts() == [a, b, c]
@@ -40,4 +43,25 @@ test "a kernel has to suit the locations' axes" {
   expect Kernel.linear(center: [1.0]).check(2) fails :bad_center
   expect Kernel.linear(center: [F64.nan()]).check(1) fails :bad_center
   expect Kernel.linear(center: [1.0]).along([1]).check(2) succeeds
+}
+
+test "covariances follow the textbook's formulas" (seed: u32) {
+  var rng = random.new(seed)
+  dimensions = 1 + rng.below(3)
+  formula = random_formula(edit rng, dimensions, depth: 3)
+  locations = List.filled_by(5, _ => random_location(edit rng, dimensions))
+  expect formula.kernel().check(dimensions) succeeds
+  for i, covariance in formula.kernel().covariances(locations[0], locations) {
+    expect agree(covariance, formula.at(locations[0], locations[i]), 1e-12)
+  }
+}
+
+test "by default a kernel looks along every axis, and a line is centered on the origin" {
+  expect agree(Kernel.smooth(5.0, 3.0).covariances([0.0, 0.0], [[3.0, 4.0]])[0], 9.0 * (-0.5).exp())
+  expect Kernel.linear(2.0, 3.0).covariances([1.0, 2.0], [[3.0, 4.0]]) == [9.0 + 4.0 * 11.0]
+}
+
+test "a periodic kernel still repeats exactly after a trillion cycles" {
+  kernel = Kernel.periodic(2.0, smoothness: 0.01)
+  expect kernel.covariances([0.0], [[2e12], [2e30]]) == [1.0, 1.0]
 }

@@ -1,0 +1,81 @@
+// A kernel's formulas. They all assume that the kernel has passed `check` for the locations.
+
+part of kernel
+
+// Returns the covariance of the surface at `location` with the surface at each of the others.
+internal fn Kernel.covariances(self, location: [F64], others: [List<F64>]) -> List<F64> {
+  match @form {
+    :basic(basic) => {
+      axes = basic.axes_in(location.size)
+      others.map(other => basic.covariance(axes, location, other))
+    }
+    :sum(parts) => {
+      var totals = List.filled(others.size, 0.0)
+      for part in parts {
+        for i, covariance in part.covariances(location, others) { totals[i] += covariance }
+      }
+
+      totals
+    }
+    :product(factors) => {
+      var products = List.filled(others.size, 1.0)
+      for factor in factors {
+        multiply(edit products, factor.covariances(location, others))
+      }
+
+      products
+    }
+  }
+}
+
+// Returns the surface's variance at a location, before seeing any data.
+internal fn Kernel.variance(self, location: List<F64>) -> F64 {
+  @covariances(location, [location])[0]
+}
+
+inline fn Basic.covariance(self, axes: [Size], a: [F64], b: [F64]) -> F64 {
+  var total = 0.0
+  match @shape {
+    :smooth => {
+      for i, axis in axes {
+        total += square((a[axis] - b[axis]) / @scales[@length_index(i)].value)
+      }
+
+      square(@scales[0].value) * (-0.5 * total).exp()
+    }
+    :periodic => {
+      // Each axis has its own sine. The sine of the whole distance isn't a valid covariance.
+      (amplitude, period, smoothness) = (@scales[0].value, @scales[1].value, @scales[2].value)
+      for axis in axes {
+        total += square(phase((a[axis] - b[axis]) / period).sin() / smoothness)
+      }
+
+      square(amplitude) * (-2.0 * total).exp()
+    }
+    :linear(center) => {
+      (offset, slope) = (@scales[0].value, @scales[1].value)
+      for i, axis in axes {
+        middle = if center.is_empty() { 0.0 } else { center[i] }
+        total += (slope * (a[axis] - middle)) * (slope * (b[axis] - middle))
+      }
+
+      square(offset) + total
+    }
+  }
+}
+
+// Returns where a smooth kernel's scales have the length for the nth of its axes.
+fn Basic.length_index(self, nth: Size) -> Int {
+  if @scales.size == 2 { 1 } else { 1 + nth }
+}
+
+// Whole cycles are dropped first, so that the rounding of pi doesn't grow with the distance.
+fn phase(cycles: F64) -> F64 { pi * (cycles - cycles.round_half_even()) }
+
+fn square(x: F64) -> F64 { x * x }
+
+fn multiply(edit products: [F64], factors: [F64]) {
+  require factors.size == products.size
+
+  for i, factor in factors { products[i] *= factor }
+}

@@ -1,0 +1,84 @@
+// A slow model to compare the package with, written from the textbook's formulas. It only uses the
+// package to build the kernel that's under test.
+
+import math { pi }
+import random { Rng }
+import ./kernel { Kernel }
+
+pub type Formula =
+  | smooth(F64, List<F64>, List<Size>)       // An amplitude, a length for each axis, and the axes.
+  | periodic(F64, F64, F64, List<Size>)      // An amplitude, a period, a smoothness and the axes.
+  | linear(F64, F64, List<F64>, List<Size>)  // An offset, a slope, a center and the axes.
+  | plus(Formula, Formula)
+  | times(Formula, Formula)
+
+pub fn Formula.at(self, x: [F64], y: [F64]) -> F64 {
+  match self {
+    :smooth(amplitude, lengths, axes) => {
+      var k = amplitude.powi(2)
+      for i, d in axes {
+        k *= (-(x[d] - y[d]).powi(2) / (2.0 * lengths[i].powi(2))).exp()
+      }
+
+      k
+    }
+    :periodic(amplitude, period, smoothness, axes) => {
+      var k = amplitude.powi(2)
+      for d in axes {
+        k *= (((2.0 * pi * (x[d] - y[d]) / period).cos() - 1.0) / smoothness.powi(2)).exp()
+      }
+
+      k
+    }
+    :linear(offset, slope, center, axes) => {
+      var k = offset.powi(2)
+      for i, d in axes { k += slope.powi(2) * (x[d] - center[i]) * (y[d] - center[i]) }
+      k
+    }
+    :plus(a, b) => a.at(x, y) + b.at(x, y)
+    :times(a, b) => a.at(x, y) * b.at(x, y)
+  }
+}
+
+pub fn Formula.kernel(self) -> Kernel {
+  match self {
+    :smooth(amplitude, lengths, axes) => if lengths.all(length => length == lengths[0]) {
+      Kernel.smooth(lengths[0], amplitude).along(axes)
+    } else {
+      Kernel.smooth_per_axis(lengths, amplitude).along(axes)
+    }
+    :periodic(amplitude, period, smoothness, axes) =>
+      Kernel.periodic(period, smoothness, amplitude).along(axes)
+    :linear(offset, slope, center, axes) => Kernel.linear(slope, offset, center).along(axes)
+    :plus(a, b) => a.kernel().plus(b.kernel())
+    :times(a, b) => a.kernel().times(b.kernel())
+  }
+}
+
+pub fn random_formula(edit rng: Rng, dimensions: Size, depth: Int = 2) -> Formula {
+  all_axes = List.filled_by(dimensions, axis => Size(axis))
+  axes = rng.sample(all_axes, 1 + rng.below(dimensions))
+  (a, b, c) = (random_scale(edit rng), random_scale(edit rng), random_scale(edit rng))
+  match rng.below(if depth > 0 { 8 } else { 4 }) {
+    0 => :smooth(a, List.filled(axes.size, b), axes)
+    1 => :smooth(a, axes.map(_ => random_scale(edit rng)), axes)
+    2 => :periodic(a, b, c, axes)
+    3 => :linear(a, b, random_location(edit rng, axes.size), axes)
+    choice => {
+      left = random_formula(edit rng, dimensions, depth - 1)
+      right = random_formula(edit rng, dimensions, depth - 1)
+      if choice < 6 { :plus(left, right) } else { :times(left, right) }
+    }
+  }
+}
+
+fn random_scale(edit rng: Rng) -> F64 { 0.5 + 1.5 * rng.float() }
+
+pub fn random_location(edit rng: Rng, dimensions: Size) -> List<F64> {
+  List.filled_by(dimensions, _ => 4.0 * rng.float() - 2.0)
+}
+
+// The tolerance is relative for large numbers, and absolute for small ones.
+pub fn agree(actual: F64, expected: F64, tolerance: F64 = 1e-9) -> Bool {
+  actual.is_near(expected, tolerance * max(1.0, expected.abs()))
+}

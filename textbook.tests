@@ -82,3 +82,33 @@ pub fn random_location(edit rng: Rng, dimensions: Size) -> List<F64> {
 pub fn agree(actual: F64, expected: F64, tolerance: F64 = 1e-9) -> Bool {
   actual.is_near(expected, tolerance * max(1.0, expected.abs()))
 }
+
+pub fn dot(a: [F64], b: [F64]) -> F64 {
+  var total = 0.0
+  for i, x in a { total += x * b[i] }
+  total
+}
+
+pub data Inverse { rows: List<List<F64>>, ln_determinant: F64 }
+
+pub fn Inverse.times(self, b: [F64]) -> List<F64> { @rows.map(row => dot(row, b)) }
+
+// Inverts a whole positive definite matrix by Gauss-Jordan elimination.
+pub fn invert(matrix: [List<F64>]) -> Inverse {
+  n = matrix.size
+  var rows = List.filled_by(n, i => matrix[i] + List.filled_by(n, j => F64(Int(i == j))))
+  var ln_determinant = 0.0
+  for i in 0..n {
+    pivot = rows[i][i]
+    ln_determinant += pivot.ln()
+    pivot_row = rows[i].map(x => x / pivot)
+    for edit row in rows {
+      multiple = row[i]
+      for j, x in pivot_row { row[j] -= multiple * x }
+    }
+
+    rows[i] = pivot_row
+  }
+
+  Inverse { rows: rows.map(row => copy row[n..]), ln_determinant }
+}

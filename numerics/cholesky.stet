@@ -1,0 +1,98 @@
+// Solves equations in a symmetric, positive definite matrix A, by factoring it as A = L Lᵀ.
+//
+// The hot loops work on 16 vectors side by side, one in each lane. A lane's arithmetic is the same
+// whatever is in the others, so an answer doesn't depend on which batch it was computed in.
+
+import math
+
+pub const lane_count = 16
+
+type Lanes = [F64; lane_count]
+
+// The lower triangle of a matrix, in which row i has i + 1 entries.
+pub type Triangle = List<List<F64>>
+
+pub type Factor { rows: Triangle }
+
+// Factors the matrix after enlarging each diagonal entry by `boost` times itself. Returns none if
+// the result isn't positive definite, as far as floats can tell.
+pub fn factor(matrix: Triangle, boost: F64) -> Factor? {
+  var rows = Triangle()
+  for first in 0..matrix.size by lane_count {
+    end = min(first + lane_count, matrix.size)
+
+    // Row i of L solves an equation in the rows above it, so a batch of rows is solved together,
+    // and each one is used as soon as it's complete.
+    var block = interleave(matrix[first..end], end)
+    substitute_forward(rows, edit block, 0, 0)
+    for i in first..end {
+      lane = i - first
+      var row = List.filled_by(i, column => block[column][lane])
+      pivot = matrix[i][i] + boost * matrix[i][i] - math.dot(row, row)
+      if not (pivot > 0.0 and pivot.is_finite()) { return none }
+      row.push(pivot.sqrt())
+      rows.push(row)
+      substitute_forward(rows, edit block, 0, i)
+    }
+  }
+
+  Factor { rows }
+}
+
+// Returns the x for which A x = b.
+pub fn Factor.solve(self, b: [F64]) -> List<F64> {
+  require b.size == @rows.size
+
+  var x = List<F64>()
+  for i, row in @rows { x.push((b[i] - math.dot(row[..i], x)) / row[i]) }
+  for i, row in reverse @rows {
+    solved = x[i] / row[i]
+    x[i] = solved
+    for column in 0..i { x[column] -= row[column] * solved }
+  }
+
+  x
+}
+
+// Returns bᵀ A⁻¹ b for each of up to 16 vectors b. It's found as a sum of squares, so rounding
+// can't make it negative.
+pub fn Factor.inverse_forms(self, vectors: [List<F64>]) -> List<F64> {
+  require vectors.size <= lane_count
+
+  var block = interleave(vectors, @rows.size)
+  substitute_forward(@rows, edit block, 0, 0)
+  List.filled_by(vectors.size, lane => math.sum_of(block, entry => entry[lane] * entry[lane]))
+}
+
+pub fn Factor.ln_determinant(self) -> F64 {
+  var total = 0.0
+  for i, row in @rows { total += 2.0 * row[i].ln() }
+  total
+}
+
+// Puts each vector in its own lane, and zeros in the rest of the block.
+fn interleave(vectors: [List<F64>], size: Size) -> List<Lanes> {
+  var block = List.filled(size, [0.0; lane_count])
+  for lane, vector in vectors {
+    for i, x in vector { block[i][lane] = x }
+  }
+
+  block
+}
+
+// Replaces b by L⁻¹ b in each lane. The entries before `solved` are already done, and those before
+// `zeros` are known to be zero.
+simd fn substitute_forward(rows: [List<F64>], edit block: [Lanes], zeros: Size, solved: Size) {
+  for i in solved..rows.size {
+    row = rows[i][zeros..i]
+    known = block[zeros..i]
+    var rest = block[i]
+    for column, weight in row {
+      for lane in 0..lane_count { rest[lane] -= weight * known[column][lane] }
+    }
+
+    diagonal = rows[i][i]
+    for lane in 0..lane_count { rest[lane] /= diagonal }
+    block[i] = rest
+  }
+}

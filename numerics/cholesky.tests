@@ -1,0 +1,39 @@
+import random { Rng }
+import ../textbook { agree, dot, invert, random_location }
+
+fn random_matrix(edit rng: Rng, size: Size) -> List<List<F64>> {
+  vectors = List.filled_by(size, _ => random_location(edit rng, size + 4))
+  vectors.map(a => vectors.map(b => dot(a, b)))
+}
+
+fn lower_triangle(matrix: [List<F64>]) -> Triangle {
+  List.filled_by(matrix.size, i => copy matrix[i][..i + 1])
+}
+
+test "a factor agrees with elimination, on each side of a batch's size" {
+  size = each(0, 1, 2, 15, 16, 17, 32, 37)
+  var rng = random.new(size)
+  matrix = random_matrix(edit rng, size)
+  expected = invert(matrix)
+  factored = factor(lower_triangle(matrix), 0.0) else panic("the matrix is positive definite")
+  expect agree(factored.ln_determinant(), expected.ln_determinant)
+
+  vectors = List.filled_by(lane_count, _ => random_location(edit rng, size))
+  forms = factored.inverse_forms(vectors)
+  for lane, b in vectors {
+    x = expected.times(b)
+    for i, entry in factored.solve(b) { expect agree(entry, x[i]) }
+    expect agree(forms[lane], dot(b, x))
+    expect factored.inverse_forms([b]) == [forms[lane]]
+  }
+}
+
+test "a matrix that isn't positive definite has no factor" {
+  corner = each(1.0, 0.5, F64.nan(), F64.infinity())
+  expect factor([[1.0], [1.0, corner]], 0.0) is none
+}
+
+test "the boost is in proportion to each diagonal entry" {
+  boosted = factor([[1.0], [2.0, 4.0]], 3.0) else panic("the boost makes it positive definite")
+  expect agree(boosted.ln_determinant(), (4.0 * 16.0 - 2.0 * 2.0).ln())
+}

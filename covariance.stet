@@ -29,8 +29,8 @@ internal fn Kernel.covariances(self, location: [F64], others: [List<F64>]) -> Li
 }
 
 // Returns the surface's variance at a location, before seeing any data.
-internal fn Kernel.variance(self, location: List<F64>) -> F64 {
-  @covariances(location, [location])[0]
+internal fn Kernel.variance(self, location: [F64]) -> F64 {
+  @covariances(location, [copy location])[0]
 }
 
 inline fn Basic.covariance(self, axes: [Size], a: [F64], b: [F64]) -> F64 {

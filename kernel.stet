@@ -108,13 +108,16 @@ pub fn Kernel.fixing(take self, kind: ScaleKind) -> Kernel {
 // Returns every scale, in the order that the kernel's text shows them.
 pub fn Kernel.scales(self) -> List<Scale> { @basics().flat_map(basic => basic.scales) }
 
+internal fn Kernel.check_scales(self) fails Problem {
+  for scale in @scales() {
+    if not (scale.value.is_finite() and scale.value > 0.0) { fail :bad_scale(scale) }
+  }
+}
+
 // Fails unless the kernel makes sense for locations with this many coordinates.
 internal fn Kernel.check(self, dimensions: Size) fails Problem {
+  @check_scales()
   for basic in @basics() {
-    for scale in basic.scales {
-      if not (scale.value.is_finite() and scale.value > 0.0) { fail :bad_scale(scale) }
-    }
-
     axes = basic.axes_in(dimensions)
     if axes.first_where(axis => axis >= dimensions) is some(axis) { fail :no_such_axis(axis) }
 
@@ -143,7 +146,10 @@ fn Kernel.basics(self) -> List<Basic> {
   }
 }
 
+// allow(deep-input): it's as deep as the caller's own nesting of sums and products.
 fn Kernel.edit_basics(edit self, change: fn(edit Basic)) {
+  claim terminates
+
   match edit @form {
     :basic(basic) => change(edit basic)
     :sum(kernels) | :product(kernels) => for edit kernel in kernels { kernel.edit_basics(change) }

@@ -2,7 +2,17 @@
 
 import ./kernel { Scale }
 
-pub type Problem = bad_scale(Scale) | bad_lengths | bad_center | no_such_axis(Int)
+pub type Problem =
+  | bad_scale(Scale)
+  | bad_lengths
+  | bad_center
+  | no_such_axis(Int)
+  | bad_observation(Int)  // This holds its index, as `bad_location` does.
+  | bad_location(Int)
+  | bad_noise
+  | bad_baseline
+  | out_of_range
+  | unstable
 
 Problem is Shown {
   fn text(self) -> Text {
@@ -12,6 +22,15 @@ Problem is Shown {
       :bad_lengths => "a smooth kernel needs one length, or one for each of its axes"
       :bad_center => "a linear kernel's center needs a finite number for each of its axes"
       :no_such_axis(axis) => "the kernel looks along axis {axis}, which the locations don't have"
+      :bad_observation(index) =>
+        "observation {index} needs finite numbers, as many coordinates as the first, "
+          + "and an error that isn't negative"
+      :bad_location(index) =>
+        "location {index} needs finite coordinates, and as many of them as the others"
+      :bad_noise => "the noise must be finite, and can't be negative"
+      :bad_baseline => "the baseline must be finite"
+      :out_of_range => "a result is too large or too small for a float, so change the units"
+      :unstable => "the covariances can't be solved reliably, even with the most stabilizing noise"
     }
   }
 }

@@ -3,9 +3,30 @@
 pub module
 
 import ./kernel as kernels
+import ./numerics/ladder
+import ./observations as observed { Sample }
 import ./problem
+import ./surface
 
 pub type Kernel = kernels.Kernel
 pub type Scale = kernels.Scale
 pub type ScaleKind = kernels.ScaleKind
+pub type Observation = observed.Observation
+pub type Surface = surface.Surface
+pub type Prediction = surface.Prediction
 pub type Problem = problem.Problem
+
+// The amounts of stabilizing noise that are tried, in order. See `Surface.jitter`.
+pub const jitter_ladder: List<F64> = ladder.rungs
+
+// Conditions on the observations, and uses the kernel just as it's given. `noise` is the standard
+// deviation of a measurement, which is 0 if they're exact. The baseline is the value that's
+// expected before seeing any data, and by default it's the average of the observed values.
+pub fn condition(
+  observations: [Observation],
+  kernel: Kernel,
+  noise: F64,
+  baseline: F64? = none,
+) -> Surface fails Problem {
+  Surface.new(Sample.new(observations, baseline), kernel, noise)
+}

@@ -4,6 +4,7 @@
 import math { pi }
 import random { Rng }
 import ./kernel { Kernel }
+import ./observations { Observation }
 
 pub type Formula =
   | smooth(F64, List<F64>, List<Size>)       // An amplitude, a length for each axis, and the axes.
@@ -111,4 +112,53 @@ pub fn invert(matrix: [List<F64>]) -> Inverse {
   }
 
   Inverse { rows: rows.map(row => copy row[n..]), ln_determinant }
+}
+
+pub data Process { formula: Formula, observations: List<Observation>, noise: F64, dimensions: Size }
+
+pub fn random_process(edit rng: Rng) -> Process {
+  dimensions = 1 + rng.below(3)
+  observations = List.filled_by(1 + rng.below(20), _ => Observation {
+    location: random_location(edit rng, dimensions),
+    value: 10.0 + rng.normal(),
+    error: if rng.chance(0.3) { rng.float() } else { 0.0 },
+  })
+
+  formula = random_formula(edit rng, dimensions)
+  Process { formula, observations, noise: 0.2 + rng.float(), dimensions }
+}
+
+pub fn Process.average(self) -> F64 {
+  @observations.sum(observation => observation.value) / F64(@observations.size)
+}
+
+fn Process.residuals(self) -> List<F64> {
+  @observations.map(observation => observation.value - @average())
+}
+
+pub fn Process.inverse(self, jitter: F64 = 0.0) -> Inverse {
+  invert(List.filled_by(@observations.size, i => {
+    a = @observations[i]
+    var row = @observations.map(b => @formula.at(a.location, b.location))
+    row[i] = (row[i] + @noise.powi(2) + a.error.powi(2)) * (1.0 + jitter)
+    row
+  }))
+}
+
+pub fn Process.log_likelihood(self, inverse: Inverse) -> F64 {
+  y = @residuals()
+  -dot(y, inverse.times(y)) / 2.0
+    - inverse.ln_determinant / 2.0
+    - F64(y.size) * (2.0 * pi).ln() / 2.0
+}
+
+// Returns the mean and the variance at x of one part of the process, without the baseline.
+pub fn Process.posterior(self, inverse: Inverse, part: Formula, x: [F64]) -> (F64, F64) {
+  k = @observations.map(observation => part.at(x, observation.location))
+  (dot(k, inverse.times(@residuals())), part.at(x, x) - dot(k, inverse.times(k)))
+}
+
+// Makes exact observations along one axis, from pairs of a position and a value.
+pub fn on_a_line(pairs: [(F64, F64)]) -> List<Observation> {
+  pairs.map(((x, value)) => Observation { location: [x], value })
 }

@@ -1,0 +1,54 @@
+// The measurements that a surface is conditioned on.
+
+import math
+import ./problem { Problem }
+
+// A value that was measured at a location. If you know this one's measurement error, give it as a
+// standard deviation. It's added to the noise that all the observations share.
+pub data Observation { location: List<F64>, value: F64, error: F64 = 0.0 }
+
+// Observations that have been checked. Each residual is a value less the baseline.
+internal data Sample {
+  locations: List<List<F64>>,
+  residuals: List<F64>,
+  errors: List<F64>,
+  baseline: F64,
+}
+
+// With no baseline given, it's the average of the values.
+internal fn Sample.new(observations: [Observation], baseline: F64?) -> Sample fails Problem {
+  for i, observation in observations {
+    is_sound = is_location(observation.location, observations[0].location.size)
+      and observation.value.is_finite()
+      and is_nonnegative(observation.error)
+    if not is_sound { fail :bad_observation(i) }
+  }
+
+  if baseline is some(given) and not given.is_finite() { fail :bad_baseline }
+  level = baseline else average_value(observations)
+  residuals = observations.map(observation => observation.value - level)
+  if residuals.any(residual => not residual.is_finite()) { fail :out_of_range }
+
+  Sample {
+    locations: observations.map(observation => observation.location),
+    residuals,
+    errors: observations.map(observation => observation.error),
+    baseline: level,
+  }
+}
+
+// Returns how many coordinates a location has, or none if there are no observations to say.
+internal fn Sample.dimensions(self) -> Size? { @locations.first()?.size }
+
+internal fn is_location(location: [F64], dimensions: Size) -> Bool {
+  location.size == dimensions and location.all(x => x.is_finite())
+}
+
+internal fn is_nonnegative(x: F64) -> Bool { x.is_finite() and x >= 0.0 }
+
+// It averages differences from the first value, so that equal values have exactly that average.
+fn average_value(observations: [Observation]) -> F64 {
+  first = observations.first() else return 0.0
+  count = F64(observations.size)
+  first.value + math.sum_of(observations, observation => (observation.value - first.value) / count)
+}

@@ -1,0 +1,161 @@
+// A Gaussian process that has been conditioned on observations.
+
+import math { tau }
+import ./kernel { Kernel }
+import ./numerics/cholesky { Triangle, lane_count }
+import ./numerics/ladder { Stabilized }
+import ./observations { Sample, is_nonnegative, is_location }
+import ./problem { Problem }
+
+pub type Surface {
+  pub readonly kernel: Kernel,
+
+  // The standard deviation of the measurement noise that all the observations share.
+  pub readonly noise: F64,
+
+  // The natural log of the observations' marginal likelihood. A larger one is a better fit.
+  pub readonly log_likelihood: F64,
+
+  sample: Sample,
+  stabilized: Stabilized,
+
+  // The residuals times the inverse of the observations' covariance matrix.
+  weights: List<F64>,
+}
+  claim ladder.is_least_that_works(covariance_matrix(@sample, @kernel, @noise), @stabilized)
+
+// What's known about the surface at one location. The variance leaves out measurement noise, and
+// `prior_variance` is what it was before seeing any data.
+pub type Prediction {
+  pub readonly mean: F64,
+  pub readonly variance: F64,
+  pub readonly prior_variance: F64,
+}
+  claim 0.0 <= @variance <= @prior_variance
+  claim @mean.is_finite() and @prior_variance.is_finite()
+
+Prediction is Equal
+
+// Returns the standard deviation. About 95% of the time, the surface is within two of the mean.
+pub fn Prediction.deviation(self) -> F64 { @variance.sqrt() }
+
+internal fn Surface.new(sample: Sample, kernel: Kernel, noise: F64) -> Surface fails Problem {
+  claim if succeeds {
+    identical(result.kernel, kernel) and identical(result.noise, noise)
+  }
+
+  if not is_nonnegative(noise) { fail :bad_noise }
+  if sample.dimensions() is some(dimensions) {
+    kernel.check(dimensions)
+  } else {
+    kernel.check_scales()
+  }
+
+  matrix = covariance_matrix(sample, kernel, noise)
+  if not is_in_range(matrix) { fail :out_of_range }
+  stabilized = ladder.stabilize(matrix) else fail :unstable
+
+  weights = stabilized.factor.solve(sample.residuals)
+  misfit = math.dot(sample.residuals, weights)
+  complexity = stabilized.factor.ln_determinant()
+  log_likelihood = -0.5 * (misfit + complexity + F64(weights.size) * tau.ln())
+  if not log_likelihood.is_finite() { fail :out_of_range }
+
+  Surface { kernel, noise, log_likelihood, sample, stabilized, weights }
+}
+
+fn covariance_matrix(sample: Sample, kernel: Kernel, noise: F64) -> Triangle {
+  List.filled_by(sample.locations.size, i => {
+    var row = kernel.covariances(sample.locations[i], sample.locations[..i + 1])
+    row[i] += noise * noise + sample.errors[i] * sample.errors[i]
+    row
+  })
+}
+
+// A variance below the smallest normal float has lost some of its digits, or all of them.
+fn is_in_range(matrix: Triangle) -> Bool {
+  matrix.all(row => row.all(x => x.is_finite()) and row[row.size - 1] >= F64.smallest_normal())
+}
+
+// Returns the value that's expected before seeing any data.
+pub fn Surface.baseline(self) -> F64 { @sample.baseline }
+
+// Returns the stabilizing noise that was added, which is a rung of the ladder and is usually 0.
+// Each observation's variance, which is the kernel's there plus its noise, grew by this fraction.
+pub fn Surface.jitter(self) -> F64 {
+  claim identical(result, @stabilized.jitter)
+
+  @stabilized.jitter
+}
+
+pub fn Surface.predict(self, location: [F64]) -> Prediction fails Problem {
+  claim if succeeds { result.prior_variance == @kernel.variance(location) }
+
+  @predict_all([copy location])[0]
+}
+
+// Gives the same answers as `predict` does for each location, and is much faster for many.
+pub fn Surface.predict_all(self, locations: [List<F64>]) -> List<Prediction> fails Problem {
+  claim if succeeds { is_bounded_by_prior(result, @kernel, locations) }
+
+  @check_locations(locations)
+  @predict_with(@kernel, @baseline(), locations)
+}
+
+// There's a prediction for each location, whose variance is between zero and the kernel's there.
+spec fn is_bounded_by_prior(
+  predictions: [Prediction],
+  kernel: Kernel,
+  locations: [List<F64>],
+) -> Bool {
+  predictions.size == locations.size and every i, prediction in predictions {
+    0.0 <= prediction.variance <= prediction.prior_variance
+      and prediction.prior_variance == kernel.variance(locations[i])
+  }
+}
+
+fn Surface.check_locations(self, locations: [List<F64>]) fails Problem {
+  first = locations.first() else return
+  dimensions = @sample.dimensions() else first.size
+  for i, location in locations {
+    if not is_location(location, dimensions) { fail :bad_location(i) }
+  }
+
+  // With no observations, these are the first locations that the kernel has met.
+  if @sample.locations.is_empty() { @kernel.check(dimensions) }
+}
+
+fn Surface.predict_with(
+  self,
+  kernel: Kernel,
+  baseline: F64,
+  locations: [List<F64>],
+) -> List<Prediction> fails Problem {
+  claim if succeeds { is_bounded_by_prior(result, kernel, locations) }
+
+  var predictions = List<Prediction>()
+  while predictions.size < locations.size {
+    batch = locations[predictions.size..].first_items(lane_count)
+    covariances = batch.map(location => kernel.covariances(location, @sample.locations))
+    explained = @stabilized.factor.inverse_forms(covariances)
+    for i, location in batch {
+      mean = baseline + math.dot(covariances[i], @weights)
+      predictions.push(Prediction.new(mean, kernel.variance(location), explained[i]))
+    }
+  }
+
+  predictions
+}
+
+// `explained` is how much of the prior variance the observations account for.
+fn Prediction.new(mean: F64, prior_variance: F64, explained: F64) -> Prediction fails Problem {
+  claim if succeeds { result.prior_variance == prior_variance }
+
+  if not (mean.is_finite() and is_nonnegative(prior_variance) and is_nonnegative(explained)) {
+    fail :out_of_range
+  }
+
+  // At an exact observation the two are equal, and rounding can leave either one the larger.
+  variance = if explained < prior_variance { prior_variance - explained } else { 0.0 }
+  Prediction { mean, variance, prior_variance }
+}

@@ -1,0 +1,102 @@
+import random
+import ./textbook { agree, on_a_line, random_formula, random_location, random_process }
+
+test "one observation gives the answer that's worked out by hand" {
+  fitted = condition(on_a_line([(0.0, 10.0)]), Kernel.smooth(1.0, 2.0), noise: 1.0, baseline: 0.0)
+  here = fitted.predict([0.0])
+  expect agree(here.mean, 8.0) and agree(here.variance, 0.8) and here.prior_variance == 4.0
+  expect agree(fitted.log_likelihood, -11.723657489421722)
+
+  far = fitted.predict([100.0])
+  expect far.mean == 0.0 and far.deviation() == 2.0
+}
+
+test "predictions and the likelihood agree with the textbook" (seed: u32) {
+  var rng = random.new(seed)
+  process = random_process(edit rng)
+  inverse = process.inverse()
+  fitted = condition(process.observations, process.formula.kernel(), process.noise)
+  expect fitted.jitter() == 0.0
+  expect agree(fitted.log_likelihood, process.log_likelihood(inverse), 1e-8)
+
+  locations = List.filled_by(18, _ => random_location(edit rng, process.dimensions))
+  for i, prediction in fitted.predict_all(locations) {
+    (mean, variance) = process.posterior(inverse, process.formula, locations[i])
+    expect agree(prediction.mean, process.average() + mean, 1e-7)
+    expect agree(prediction.variance, variance, 1e-6)
+    expect agree(prediction.prior_variance, process.formula.at(locations[i], locations[i]))
+    expect prediction == fitted.predict(locations[i])
+  }
+}
+
+test "with no observations, a prediction is the prior" {
+  prior = condition([], Kernel.smooth(amplitude: 3.0).plus(Kernel.linear()), 0.0, baseline: 5.0)
+  prediction = prior.predict([1.0, 2.0])
+  expect prediction.mean == 5.0 and prediction.variance == 15.0 and prior.jitter() == 0.0
+}
+
+test "exact observations are reproduced, with almost no variance" {
+  observations = on_a_line([(3.0, 1.0), (0.0, -2.0), (1.0, 4.0)])
+  fitted = condition(observations, Kernel.smooth(), noise: 0.0)
+  for observation in observations {
+    prediction = fitted.predict(observation.location)
+    expect agree(prediction.mean, observation.value) and 0.0 <= prediction.variance < 1e-14
+  }
+}
+
+test "two exact observations that disagree are averaged, and the reported jitter is what was added" {
+  fitted = condition(on_a_line([(1.0, 2.0), (1.0, 4.0)]), Kernel.smooth(amplitude: 10.0), 0.0)
+  expect fitted.jitter() == jitter_ladder[1]
+
+  // Each now has a noise variance of 100 * 1e-12, and their average has half of that.
+  prediction = fitted.predict([1.0])
+  expect agree(prediction.mean, 3.0, 1e-3) and agree(prediction.variance / 5e-11, 1.0, 1e-2)
+}
+
+test "on crowded, exact observations, another one never adds real uncertainty" (seed: u32) {
+  var rng = random.new(seed)
+  kernel = random_formula(edit rng, 1).kernel()
+  observations = List.filled_by(25, _ => {
+    Observation { location: [F64(rng.below(30)) / 15.0], value: rng.normal() }
+  })
+
+  fewer = condition(observations[..24], kernel, 0.0)
+  more = condition(observations, kernel, 0.0)
+  for x in [0.1, 1.0, 1.7] {
+    (before, after) = (fewer.predict([x]), more.predict([x]))
+    expect 0.0 <= after.variance <= after.prior_variance
+    if more.jitter() == fewer.jitter() { expect after.variance <= before.variance }
+  }
+}
+
+test "input that makes no sense is refused, with the reason" {
+  bad = each(F64.nan(), F64.infinity())
+  good = Observation { location: [0.0], value: 1.0 }
+  kernel = Kernel.smooth()
+  for wrong in [
+    Observation { ..good, location: [bad] },
+    Observation { ..good, location: [0.0, 0.0] },
+    Observation { ..good, value: bad },
+    Observation { ..good, error: bad },
+    Observation { ..good, error: -1.0 },
+  ] {
+    expect condition([good, wrong], kernel, 0.1) fails :bad_observation(1)
+  }
+
+  expect condition([good], kernel, bad) fails :bad_noise
+  expect condition([good], kernel, -1.0) fails :bad_noise
+  expect condition([good], kernel, 0.1, bad) fails :bad_baseline
+  expect condition([], Kernel.smooth(bad), 0.1) fails :bad_scale(_)
+  expect condition([good], kernel.along([1]), 0.1) fails :no_such_axis(1)
+  expect condition([], kernel.along([1]), 0.1).predict([0.0]) fails :no_such_axis(1)
+  expect condition([good], kernel, 0.1).predict_all([[0.0], [bad]]) fails :bad_location(1)
+  expect condition([good], kernel, 0.1).predict([0.0, 0.0]) fails :bad_location(0)
+}
+
+test "numbers that floats can't hold are refused" {
+  one = on_a_line([(0.0, 1.0)])
+  expect condition(one, Kernel.smooth(amplitude: 1e200), 0.0) fails :out_of_range
+  expect condition(one, Kernel.smooth(amplitude: 1e-200), 0.0) fails :out_of_range
+  expect condition(one, Kernel.smooth(), 0.0, baseline: 1e200) fails :out_of_range
+  expect condition(one, Kernel.linear(), 0.1).predict([1e200]) fails :out_of_range
+}

@@ -39,6 +39,9 @@ Prediction is Equal
 // Returns the standard deviation. About 95% of the time, the surface is within two of the mean.
 pub fn Prediction.deviation(self) -> F64 { @variance.sqrt() }
 
+// One of the kernel's added parts, and what's known about that part alone at each location.
+pub data Contribution { part: Kernel, predictions: List<Prediction> }
+
 internal fn Surface.new(sample: Sample, kernel: Kernel, noise: F64) -> Surface fails Problem {
   claim if succeeds {
     identical(result.kernel, kernel) and identical(result.noise, noise)
@@ -100,6 +103,22 @@ pub fn Surface.predict_all(self, locations: [List<F64>]) -> List<Prediction> fai
 
   @check_locations(locations)
   @predict_with(@kernel, @baseline(), locations)
+}
+
+// Returns a contribution for each of the kernel's added parts, in order. Their means and the
+// baseline add up to the surface's mean. Their variances don't add up, since the data can pin down
+// a sum and still leave it open which part is responsible.
+pub fn Surface.contributions(self, locations: [List<F64>]) -> List<Contribution> fails Problem {
+  claim if succeeds {
+    result.size == @kernel.parts().size and every i, contribution in result {
+      identical(contribution.part, @kernel.parts()[i])
+        and is_bounded_by_prior(contribution.predictions, contribution.part, locations)
+    }
+  }
+
+  @check_locations(locations)
+  @kernel.parts()
+    .map(part => Contribution { part, predictions: @predict_with(part, 0.0, locations) })
 }
 
 // There's a prediction for each location, whose variance is between zero and the kernel's there.

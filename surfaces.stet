@@ -14,6 +14,7 @@ pub type ScaleKind = kernels.ScaleKind
 pub type Observation = observed.Observation
 pub type Surface = surface.Surface
 pub type Prediction = surface.Prediction
+pub type Contribution = surface.Contribution
 pub type Problem = problem.Problem
 
 // The amounts of stabilizing noise that are tried, in order. See `Surface.jitter`.

@@ -1,3 +1,4 @@
+import math { tau }
 import random
 import ./textbook { agree, on_a_line, random_formula, random_location, random_process }
 
@@ -91,6 +92,7 @@ test "input that makes no sense is refused, with the reason" {
   expect condition([], kernel.along([1]), 0.1).predict([0.0]) fails :no_such_axis(1)
   expect condition([good], kernel, 0.1).predict_all([[0.0], [bad]]) fails :bad_location(1)
   expect condition([good], kernel, 0.1).predict([0.0, 0.0]) fails :bad_location(0)
+  expect condition([good], kernel, 0.1).contributions([[]]) fails :bad_location(0)
 }
 
 test "numbers that floats can't hold are refused" {
@@ -99,4 +101,36 @@ test "numbers that floats can't hold are refused" {
   expect condition(one, Kernel.smooth(amplitude: 1e-200), 0.0) fails :out_of_range
   expect condition(one, Kernel.smooth(), 0.0, baseline: 1e200) fails :out_of_range
   expect condition(one, Kernel.linear(), 0.1).predict([1e200]) fails :out_of_range
+}
+
+test "contributions agree with the textbook, and add up to the mean" (seed: u32) {
+  var rng = random.new(seed)
+  process = random_process(edit rng)
+  inverse = process.inverse()
+  fitted = condition(process.observations, process.formula.kernel(), process.noise)
+  location = random_location(edit rng, process.dimensions)
+  contributions = fitted.contributions([location])
+  parts = process.formula.parts()
+  expect contributions.map(contribution => contribution.part) == parts.map(part => part.kernel())
+
+  var total = fitted.baseline()
+  for i, contribution in contributions {
+    (mean, variance) = process.posterior(inverse, parts[i], location)
+    expect agree(contribution.predictions[0].mean, mean, 1e-7)
+    expect agree(contribution.predictions[0].variance, variance, 1e-6)
+    total += contribution.predictions[0].mean
+  }
+
+  expect agree(total, fitted.predict(location).mean)
+}
+
+test "contributions separate a trend from a season" {
+  xs = List.filled_by(40, i => 0.37 * F64(i))
+  observations = on_a_line(xs.map(x => (x, 0.5 * x + (tau * x / 2.0).sin())))
+  fitted = condition(observations, Kernel.linear().plus(Kernel.periodic(2.0)), noise: 0.01)
+  [trend, season] = fitted.contributions([[20.5], [21.5]]) else panic("there are two parts")
+
+  // Either part could hold a constant, so it's their changes that the data settles.
+  expect agree(trend.predictions[1].mean - trend.predictions[0].mean, 0.5, 0.01)
+  expect agree(season.predictions[1].mean - season.predictions[0].mean, -2.0, 0.01)
 }

@@ -41,6 +41,10 @@ pub fn Formula.at(self, x: [F64], y: [F64]) -> F64 {
   }
 }
 
+pub fn Formula.parts(self) -> List<Formula> {
+  if self is :plus(a, b) { a.parts() + b.parts() } else { [self] }
+}
+
 pub fn Formula.kernel(self) -> Kernel {
   match self {
     :smooth(amplitude, lengths, axes) => if lengths.all(length => length == lengths[0]) {

@@ -11,6 +11,7 @@ pub type Problem =
   | bad_location(Int)
   | bad_noise
   | bad_baseline
+  | no_candidates
   | out_of_range
   | unstable
 
@@ -29,6 +30,7 @@ Problem is Shown {
         "location {index} needs finite coordinates, and as many of them as the others"
       :bad_noise => "the noise must be finite, and can't be negative"
       :bad_baseline => "the baseline must be finite"
+      :no_candidates => "there are no candidates to choose from"
       :out_of_range => "a result is too large or too small for a float, so change the units"
       :unstable => "the covariances can't be solved reliably, even with the most stabilizing noise"
     }

@@ -1,5 +1,7 @@
 // A Gaussian process that has been conditioned on observations.
 
+part suggestion
+
 import math { tau }
 import ./kernel { Kernel }
 import ./numerics/cholesky { Triangle, lane_count }
@@ -158,7 +160,7 @@ fn Surface.predict_with(
     covariances = batch.map(location => kernel.covariances(location, @sample.locations))
     explained = @stabilized.factor.inverse_forms(covariances)
     for i, location in batch {
-      mean = baseline + math.dot(covariances[i], @weights)
+      mean = @mean_from(baseline, covariances[i])
       predictions.push(Prediction.new(mean, kernel.variance(location), explained[i]))
     }
   }
@@ -166,13 +168,19 @@ fn Surface.predict_with(
   predictions
 }
 
+// Returns the mean at a location, from its covariances with the observations.
+fn Surface.mean_from(self, baseline: F64, covariances: [F64]) -> F64 fails Problem {
+  mean = baseline + math.dot(covariances, @weights)
+  if not mean.is_finite() { fail :out_of_range }
+  mean
+}
+
 // `explained` is how much of the prior variance the observations account for.
 fn Prediction.new(mean: F64, prior_variance: F64, explained: F64) -> Prediction fails Problem {
+  require mean.is_finite()
   claim if succeeds { result.prior_variance == prior_variance }
 
-  if not (mean.is_finite() and is_nonnegative(prior_variance) and is_nonnegative(explained)) {
-    fail :out_of_range
-  }
+  if not (is_nonnegative(prior_variance) and is_nonnegative(explained)) { fail :out_of_range }
 
   // At an exact observation the two are equal, and rounding can leave either one the larger.
   variance = if explained < prior_variance { prior_variance - explained } else { 0.0 }

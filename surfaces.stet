@@ -15,6 +15,9 @@ pub type Observation = observed.Observation
 pub type Surface = surface.Surface
 pub type Prediction = surface.Prediction
 pub type Contribution = surface.Contribution
+pub type Goal = surface.Goal
+pub type Score = surface.Score
+pub type Suggestion = surface.Suggestion
 pub type Problem = problem.Problem
 
 // The amounts of stabilizing noise that are tried, in order. See `Surface.jitter`.

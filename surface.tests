@@ -1,0 +1,90 @@
+import random
+import ./textbook { agree, on_a_line, random_location, random_process }
+
+fn exact_surface(pairs: [(F64, F64)], length: F64 = 1.0) -> Surface {
+  Surface.new(Sample.new(on_a_line(pairs), none), Kernel.smooth(length), 0.0)
+}
+
+test "expected improvement matches 80-digit arithmetic, far into the tail" {
+  for (mean, deviation, expected) in [
+    (0.0, 1.0, -0.9189385332046728),
+    (3.0, 2.0, 1.1179617373222046),
+    (-1.0, 0.5, -5.4619307044770595),
+    (-10.0, 1.0, -55.55312203612235),
+    (-29.9, 1.0, -454.72299811949625),
+    (-30.1, 1.0, -460.73628739874306),
+    (-500.0, 2.0, -31261.26876118568),
+    (40.0, 1.0, 3.6888794541139363),
+  ] {
+    expect agree(ln_expected_improvement(mean, deviation), expected, 1e-12)
+  }
+}
+
+test "with no uncertainty, the expected improvement is the sure one" {
+  expect ln_expected_improvement(1.0, 0.0) == 0.0
+  expect ln_expected_improvement(0.0, 0.0) == -F64.infinity()
+  expect ln_expected_improvement(-1.0, 0.0) == -F64.infinity()
+  expect ln_expected_improvement(-1.0, 1e-200) == -F64.infinity()
+}
+
+test "each goal suggests its own kind of place" {
+  fitted = exact_surface([(0.0, -3.0), (1.0, -3.0), (3.0, 3.0), (4.0, 3.0)])
+  candidates: List<List<F64>> = [[2.0], [0.5], [3.5], [9.0]]
+  expect fitted.suggest(candidates).location == [9.0]
+  expect fitted.suggest(candidates, :maximize).location == [3.5]
+
+  lowest = fitted.suggest(candidates, :minimize)
+  expect lowest.index == 1 and lowest.prediction == fitted.predict([0.5])
+  expect fitted.suggest([]) fails :no_candidates
+  expect fitted.suggest([[0.0], [F64.nan()]]) fails :bad_location(1)
+}
+
+test "of two mirror images, the first wins, whichever it is" {
+  goal = each(Goal.all)
+  x = each(-1.0, 1.0) * each(0.1, 0.6, 0.9, 1.3, 2.1)
+  fitted = exact_surface([(-1.7, 1.0), (-0.3, 2.0), (0.3, 2.0), (1.7, 1.0)], length: 0.5)
+  expect fitted.suggest([[x], [-x]], goal).index == 0
+}
+
+test "the first wins when nothing is known, and when nothing is left to learn" {
+  goal = each(Goal.all)
+  expect exact_surface([]).suggest([[3.0], [1.0], [2.0]], goal).index == 0
+  expect exact_surface([(1.0, 5.0)]).suggest([[1.0], [1.0]], goal).index == 0
+  expect exact_surface([(1.0, 5.0)]).suggest([[1.0], [2.0], [2.0]], goal).index == 1
+}
+
+test "candidates are still told apart when every improvement is too small for a float" {
+  fitted = exact_surface([(0.0, 1000.0), (10.0, 0.0), (20.0, 0.0)])
+  expect fitted.suggest([[10.1], [15.0], [10.5]], :maximize).index == 1
+}
+
+test "scores agree with an integral over the textbook's prediction" (seed: u32, goal: Goal) {
+  var rng = random.new(seed)
+  process = random_process(edit rng)
+  inverse = process.inverse()
+  location = random_location(edit rng, process.dimensions)
+  (mean, variance) = process.posterior(inverse, process.formula, location)
+  means = process.observations.map(observation => {
+    process.posterior(inverse, process.formula, observation.location).0
+  })
+
+  expected = match goal {
+    :explore => variance
+    :maximize => expected_excess(mean - (means.max() else panic("no means")), variance.sqrt())
+    :minimize => expected_excess((means.min() else panic("no means")) - mean, variance.sqrt())
+  }
+
+  fitted =
+    Surface.new(Sample.new(process.observations, none), process.formula.kernel(), process.noise)
+  expect agree(fitted.scores([location], goal)[0].exp(), expected, 1e-4)
+}
+
+fn expected_excess(mean: F64, deviation: F64) -> F64 {
+  var total = 0.0
+  for step in -800..=800 {
+    z = F64(step) / 100.0
+    total += max(mean + z * deviation, 0.0) * (-z * z / 2.0).exp() / tau.sqrt() / 100.0
+  }
+
+  total
+}

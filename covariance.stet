@@ -52,14 +52,89 @@ inline fn Basic.covariance(self, axes: [Size], a: [F64], b: [F64]) -> F64 {
 
       square(amplitude) * (-2.0 * total).exp()
     }
-    :linear(center) => {
-      (offset, slope) = (@scales[0].value, @scales[1].value)
-      for i, axis in axes {
-        middle = if center.is_empty() { 0.0 } else { center[i] }
-        total += (slope * (a[axis] - middle)) * (slope * (b[axis] - middle))
+    :linear(center) => square(@scales[0].value) + @slope_covariance(center, axes, a, b)
+  }
+}
+
+// Returns the share of a linear kernel's covariance that comes from its slope.
+fn Basic.slope_covariance(self, center: [F64], axes: [Size], a: [F64], b: [F64]) -> F64 {
+  slope = @scales[1].value
+  var total = 0.0
+  for i, axis in axes {
+    middle = if center.is_empty() { 0.0 } else { center[i] }
+    total += (slope * (a[axis] - middle)) * (slope * (b[axis] - middle))
+  }
+
+  total
+}
+
+// Takes the weighted sum of `covariances`, and returns its derivative by the log of each scale.
+internal fn Kernel.gradient(
+  self,
+  location: [F64],
+  others: [List<F64>],
+  weights: [F64],
+) -> List<F64> {
+  match @form {
+    :basic(basic) => {
+      axes = basic.axes_in(location.size)
+      var gradient = List.filled(basic.scales.size, 0.0)
+      for i, other in others {
+        basic.add_gradient(axes, location, other, weights[i], edit gradient)
       }
 
-      square(offset) + total
+      gradient
+    }
+    :sum(parts) => parts.flat_map(part => part.gradient(location, others, weights))
+    :product(factors) => {
+      // By the product rule, each factor's weights are multiplied by all the other factors.
+      covariances = factors.map(factor => factor.covariances(location, others))
+      var gradient = List<F64>()
+      for i, factor in factors {
+        var factor_weights = copy weights
+        for j, row in covariances {
+          if j != i { multiply(edit factor_weights, row) }
+        }
+
+        gradient.append(factor.gradient(location, others, factor_weights))
+      }
+
+      gradient
+    }
+  }
+}
+
+inline fn Basic.add_gradient(
+  self,
+  axes: [Size],
+  a: [F64],
+  b: [F64],
+  weight: F64,
+  edit gradient: [F64],
+) {
+  match @shape {
+    :smooth => {
+      term = weight * @covariance(axes, a, b)
+      gradient[0] += 2.0 * term
+      for i, axis in axes {
+        index = @length_index(i)
+        gradient[index] += term * square((a[axis] - b[axis]) / @scales[index].value)
+      }
+    }
+    :periodic => {
+      term = weight * @covariance(axes, a, b)
+      gradient[0] += 2.0 * term
+      (period, smoothness) = (@scales[1].value, @scales[2].value)
+      for axis in axes {
+        cycles = (a[axis] - b[axis]) / period
+        sine = phase(cycles).sin() / smoothness
+        gradient[1] += 4.0 * term * sine * (phase(cycles).cos() / smoothness) * (pi * cycles)
+        gradient[2] += 4.0 * term * sine * sine
+      }
+    }
+    :linear(center) => {
+      gradient[0] += 2.0 * weight * square(@scales[0].value)
+      gradient[1] += 2.0 * weight * @slope_covariance(center, axes, a, b)
     }
   }
 }

@@ -108,6 +108,19 @@ pub fn Kernel.fixing(take self, kind: ScaleKind) -> Kernel {
 // Returns every scale, in the order that the kernel's text shows them.
 pub fn Kernel.scales(self) -> List<Scale> { @basics().flat_map(basic => basic.scales) }
 
+// Returns this kernel with new values for its scales, which are in the order that `scales` gives.
+internal fn Kernel.with_values(take self, values: [F64]) -> Kernel {
+  var next = 0
+  @edit_basics((edit basic) => {
+    for edit scale in basic.scales {
+      scale.value = values[next]
+      next += 1
+    }
+  })
+
+  self
+}
+
 internal fn Kernel.check_scales(self) fails Problem {
   for scale in @scales() {
     if not (scale.value.is_finite() and scale.value > 0.0) { fail :bad_scale(scale) }

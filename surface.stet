@@ -82,6 +82,25 @@ fn is_in_range(matrix: Triangle) -> Bool {
   matrix.all(row => row.all(x => x.is_finite()) and row[row.size - 1] >= F64.smallest_normal())
 }
 
+// Returns the derivative of the log likelihood by the log of each of the kernel's scales, and
+// lastly by the log of the noise. For covariances A and weights w, each is ½ trace((w wᵀ - A⁻¹)
+// dA).
+internal fn Surface.gradient(self) -> List<F64> {
+  var by_scale = List.filled(@kernel.scales().size, 0.0), by_noise = 0.0
+  for i, inverse_row in @stabilized.factor.inverse() {
+    // An entry below the diagonal stands for its mirror image too, which cancels the half.
+    var row = List.filled_by(i + 1, j => @weights[i] * @weights[j] - inverse_row[j])
+    row[i] *= 0.5 * (1.0 + @jitter())
+
+    by_noise += 2.0 * row[i] * @noise * @noise
+    for k, derivative in @kernel.gradient(@sample.locations[i], @sample.locations[..i + 1], row) {
+      by_scale[k] += derivative
+    }
+  }
+
+  by_scale + [by_noise]
+}
+
 // Returns the value that's expected before seeing any data.
 pub fn Surface.baseline(self) -> F64 { @sample.baseline }
 

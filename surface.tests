@@ -88,3 +88,29 @@ fn expected_excess(mean: F64, deviation: F64) -> F64 {
 
   total
 }
+
+test "the gradient is the slope of the likelihood" (seed: u32) {
+  var rng = random.new(seed)
+  process = random_process(edit rng)
+  sample = Sample.new(process.observations, none)
+  kernel = process.formula.kernel()
+  values = kernel.scales().map(scale => scale.value) + [process.noise]
+  gradient = Surface.new(sample, kernel, process.noise).gradient()
+  expect gradient.size == values.size
+
+  for i, derivative in gradient {
+    [below, above] = [-1e-5, 1e-5].map(step => {
+      var moved = copy values
+      moved[i] *= F64(step).exp()
+      Surface.new(sample, kernel.with_values(moved), moved[moved.size - 1]).log_likelihood
+    }) else panic("there are two steps")
+
+    expect agree(derivative, (above - below) / 2e-5, 1e-4)
+  }
+}
+
+test "the gradient allows for jitter that grows with the amplitude" {
+  // Scaling the amplitude scales the whole matrix, so with no residuals the slope is -1 for each.
+  repeated = exact_surface([(0.0, 1.0), (0.0, 1.0)])
+  expect repeated.jitter() > 0.0 and agree(repeated.gradient()[0], -2.0, 1e-3)
+}

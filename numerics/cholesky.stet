@@ -64,6 +64,25 @@ pub fn Factor.inverse_forms(self, vectors: [List<F64>]) -> List<F64> {
   List.filled_by(vectors.size, lane => math.sum_of(block, entry => entry[lane] * entry[lane]))
 }
 
+// Returns the lower triangle of A⁻¹.
+pub fn Factor.inverse(self) -> Triangle {
+  size = @rows.size
+  var inverse = List.filled_by(size, i => List.filled(i + 1, 0.0))
+  for first in 0..size by lane_count {
+    // Each lane solves for one column, and skips the entries above the batch.
+    end = min(first + lane_count, size)
+    var block = List.filled(size, [0.0; lane_count])
+    for column in first..end { block[column][column - first] = 1.0 }
+    substitute_forward(@rows, edit block, first, first)
+    substitute_backward(@rows, edit block, first)
+    for i in first..size {
+      for column in first..min(end, i + 1) { inverse[i][column] = block[i][column - first] }
+    }
+  }
+
+  inverse
+}
+
 pub fn Factor.ln_determinant(self) -> F64 {
   var total = 0.0
   for i, row in @rows { total += 2.0 * row[i].ln() }
@@ -94,5 +113,22 @@ simd fn substitute_forward(rows: [List<F64>], edit block: [Lanes], zeros: Size, 
     diagonal = rows[i][i]
     for lane in 0..lane_count { rest[lane] /= diagonal }
     block[i] = rest
+  }
+}
+
+// Replaces b by L⁻ᵀ b in each lane, but only from entry `first` on.
+simd fn substitute_backward(rows: [List<F64>], edit block: [Lanes], first: Size) {
+  for i in reverse first..rows.size {
+    diagonal = rows[i][i]
+    var solved = block[i]
+    for lane in 0..lane_count { solved[lane] /= diagonal }
+    block[i] = solved
+
+    edit unknown = block[first..i]
+    for column, weight in rows[i][first..i] {
+      var rest = unknown[column]
+      for lane in 0..lane_count { rest[lane] -= weight * solved[lane] }
+      unknown[column] = rest
+    }
   }
 }

@@ -17,6 +17,10 @@ test "a factor agrees with elimination, on each side of a batch's size" {
   expected = invert(matrix)
   factored = factor(lower_triangle(matrix), 0.0) else panic("the matrix is positive definite")
   expect agree(factored.ln_determinant(), expected.ln_determinant)
+  for i, row in factored.inverse() {
+    expect row.size == i + 1
+    for j, entry in row { expect agree(entry, expected.rows[i][j]) }
+  }
 
   vectors = List.filled_by(lane_count, _ => random_location(edit rng, size))
   forms = factored.inverse_forms(vectors)

@@ -109,11 +109,12 @@ pub fn Kernel.fixing(take self, kind: ScaleKind) -> Kernel {
 pub fn Kernel.scales(self) -> List<Scale> { @basics().flat_map(basic => basic.scales) }
 
 // Returns this kernel with new values for its scales, which are in the order that `scales` gives.
+// A fixed scale keeps the value that it has.
 internal fn Kernel.with_values(take self, values: [F64]) -> Kernel {
   var next = 0
   @edit_basics((edit basic) => {
     for edit scale in basic.scales {
-      scale.value = values[next]
+      if not scale.is_fixed { scale.value = values[next] }
       next += 1
     }
   })

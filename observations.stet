@@ -40,6 +40,14 @@ internal fn Sample.new(observations: [Observation], baseline: F64?) -> Sample fa
 // Returns how many coordinates a location has, or none if there are no observations to say.
 internal fn Sample.dimensions(self) -> Size? { @locations.first()?.size }
 
+// Returns how far the values typically are from the baseline, as a root mean square.
+internal fn Sample.spread(self) -> F64 {
+  root_count = F64(@residuals.size).sqrt()
+  var spread = 0.0
+  for residual in @residuals { spread = spread.hypot(residual / root_count) }
+  spread
+}
+
 internal fn is_location(location: [F64], dimensions: Size) -> Bool {
   location.size == dimensions and location.all(x => x.is_finite())
 }

@@ -101,6 +101,8 @@ internal fn Surface.gradient(self) -> List<F64> {
   by_scale + [by_noise]
 }
 
+internal fn Surface.sample(self) -> read Sample { @sample }
+
 // Returns the value that's expected before seeing any data.
 pub fn Surface.baseline(self) -> F64 { @sample.baseline }
 

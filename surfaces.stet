@@ -7,6 +7,7 @@ import ./numerics/ladder
 import ./observations as observed { Sample }
 import ./problem
 import ./surface
+import ./tuning
 
 pub type Kernel = kernels.Kernel
 pub type Scale = kernels.Scale
@@ -18,10 +19,29 @@ pub type Contribution = surface.Contribution
 pub type Goal = surface.Goal
 pub type Score = surface.Score
 pub type Suggestion = surface.Suggestion
+pub type Search = tuning.Search
 pub type Problem = problem.Problem
 
 // The amounts of stabilizing noise that are tried, in order. See `Surface.jitter`.
 pub const jitter_ladder: List<F64> = ladder.rungs
+
+// Tunes the kernel's scales by marginal likelihood, and conditions on the observations. The noise
+// is tuned too, unless you give it. `condition` explains the noise and the baseline.
+pub fn fit(
+  observations: [Observation],
+  kernel: Kernel,
+  noise: F64? = none,
+  baseline: F64? = none,
+  search: Search = Search {},
+) -> Surface fails Problem {
+  claim if succeeds and noise is some(known) {
+    not (result.log_likelihood < condition(observations, kernel, known, baseline).log_likelihood)
+  }
+
+  sample = Sample.new(observations, baseline)
+  start = Surface.new(sample, kernel, noise else { 0.1 * sample.spread() })
+  tuning.tune(start, noise is not none, search)
+}
 
 // Conditions on the observations, and uses the kernel just as it's given. `noise` is the standard
 // deviation of a measurement, which is 0 if they're exact. The baseline is the value that's

@@ -1,6 +1,7 @@
 // The measurements that a surface is conditioned on.
 
 import math
+import ./kernel { Extent }
 import ./problem { Problem }
 
 // A value that was measured at a location. If you know this one's measurement error, give it as a
@@ -46,6 +47,20 @@ internal fn Sample.spread(self) -> F64 {
   var spread = 0.0
   for residual in @residuals { spread = spread.hypot(residual / root_count) }
   spread
+}
+
+internal fn Sample.extent(self) -> Extent {
+  require not @locations.is_empty()
+
+  var extent = Extent { lows: @locations[0], highs: @locations[0], count: @locations.size }
+  for location in @locations {
+    for axis, x in location {
+      extent.lows[axis] = min(extent.lows[axis], x)
+      extent.highs[axis] = max(extent.highs[axis], x)
+    }
+  }
+
+  extent
 }
 
 internal fn is_location(location: [F64], dimensions: Size) -> Bool {

@@ -1,10 +1,21 @@
 // Searches for the scales and the noise under which the observations are most likely.
 
+import random { Rng }
+import ./kernel { Guess }
 import ./numerics/ascent { Position }
 import ./surface { Surface }
 
-// How hard to search. A climb ends at a peak of the likelihood, or after `max_steps`.
-pub data Search { max_steps: Size = 200 }
+// How hard to search. One climb starts from the kernel that's given, and each restart from scales
+// that are guessed from the data, by random numbers that the seed fixes. A climb ends at a peak of
+// the likelihood, or after `max_steps`.
+pub data Search { restarts: Size = 6, max_steps: Size = 200, seed: u64 = 0 }
+
+// A random restart begins at the most likely of this many draws, which cost far less than a climb.
+const draws_per_restart = 4
+
+// A restart has to gain this much log likelihood to replace an earlier result. So when the data
+// can't tell two kernels apart, the one that came from the caller's is kept.
+const least_improvement = 1e-3
 
 // A position in the search, whose coordinates are the logs of the scales and then of the noise.
 type Trial { surface: Surface, is_noise_known: Bool }
@@ -55,5 +66,56 @@ internal fn tune(start: Surface, is_noise_known: Bool, search: Search) -> Surfac
   // and the result would claim to be certain everywhere.
   if start.sample().spread() == 0.0 { return start }
 
-  ascent.climb(Trial { surface: start, is_noise_known }, search.max_steps).surface
+  given = Trial { surface: start, is_noise_known }
+  guesses = guesses_for(start)
+  var best = ascent.climb(more_likely(given, resized(given, guesses)), search.max_steps)
+  var rng = random.new(search.seed)
+  for restart in 0..search.restarts {
+    invariant not (best.height() < start.log_likelihood)
+
+    trial = if restart == 0 {
+      given.with_values(guesses.map(guess => guess.at(0.5)))
+    } else {
+      draw_start(given, guesses, edit rng)
+    }
+
+    best = more_likely(best, trial.map(first => ascent.climb(first, search.max_steps)))
+  }
+
+  best.surface
+}
+
+// Returns a guess for each scale, and then for the noise.
+fn guesses_for(surface: Surface) -> List<Guess> {
+  spread = surface.sample().spread()
+  noise = Guess { low: spread / 100.0, high: spread / 2.0 }
+  surface.kernel.guesses(surface.sample().extent(), spread) + [noise]
+}
+
+// Keeps the caller's lengths and periods, but brings the amplitudes to the size of the values.
+// Callers often leave those at 1, and a climb from so far off would lose their lengths on the way.
+fn resized(given: Trial, guesses: [Guess]) -> Trial? {
+  var values = given.values()
+  for i, scale in given.surface.kernel.scales() {
+    if scale.kind is :amplitude | :offset | :slope { values[i] = guesses[i].at(0.5) }
+  }
+
+  given.with_values(values)
+}
+
+fn draw_start(given: Trial, guesses: [Guess], edit rng: Rng) -> Trial? {
+  var best: Trial? = none
+  for _ in 0..draws_per_restart {
+    drawn = given.with_values(guesses.map(guess => guess.at(rng.float())))
+    best = if best is some(leader) { more_likely(leader, drawn) } else { drawn }
+  }
+
+  best
+}
+
+fn more_likely(take leader: Trial, take challenger: Trial?) -> Trial {
+  claim not (result.height() < (old leader).height())
+
+  rival = challenger else return leader
+  if rival.height() > leader.height() + least_improvement { rival } else { leader }
 }

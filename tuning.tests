@@ -42,7 +42,7 @@ test "tuning only gains likelihood, and leaves what's fixed alone" (seed: u32, k
   process = random_process(edit rng)
   observations = process.observations.first_items(8)
   kernel = process.formula.kernel().fixing(kind)
-  fitted = fit(observations, kernel, process.noise, search: Search { max_steps: 4 })
+  fitted = fit(observations, kernel, process.noise, search: Search { restarts: 2, max_steps: 4 })
   expect fitted.noise == process.noise
   expect fitted.log_likelihood >= condition(observations, kernel, process.noise).log_likelihood
   for i, given in kernel.scales() {
@@ -60,4 +60,49 @@ test "values that don't vary leave the kernel as it was given" {
   observations = on_a_line(List.filled_by(count, i => (F64(i), 0.1)))
   fitted = fit(observations, Kernel.smooth(2.0, 3.0))
   expect fitted.kernel == Kernel.smooth(2.0, 3.0) and fitted.predict([100.0]).variance == 9.0
+}
+
+test "a restart escapes from a length that's hopelessly wrong" {
+  observations = noisy_wave(25, 0.1)
+  kernel = Kernel.smooth(each(1e-9, 1e9))
+  expect fit(observations, kernel, search: Search { restarts: 0 }).log_likelihood < -20.0
+  expect fit(observations, kernel, search: Search { restarts: 1 }).log_likelihood > 0.0
+}
+
+test "a change of units changes nothing else" {
+  (x_unit, y_unit) = (each(1e-6, 1e9), each(1e-40, 1e12))
+  observations = noisy_wave(20, 0.1)
+  converted = observations.map(observation => Observation {
+    location: [observation.location[0] * x_unit],
+    value: observation.value * y_unit,
+  })
+
+  search = Search { restarts: 2 }
+  expected = fit(observations, Kernel.smooth(), search: search).predict([4.0])
+  actual = fit(converted, Kernel.smooth(), search: search).predict([4.0 * x_unit])
+  expect agree(actual.mean / y_unit, expected.mean, 1e-3)
+  expect agree(actual.deviation() / y_unit, expected.deviation(), 1e-3)
+}
+
+test "an axis that doesn't matter gets a long length, and one that doesn't vary keeps its own" {
+  var rng = random.new(2)
+  observations = List.filled_by(25, _ => {
+    (x, y) = (rng.float(), rng.float())
+    Observation { location: [x, y, 5.0], value: (6.0 * x).sin() + 0.02 * rng.normal() }
+  })
+
+  fitted =
+    fit(observations, Kernel.smooth_per_axis([1.0, 1.0, 7.0]), search: Search { restarts: 2 })
+  [_, along_x, along_y, unused] = fitted.kernel.scales() else panic("there are four scales")
+  expect along_x.value < 1.0 and along_y.value > 10.0 and unused.value == 7.0
+}
+
+test "a trend is found far from the origin" {
+  observations = noisy_wave(20, 0.0).map(observation => {
+    year = 2000.0 + observation.location[0]
+    Observation { location: [year], value: 3.0 * year + 0.1 * observation.value }
+  })
+
+  prediction = fit(observations, Kernel.linear(), search: Search { restarts: 1 }).predict([2020.0])
+  expect prediction.mean.is_near(6060.0, 0.3) and prediction.deviation() < 0.3
 }

@@ -1,0 +1,64 @@
+// Guesses a kernel's scales from the size of the data, to give tuning places to start.
+
+part of kernel
+
+// The box that holds the observed locations, and how many there are.
+internal data Extent { lows: List<F64>, highs: List<F64>, count: Size }
+
+// A scale could well be anywhere from `low` to `high`. Tuning is free to leave this range.
+internal data Guess { low: F64, high: F64 }
+
+// Returns the value that's this fraction of the way from low to high, on a log scale.
+internal fn Guess.at(self, fraction: F64) -> F64 { @low * (@high / @low).pow(fraction) }
+
+// Returns a guess for each scale, if the surface is to vary by about `spread` over the extent.
+internal fn Kernel.guesses(self, extent: Extent, spread: F64) -> List<Guess> {
+  match @form {
+    :basic(basic) => basic.guesses(extent, spread)
+    :sum(parts) => parts.flat_map(part => part.guesses(extent, spread))
+    :product(factors) => {
+      share = spread.pow(1.0 / F64(factors.size))
+      factors.flat_map(factor => factor.guesses(extent, share))
+    }
+  }
+}
+
+fn Basic.guesses(self, extent: Extent, spread: F64) -> List<Guess> {
+  axes = @axes_in(extent.lows.size)
+  widths = axes.map(axis => extent.highs[axis] - extent.lows[axis])
+  var guesses: List<Guess> = match @shape {
+    :smooth => {
+      // A length is likely to be between the gap from one observation to the next and the width.
+      per_axis = F64(extent.count).pow(1.0 / F64(axes.size))
+      spans: List<F64> = if @scales.size == 2 { [diagonal(widths)] } else { widths }
+      [around(spread)] + spans.map(span => Guess { low: span / per_axis, high: span })
+    }
+    :periodic => [around(spread), exactly(@scales[1].value), around(1.0)]
+    :linear(center) => {
+      // The further the center is from the data, the further the line can be from the baseline.
+      distances = List.filled_by(axes.size, i => {
+        extent.lows[axes[i]] - if center.is_empty() { 0.0 } else { center[i] }
+      })
+
+      slope = spread / diagonal(widths)
+      [around(spread + slope * diagonal(distances)), around(slope)]
+    }
+  }
+
+  // Along an axis where the locations don't vary, they say nothing about its scale.
+  for i, edit guess in guesses {
+    if not (guess.low > 0.0 and guess.high.is_finite()) { guess = exactly(@scales[i].value) }
+  }
+
+  guesses
+}
+
+fn around(value: F64) -> Guess { Guess { low: value / 3.0, high: value * 3.0 } }
+
+fn exactly(value: F64) -> Guess { Guess { low: value, high: value } }
+
+fn diagonal(sides: [F64]) -> F64 {
+  var length = 0.0
+  for side in sides { length = length.hypot(side) }
+  length
+}

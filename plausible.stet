@@ -5,8 +5,9 @@ part of kernel
 // The box that holds the observed locations, and how many there are.
 internal data Extent { lows: List<F64>, highs: List<F64>, count: Size }
 
-// A scale could well be anywhere from `low` to `high`. Tuning is free to leave this range.
-internal data Guess { low: F64, high: F64 }
+// A scale could well be anywhere from `low` to `high`. Tuning is free to leave this range. A scale
+// whose likelihood has many narrow peaks has alternatives instead, which are tried one by one.
+internal data Guess { low: F64, high: F64, alternatives: List<F64> = [] }
 
 // Returns the value that's this fraction of the way from low to high, on a log scale.
 internal fn Guess.at(self, fraction: F64) -> F64 { @low * (@high / @low).pow(fraction) }
@@ -33,7 +34,16 @@ fn Basic.guesses(self, extent: Extent, spread: F64) -> List<Guess> {
       spans: List<F64> = if @scales.size == 2 { [diagonal(widths)] } else { widths }
       [around(spread)] + spans.map(span => Guess { low: span / per_axis, high: span })
     }
-    :periodic => [around(spread), exactly(@scales[1].value), around(1.0)]
+    :periodic => {
+      period = @scales[1]
+      alternatives: List<F64> = if period.is_fixed {
+        []
+      } else {
+        nearby_periods(period.value, diagonal(widths), extent.count)
+      }
+
+      [around(spread), Guess { ..exactly(period.value), alternatives }, around(1.0)]
+    }
     :linear(center) => {
       // The further the center is from the data, the further the line can be from the baseline.
       distances = List.filled_by(axes.size, i => {
@@ -51,6 +61,21 @@ fn Basic.guesses(self, extent: Extent, spread: F64) -> List<Guess> {
   }
 
   guesses
+}
+
+// Returns periods within a factor of 1.5 of this one, which stops short of its half and its double.
+// The nearest come first, and each drifts from the last by a quarter of a cycle over the width, so
+// that no peak falls between them. There are at most `max_each_way` shorter and longer ones.
+fn nearby_periods(period: F64, width: F64, max_each_way: Size) -> List<F64> {
+  var periods = List<F64>()
+  for step in 1..=max_each_way {
+    drift = F64(step) * period / (4.0 * width)
+    for speed in [1.0 + drift, 1.0 - drift] {
+      if 1.0 / 1.5 <= speed <= 1.5 { periods.push(period / speed) }
+    }
+  }
+
+  periods
 }
 
 fn around(value: F64) -> Guess { Guess { low: value / 3.0, high: value * 3.0 } }

@@ -67,8 +67,11 @@ internal fn tune(start: Surface, is_noise_known: Bool, search: Search) -> Surfac
   if start.sample().spread() == 0.0 { return start }
 
   given = Trial { surface: start, is_noise_known }
-  guesses = guesses_for(start)
+  var guesses = guesses_for(start)
   var best = ascent.climb(more_likely(given, resized(given, guesses)), search.max_steps)
+  if search.restarts == 0 { return best.surface }
+
+  guesses = choose_alternatives(given, guesses)
   var rng = random.new(search.seed)
   for restart in 0..search.restarts {
     invariant not (best.height() < start.log_likelihood)
@@ -101,6 +104,28 @@ fn resized(given: Trial, guesses: [Guess]) -> Trial? {
   }
 
   given.with_values(values)
+}
+
+// Settles each guess that has alternatives on the most likely of them, taking one at a time.
+fn choose_alternatives(given: Trial, take guesses: List<Guess>) -> List<Guess> {
+  // They're compared at the high end of every guess, where the kernel is stiffest and the noise is
+  // greatest, even if the real noise is known. Otherwise a wrong period could bend to fit the data,
+  // and beat one that's only a little off.
+  lenient = Trial { surface: given.surface, is_noise_known: false }
+  var best = lenient.with_values(guesses.map(guess => guess.high)) else return guesses
+  for i, edit guess in guesses {
+    if guess.alternatives.is_empty() { continue }
+    for alternative in guess.alternatives {
+      var values = best.values()
+      values[i] = alternative
+      best = more_likely(best, lenient.with_values(values))
+    }
+
+    chosen = best.values()[i]
+    guess = Guess { low: chosen, high: chosen }
+  }
+
+  guesses
 }
 
 fn draw_start(given: Trial, guesses: [Guess], edit rng: Rng) -> Trial? {

@@ -1,3 +1,4 @@
+import math { tau }
 import random
 import ./kernel { Kernel, Scale, ScaleKind }
 import ./observations { Observation }
@@ -105,4 +106,16 @@ test "a trend is found far from the origin" {
 
   prediction = fit(observations, Kernel.linear(), search: Search { restarts: 1 }).predict([2020.0])
   expect prediction.mean.is_near(6060.0, 0.3) and prediction.deviation() < 0.3
+}
+
+test "a period is found from a rough guess, though the peaks between are many" {
+  var rng = random.new(3)
+  observations = List.filled_by(30, _ => {
+    x = 100.0 * rng.float()
+    Observation { location: [x], value: 0.05 * x + (tau * x / 7.0).sin() + 0.1 * rng.normal() }
+  })
+
+  kernel = Kernel.periodic(each(5.0, 10.0)).plus(Kernel.linear())
+  period = fit(observations, kernel, search: Search { restarts: 1 }).kernel.scales()[1]
+  expect period.value.is_near(7.0, 0.03)
 }

@@ -134,3 +134,61 @@ test "contributions separate a trend from a season" {
   expect agree(trend.predictions[1].mean - trend.predictions[0].mean, 0.5, 0.01)
   expect agree(season.predictions[1].mean - season.predictions[0].mean, -2.0, 0.01)
 }
+
+test "any numbers at all give a sound answer or a failure" (
+  rows: [(F64, F64, F64); 3],
+  scales: [F64; 7],
+  x: F64,
+  goal: Goal,
+) {
+  observations = rows.map(((at, value, error)) => Observation { location: [at], value, error })
+  kernel = Kernel.smooth(scales[0], scales[1])
+    .times(Kernel.periodic(scales[2], scales[3]))
+    .plus(Kernel.linear(scales[4], scales[5], center: [scales[6]]))
+
+  expect_sound_or_refused(observations, kernel, x, goal)
+}
+
+// Most generated floats are refused at once, so these are valid and differ wildly in size.
+test "extreme sizes give a sound answer or a failure" (seed: u32, goal: Goal) {
+  var rng = random.new(seed)
+  reach = [2, 20, 150, 308][rng.below(4)]
+  sizes = List.filled_by(12, _ => (10.0).powi(rng.between(-reach, reach)))
+  observations = on_a_line([(sizes[0], sizes[1]), (-sizes[2], -sizes[3]), (sizes[0], sizes[4])])
+  kernel = Kernel.smooth(sizes[5], sizes[6])
+    .times(Kernel.periodic(sizes[7], sizes[8]))
+    .plus(Kernel.linear(sizes[9], sizes[10]))
+
+  expect_sound_or_refused(observations, kernel, sizes[11], goal)
+}
+
+fn expect_sound_or_refused(observations: [Observation], kernel: Kernel, x: F64, goal: Goal) {
+  fitted = fit(observations, kernel, search: Search { restarts: 2, max_steps: 3 }) catch _ {
+    return
+  }
+
+  expect fitted.log_likelihood.is_finite() and jitter_ladder.has(fitted.jitter())
+
+  suggestion = fitted.suggest([[x], observations[0].location], goal) catch problem {
+    expect problem == if x.is_finite() { Problem.out_of_range } else { :bad_location(0) }
+    return
+  }
+
+  prediction = suggestion.prediction
+  expect prediction.mean.is_finite() and 0.0 <= prediction.variance <= prediction.prior_variance
+}
+
+test "at the edge of what's solvable, answers keep three digits of 60-digit arithmetic" {
+  // These values are jagged, crowded and said to be exact, which is the worst case for rounding.
+  observations = on_a_line(List.filled_by(30, i => (F64(i) / 8.0, F64(i * 7 % 5))))
+  fitted = condition(observations, Kernel.smooth(), noise: 0.0)
+  expect fitted.jitter() == 1e-11
+  for (x, mean, variance) in [
+    (0.3125, 2.7930369381514146, 5.835540029704595e-12),
+    (2.0, 2.108574775947184, 3.4989760441610183e-12),
+    (4.5, 14141.384544798037, 0.0005858530587592326),
+  ] {
+    prediction = fitted.predict([x])
+    expect agree(prediction.mean, mean, 1e-3) and agree(prediction.variance / variance, 1.0, 1e-3)
+  }
+}

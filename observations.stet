@@ -41,6 +41,11 @@ internal fn Sample.new(observations: [Observation], baseline: F64?) -> Sample fa
 // Returns how many coordinates a location has, or none if there are no observations to say.
 internal fn Sample.dimensions(self) -> Size? { @locations.first()?.size }
 
+// Returns the variance of one observation's measurement, given the noise that they all share.
+internal fn Sample.noise_variance(self, index: Size, noise: F64) -> F64 {
+  noise * noise + @errors[index] * @errors[index]
+}
+
 // Returns how far the values typically are from the baseline, as a root mean square.
 internal fn Sample.spread(self) -> F64 {
   root_count = F64(@residuals.size).sqrt()

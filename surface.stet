@@ -72,7 +72,7 @@ internal fn Surface.new(sample: Sample, kernel: Kernel, noise: F64) -> Surface f
 fn covariance_matrix(sample: Sample, kernel: Kernel, noise: F64) -> Triangle {
   List.filled_by(sample.locations.size, i => {
     var row = kernel.covariances(sample.locations[i], sample.locations[..i + 1])
-    row[i] += noise * noise + sample.errors[i] * sample.errors[i]
+    row[i] += sample.noise_variance(i, noise)
     row
   })
 }
@@ -82,9 +82,8 @@ fn is_in_range(matrix: Triangle) -> Bool {
   matrix.all(row => row.all(x => x.is_finite()) and row[row.size - 1] >= F64.smallest_normal())
 }
 
-// Returns the derivative of the log likelihood by the log of each of the kernel's scales, and
-// lastly by the log of the noise. For covariances A and weights w, each is ½ trace((w wᵀ - A⁻¹)
-// dA).
+// Returns the derivative of the log likelihood by the log of each scale, and then of the noise.
+// For covariances A and weights w, each is ½ trace((w wᵀ - A⁻¹) dA).
 internal fn Surface.gradient(self) -> List<F64> {
   var by_scale = List.filled(@kernel.scales().size, 0.0), by_noise = 0.0
   for i, inverse_row in @stabilized.factor.inverse() {
@@ -114,6 +113,18 @@ pub fn Surface.jitter(self) -> F64 {
   @stabilized.jitter
 }
 
+// Returns the most stabilizing noise that any observation got, as a standard deviation in the
+// values' units. Compare it with `noise`, since a tiny fraction of a huge variance can matter.
+pub fn Surface.jitter_deviation(self) -> F64 {
+  var largest = 0.0
+  for i, location in @sample.locations {
+    largest = max(largest, @kernel.variance(location) + @sample.noise_variance(i, @noise))
+  }
+
+  @jitter().sqrt() * largest.sqrt()
+}
+
+// Returns the mean and the variance of the surface at a location.
 pub fn Surface.predict(self, location: [F64]) -> Prediction fails Problem {
   claim if succeeds { result.prior_variance == @kernel.variance(location) }
 

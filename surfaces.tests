@@ -17,7 +17,7 @@ test "predictions and the likelihood agree with the textbook" (seed: u32) {
   process = random_process(edit rng)
   inverse = process.inverse()
   fitted = condition(process.observations, process.formula.kernel(), process.noise)
-  expect fitted.jitter() == 0.0
+  expect fitted.jitter() == 0.0 and fitted.jitter_deviation() == 0.0
   expect agree(fitted.log_likelihood, process.log_likelihood(inverse), 1e-8)
 
   locations = List.filled_by(18, _ => random_location(edit rng, process.dimensions))
@@ -47,7 +47,7 @@ test "exact observations are reproduced, with almost no variance" {
 
 test "two exact observations that disagree are averaged, and the reported jitter is what was added" {
   fitted = condition(on_a_line([(1.0, 2.0), (1.0, 4.0)]), Kernel.smooth(amplitude: 10.0), 0.0)
-  expect fitted.jitter() == jitter_ladder[1]
+  expect fitted.jitter() == jitter_ladder[1] and agree(fitted.jitter_deviation() / 1e-5, 1.0)
 
   // Each now has a noise variance of 100 * 1e-12, and their average has half of that.
   prediction = fitted.predict([1.0])
@@ -191,4 +191,11 @@ test "at the edge of what's solvable, answers keep three digits of 60-digit arit
     prediction = fitted.predict([x])
     expect agree(prediction.mean, mean, 1e-3) and agree(prediction.variance / variance, 1.0, 1e-3)
   }
+}
+
+test "a line whose center is far away needs jitter that matters, and the report shows it" {
+  observations = on_a_line([(1.8e9, 1.0), (1.8e9 + 1.0, 2.0), (1.8e9 + 2.0, 3.0)])
+  uncentered = condition(observations, Kernel.linear(), noise: 0.1)
+  expect uncentered.jitter() == 1e-12 and agree(uncentered.jitter_deviation(), 1800.0, 1e-6)
+  expect condition(observations, Kernel.linear(center: [1.8e9]), 0.1).jitter_deviation() == 0.0
 }

@@ -25,7 +25,9 @@ fn forecast_water_level() {
   surface = surfaces.fit(readings, Kernel.linear(center: [30.0]).plus(yearly))
   Console.print("Water level, in meters")
   for part in surface.kernel.parts() { Console.print("  {part}") }
-  Console.print("  noise {surface.noise.to_fixed(2)}, jitter {surface.jitter()}")
+  Console.print(
+    "  noise {surface.noise.to_fixed(2)}, stabilizing noise {surface.jitter_deviation()}"
+  )
 
   months: List<List<F64>> = List.filled_by(13, i => [60.0 + F64(i)])
   [trend, season] = surface.contributions(months) else panic("the kernel has two parts")

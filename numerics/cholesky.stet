@@ -27,10 +27,10 @@ pub fn factor(matrix: Triangle, boost: F64) -> Factor? {
     substitute_forward(rows, edit block, 0, 0)
     for i in first..end {
       lane = i - first
-      var row = List.filled_by(i, column => block[column][lane])
-      pivot = matrix[i][i] + boost * matrix[i][i] - math.dot(row, row)
+      var row = List.filled_by(i + 1, column => block[column][lane])
+      pivot = matrix[i][i] + boost * matrix[i][i] - math.dot(row[..i], row[..i])
       if not (pivot > 0.0 and pivot.is_finite()) { return none }
-      row.push(pivot.sqrt())
+      row[i] = pivot.sqrt()
       rows.push(row)
       substitute_forward(rows, edit block, 0, i)
     }

@@ -10,6 +10,9 @@
   enough from singular that rounding can't spoil the answers. Factoring alone can succeed by luck.
 - **What is a tie?** Two candidates whose worths differ by less than one part in a billion. With
   exact equality, rounding would decide between candidates that are mirror images.
+- **Should "honest uncertainty" cover doubt about the tuned scales?** It doesn't, since the spec asks
+  for tuning by marginal likelihood, which gives one best kernel. So a fit to very few observations
+  is too sure of itself. Covering that would take a prior on the scales, and averaging over them.
 
 ## Rules that must always hold
 1. A predicted variance is never negative, and never above its value before seeing data.
@@ -19,3 +22,20 @@
    computed, I get a failure, and never a NaN or an infinity.
 5. The parts' contributions and the baseline add up to the predicted mean.
 6. Tuning never leaves me with a less likely kernel than I gave, and never moves a scale that I fixed.
+
+## Other rules
+- A rung works if the matrix, scaled to a unit diagonal, has an estimated smallest eigenvalue of at
+  least 1,000 times its size times the float epsilon. If no rung works, the call fails as `:unstable`.
+- The parts are the terms of the outermost sum. `(a + b) * c` is one part.
+- If every value equals the baseline, as a single observation does by default, `fit` keeps the kernel
+  as given, and the noise is 0 unless it was given. With no observations, the default baseline is 0.
+- The same arguments always give the same fit. A restart has to gain 0.001 in log likelihood to
+  replace an earlier result, and `restarts: 0` only climbs from the given lengths and periods.
+- The scan for a period tries at most as many on each side of the guess as there are observations, so
+  with fewer than about two observations a cycle, the guess has to be closer than a factor of 1.5.
+- On exact data with the noise left unknown, the likelihood jumps where the rung changes, and a climb
+  may stop there. Giving `noise: 0.0` is faster, and gets closer to the peak.
+- Improvement is measured from the best predicted mean at an observed location, or from the baseline
+  if there's none.
+- A candidate that was already measured can be suggested again. Leave it out if that's of no use.
+- One bad location fails the whole call, and so does an empty list of candidates.

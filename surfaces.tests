@@ -101,6 +101,19 @@ test "numbers that floats can't hold are refused" {
   expect condition(one, Kernel.smooth(amplitude: 1e-200), 0.0) fails :out_of_range
   expect condition(one, Kernel.smooth(), 0.0, baseline: 1e200) fails :out_of_range
   expect condition(one, Kernel.linear(), 0.1).predict([1e200]) fails :out_of_range
+  expect condition(on_a_line([(0.0, 1e308)]), Kernel.smooth(), 0.0, -1e308) fails :out_of_range
+}
+
+test "covariances that rounding has made inconsistent are refused" {
+  // Floats put 1e17 a whole number of cycles from both 0 and 0.5, which no jitter can mend.
+  observations = on_a_line([(0.0, 1.0), (0.5, 2.0), (1e17, 3.0)])
+  expect condition(observations, Kernel.periodic(1.0), 0.0) fails :unstable
+}
+
+test "a problem's text says which input is at fault" {
+  expect "{Problem.bad_scale(Scale { kind: :period, value: -7.0 })}"
+    == "a kernel's period must be positive and finite, but is -7"
+  expect "{Problem.bad_location(3)}".starts_with("location 3 needs")
 }
 
 test "contributions agree with the textbook, and add up to the mean" (seed: u32) {

@@ -61,7 +61,23 @@ pub fn Factor.inverse_forms(self, vectors: [List<F64>]) -> List<F64> {
 
   var block = interleave(vectors, @rows.size)
   substitute_forward(@rows, edit block, 0, 0)
-  List.filled_by(vectors.size, lane => math.sum_of(block, entry => entry[lane] * entry[lane]))
+  squared_lengths(block, vectors.size)
+}
+
+// The x for which A x = b, and bᵀ A⁻¹ b just as `inverse_forms` gives it.
+pub data Solution { x: List<F64>, inverse_form: F64 }
+
+// Solves for each of up to 16 vectors b.
+pub fn Factor.solve_all(self, vectors: [List<F64>]) -> List<Solution> {
+  require vectors.size <= lane_count
+
+  var block = interleave(vectors, @rows.size)
+  substitute_forward(@rows, edit block, 0, 0)
+  forms = squared_lengths(block, vectors.size)
+  substitute_backward(@rows, edit block, 0)
+  List.filled_by(vectors.size, lane => {
+    Solution { x: block.map(entry => entry[lane]), inverse_form: forms[lane] }
+  })
 }
 
 // Returns the lower triangle of A⁻¹.
@@ -97,6 +113,11 @@ fn interleave(vectors: [List<F64>], size: Size) -> List<Lanes> {
   }
 
   block
+}
+
+// Returns the sum of squares in each of the first `count` lanes.
+fn squared_lengths(block: [Lanes], count: Size) -> List<F64> {
+  List.filled_by(count, lane => math.sum_of(block, entry => entry[lane] * entry[lane]))
 }
 
 // Replaces b by L⁻¹ b in each lane. The entries before `solved` are already done, and those before

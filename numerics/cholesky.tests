@@ -24,11 +24,14 @@ test "a factor agrees with elimination, on each side of a batch's size" {
 
   vectors = List.filled_by(lane_count, _ => random_location(edit rng, size))
   forms = factored.inverse_forms(vectors)
+  solutions = factored.solve_all(vectors)
   for lane, b in vectors {
     x = expected.times(b)
     for i, entry in factored.solve(b) { expect agree(entry, x[i]) }
     expect agree(forms[lane], dot(b, x))
     expect factored.inverse_forms([b]) == [forms[lane]]
+    expect solutions[lane].x.size == size and solutions[lane].inverse_form == forms[lane]
+    for i, entry in solutions[lane].x { expect agree(entry, x[i]) }
   }
 }
 

@@ -1,27 +1,20 @@
 # Notes
 
 ## Open questions about the spec
-- **Which candidate is "most worth measuring next"?** By default it's the one where the surface is
-  least certain. A caller who is after the highest or lowest value can ask for the greatest expected
-  improvement instead.
-- **Is the predicted variance that of the surface, or of a new measurement?** It's the surface's,
-  without measurement noise, so that "its value before seeing data" is the kernel's own variance.
-- **When does a rung of the ladder "work"?** When the covariance matrix can be factored, and is far
-  enough from singular that rounding can't spoil the answers. Factoring alone can succeed by luck.
-- **What is a tie?** Two candidates whose worths differ by less than one part in a billion. With
-  exact equality, rounding would decide between candidates that are mirror images.
-- **Should "honest uncertainty" cover doubt about the tuned scales?** It doesn't, since the spec asks
-  for tuning by marginal likelihood, which gives one best kernel. So a fit to very few observations
-  is too sure of itself. Covering that would take a prior on the scales, and averaging over them.
+- **With stabilizing noise, is a location that was measured exactly still worth nothing?** It isn't.
+  Stabilizing noise counts as noise, so such a location keeps the tiny variance that `predict`
+  reports, and is ranked by it. Calling it worthless would make `suggest` disagree with `scores`.
 
 ## Rules that must always hold
 1. A predicted variance is never negative, and never above its value before seeing data.
 2. Any stabilizing noise is the smallest on the fixed ladder that works, and I'm told what it was.
-3. The suggested location is one that I offered, none is worth more, and a tie goes to the first.
-4. The means and variances are those of the Gaussian process that I described. If they can't be
+3. The suggested location is one that I offered, and of those that are worth the most, it is the
+   first. README.md says what a tie is.
+4. A candidate that is worth more by a margin that the arithmetic can resolve is never passed over.
+5. The means and variances are those of the Gaussian process that I described. If they can't be
    computed, I get a failure, and never a NaN or an infinity.
-5. The parts' contributions and the baseline add up to the predicted mean.
-6. Tuning never leaves me with a less likely kernel than I gave, and never moves a scale that I fixed.
+6. The parts' contributions and the baseline add up to the predicted mean.
+7. Tuning never leaves me with a less likely kernel than I gave, and never moves a scale that I fixed.
 
 ## Other rules
 - A rung works if the matrix, scaled to a unit diagonal, has an estimated smallest eigenvalue of at
@@ -36,6 +29,7 @@
 - On exact data with the noise left unknown, the likelihood jumps where the rung changes, and a climb
   may stop there. Giving `noise: 0.0` is faster, and gets closer to the peak.
 - Improvement is measured from the best predicted mean at an observed location, or from the baseline
-  if there's none.
+  if there's none. Ties allow for the rounding of each candidate's own mean and variance, and not for
+  that of this best mean, which they all share.
 - A candidate that was already measured can be suggested again. Leave it out if that's of no use.
 - One bad location fails the whole call, and so does an empty list of candidates.

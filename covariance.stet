@@ -68,6 +68,43 @@ fn Basic.slope_covariance(self, center: [F64], axes: [Size], a: [F64], b: [F64])
   total
 }
 
+// Returns how far rounding could move the covariance of `location` with any of the others, for each
+// unit of the other's deviation.
+internal fn Kernel.rounding_error(self, location: [F64], others: [List<F64>]) -> F64 {
+  match @form {
+    :basic(basic) =>
+      (F64.epsilon() + basic.phase_error(location, others)) * @variance(location).sqrt()
+    :sum(parts) => parts.sum(part => part.rounding_error(location, others))
+    :product(factors) => {
+      var error = 0.0, deviation = 1.0
+      for factor in factors {
+        factor_deviation = factor.variance(location).sqrt()
+        error = error * factor_deviation + deviation * factor.rounding_error(location, others)
+        deviation *= factor_deviation
+      }
+
+      error
+    }
+  }
+}
+
+// A phase is rounded in proportion to the cycles that it spans. Returns how far that could move a
+// covariance, as a fraction of its peak.
+fn Basic.phase_error(self, location: [F64], others: [List<F64>]) -> F64 {
+  if @shape is not :periodic { return 0.0 }
+
+  (period, smoothness) = (@scales[1].value, @scales[2].value)
+  axes = @axes_in(location.size)
+  var cycles = 0.0
+  for other in others {
+    cycles = max(cycles, axes.sum(axis => (location[axis] - other[axis]).abs()) / period)
+  }
+
+  // The covariance changes by less than 8 / (s + s²) of its peak per cycle, for a smoothness s,
+  // and can't be off by more than the whole peak.
+  min(8.0 * F64.epsilon() * cycles / (smoothness + square(smoothness)), 1.0)
+}
+
 // Takes the weighted sum of `covariances`, and returns its derivative by the log of each scale.
 internal fn Kernel.gradient(
   self,

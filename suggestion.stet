@@ -15,10 +15,17 @@ pub data Suggestion { index: Size, location: List<F64>, prediction: Prediction }
 // improvements are often too small for a float, and would then all tie at zero.
 pub type Score = F64 where not it.is_nan()
 
-// Scores this close are tied, since rounding alone separates those of mirror-image locations.
+const worthless: Score = -F64.infinity()
+
+// The least and the most that a score could be, were it worked out without rounding.
+type ScoreRange { least: Score, most: Score }
+  claim @least <= @most
+
+// Worths within one part in a billion are tied, even where the arithmetic can tell them apart.
 const tie_margin = 1e-9
 
-// Returns the candidate that's most worth measuring next. A tie goes to the first.
+// Returns the candidate that's most worth measuring next. A tie goes to the first, and a difference
+// that rounding could account for is a tie.
 pub fn Surface.suggest(self, candidates: [List<F64>], goal: Goal = :explore) -> Suggestion
     fails Problem {
   claim if candidates.is_empty() { fails }
@@ -26,36 +33,81 @@ pub fn Surface.suggest(self, candidates: [List<F64>], goal: Goal = :explore) -> 
     result.index < candidates.size and identical(result.location, candidates[result.index])
   }
 
-  claim if succeeds { is_first_best(@scores(candidates, goal), result.index) }
+  claim if succeeds { is_first_best(@score_ranges(candidates, goal), result.index) }
 
-  index = first_best(@scores(candidates, goal)) else fail :no_candidates
+  index = first_best(@score_ranges(candidates, goal)) else fail :no_candidates
   Suggestion { index, location: candidates[index], prediction: @predict(candidates[index]) }
 }
 
-// Returns the scores that `suggest` goes by. Use them to weigh a candidate against its cost, or to
-// stop once nothing is worth measuring.
+// Returns each candidate's score, rounding and all, so those that `suggest` finds tied may differ.
+// Use them to weigh a candidate against its cost, or to stop once nothing is worth measuring.
 pub fn Surface.scores(self, candidates: [List<F64>], goal: Goal) -> List<Score> fails Problem {
   claim if succeeds { result.size == candidates.size }
 
   predictions = @predict_all(candidates)
-  match goal {
-    :explore => predictions.map(prediction => Score(prediction.variance.ln()))
-    :maximize => @improvement_scores(predictions, 1.0)
-    :minimize => @improvement_scores(predictions, -1.0)
-  }
+  best = @best_mean(goal, @baseline())
+  predictions.map(prediction => goal.score(goal.gain(prediction.mean, best), prediction.variance))
 }
 
-// `direction` is 1 if higher is better, and -1 if lower is.
-fn Surface.improvement_scores(self, predictions: [Prediction], direction: F64) -> List<Score> {
+fn Surface.score_ranges(self, candidates: [List<F64>], goal: Goal) -> List<ScoreRange>
+    fails Problem {
+  claim if succeeds { result.size == candidates.size }
+
+  estimates = @predict_rounded(candidates)
+
+  // Every candidate is measured from this same number, so its rounding can't split a tie.
+  best = @best_mean(goal, 0.0)
+  List.filled_by(candidates.size, i => {
+    // Without this, a doubt about its worth would tie it with candidates that have a tiny real one.
+    if @is_known_exactly(candidates[i]) { return ScoreRange.between(worthless, worthless) }
+
+    Rounded { prediction, mean_error, variance_error } = estimates[i]
+    gain = goal.gain(prediction.mean, best)
+    ScoreRange.between(
+      goal.score(gain - mean_error, max(prediction.variance - variance_error, 0.0)),
+      goal.score(gain + mean_error, prediction.variance + variance_error),
+    )
+  })
+}
+
+// Two ends that are very close can come out in either order.
+fn ScoreRange.between(a: Score, b: Score) -> ScoreRange {
+  if a <= b { ScoreRange { least: a, most: b } } else { ScoreRange { least: b, most: a } }
+}
+
+// Whether the location was observed with no noise of any kind, which leaves it worth nothing.
+fn Surface.is_known_exactly(self, location: [F64]) -> Bool {
+  if @jitter() > 0.0 { return false }
+  for i, observed in @sample.locations {
+    if @sample.noise_variance(i, @noise) == 0.0 and observed == location { return true }
+  }
+
+  false
+}
+
+// Returns the mean that improvement is measured from, as it would be with this baseline.
+fn Surface.best_mean(self, goal: Goal, baseline: F64) -> F64 fails Problem {
+  if goal == :explore { return baseline }
+
   // Means are compared, and not the observed values, since the best of those may just be noise.
   means = @sample.locations.map(location => {
-    direction * @mean_from(@baseline(), @kernel.covariances(location, @sample.locations))
+    @mean_from(baseline, @kernel.covariances(location, @sample.locations))
   })
 
-  best = means.max() else { direction * @baseline() }
-  predictions.map(prediction => {
-    Score(ln_expected_improvement(direction * prediction.mean - best, prediction.deviation()))
-  })
+  (if goal == :maximize { means.max() } else { means.min() }) else baseline
+}
+
+// Returns how much better a mean is than the best so far.
+fn Goal.gain(self, mean: F64, best: F64) -> F64 {
+  if self == :minimize { best - mean } else { mean - best }
+}
+
+// A score never falls as the gain or the variance grows.
+fn Goal.score(self, gain: F64, variance: F64) -> Score {
+  match self {
+    :explore => Score(variance.ln())
+    :maximize | :minimize => Score(ln_expected_improvement(gain, variance.sqrt()))
+  }
 }
 
 // Returns the log of the expected value of max(X, 0), for a normal X with this mean and deviation.
@@ -75,21 +127,21 @@ fn ln_expected_improvement(mean: F64, deviation: F64) -> F64 {
   deviation.ln() + ln_density + (t * series).ln()
 }
 
-fn first_best(scores: [Score]) -> Size? {
-  claim (result is none) == scores.is_empty()
-  claim if result is some(chosen) { is_first_best(scores, chosen) }
+fn first_best(ranges: [ScoreRange]) -> Size? {
+  claim (result is none) == ranges.is_empty()
+  claim if result is some(chosen) { is_first_best(ranges, chosen) }
 
-  top = try scores.max()
-  scores.find_where(score => score >= top - tie_margin)
+  top = try ranges.map(range => range.least).max()
+  ranges.find_where(range => range.most >= top - tie_margin)
 }
 
-// Nothing beats the chosen score by more than the margin, but something does beat each earlier one.
-// So an earlier score is never as high as the chosen one.
-spec fn is_first_best(scores: [Score], chosen: Int) -> Bool {
-  0 <= chosen < scores.size
-    and (every score in scores { scores[chosen] >= score - 1e-9 })
+// Nothing surely beats the chosen one by more than the margin, but something does beat each earlier
+// one. So if an earlier one's range holds the highest true score, it isn't passed over.
+spec fn is_first_best(ranges: [ScoreRange], chosen: Int) -> Bool {
+  0 <= chosen < ranges.size
+    and (every range in ranges { ranges[chosen].most >= range.least - 1e-9 })
     and (every i in 0..chosen {
-      any score in scores { scores[i] < score - 1e-9 }
+      any range in ranges { ranges[i].most < range.least - 1e-9 }
     })
-    and every i in 0..chosen { scores[i] < scores[chosen] }
+    and every i in 0..chosen { ranges[i].most < ranges[chosen].most }
 }

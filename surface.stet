@@ -1,6 +1,6 @@
 // A Gaussian process that has been conditioned on observations.
 
-part suggestion
+part rounding, suggestion
 
 import math { tau }
 import ./kernel { Kernel }

@@ -28,6 +28,17 @@ test "mirror images in a tuned bowl are tied" {
   for x in [4.5, 5.5, -2.0, 12.0] { expect pick(surface, [x, 10.0 - x], goal) == x }
 }
 
+test "mirror images are tied after tuning on any number of values of a symmetric curve" {
+  count = each(4..=21)
+  end = F64(count - 1)
+  offsets = List.filled_by(count, x => F64(x) - end / 2.0)
+  for values in [offsets.map(x => x * x), offsets.map(x => x.abs()), offsets.map(x => x.cos())] {
+    observations = on_a_line(List.filled_by(count, x => (F64(x), values[x])))
+    surface = fit(observations, Kernel.smooth(), noise: 0.0)
+    for x in [-2.0, 0.5, 1.0, 1.25] { expect_tied(surface, [x], [end - x]) }
+  }
+}
+
 test "mirror images in a noisy bowl are tied" {
   expect pick(fit(bowl(), Kernel.smooth(1.0), noise: 0.01), [9.5, 0.5], each(Goal.all)) == 9.5
 }
@@ -58,6 +69,61 @@ test "small real differences aren't ties" {
 
   single = condition(on_a_line([(0.0, 0.0)]), Kernel.smooth(1.0), noise: 0.0)
   expect pick(single, [1.0, 1.000001], each(Goal.all)) == 1.000001
+}
+
+test "worths within one part in a billion are tied, and no others that are easy to tell apart" {
+  // Near 1, this kernel's variance grows by the same fraction as the position does.
+  prior = condition([], Kernel.linear(), noise: 0.0)
+  expect pick(prior, [1.0, 1.0 + 9e-10], each(Goal.all)) == 1.0
+  expect pick(prior, [1.0, 1.0 + 11e-10], :explore) > 1.0
+
+  // A chain of ties doesn't reach the best.
+  expect pick(prior, [1.0, 1.0 + 7e-10, 1.0 + 14e-10], :explore) == 1.0 + 7e-10
+}
+
+test "the tiniest real worth beats the best location that was measured exactly" {
+  surface = condition(bowl(), Kernel.smooth(3.0), noise: 0.0)
+  expect surface.scores([[4.5]], :minimize)[0] < -1e9
+  expect pick(surface, [5.0, 3.0, 4.5, 5.5], :minimize) == 4.5
+  expect pick(surface, [0.0, 10.0, 4.5, 5.5], :maximize) == 4.5
+}
+
+test "a location that was measured with any kind of noise is worth measuring again" {
+  (near, far) =
+    (Observation { location: [0.0], value: 1.0 }, Observation { location: [9.0], value: 1.0 })
+  kernel = Kernel.smooth()
+  for surface in [
+    condition([near, near, far], kernel, noise: 0.1),
+    condition([near, Observation { ..far, error: 0.1 }], kernel, noise: 0.0),
+    condition([near, near, far], kernel, noise: 0.0),  // The repeat needs stabilizing noise.
+  ] {
+    expect pick(surface, [0.0, 9.0], :explore) == 9.0
+  }
+}
+
+test "a real difference still wins on a surface that barely does without stabilizing noise" {
+  // The variances are 5.7e-12 and 7.1e-12, and rounding moves each by about 1e-14.
+  observations = on_a_line(List.filled_by(5, x => (F64(x), 0.0)))
+  surface = condition(observations, Kernel.smooth(20.63), noise: 0.0)
+  expect surface.jitter() == 0.0 and pick(surface, [-0.918, -0.964], :explore) == -0.964
+}
+
+test "what's tied doesn't depend on the units" {
+  (across, up) = (each(1e-100, 0.3048, 1e100), each(1e-100, 1.8, 1e100))
+  observations = on_a_line(bowl().map(at => (across * at.location[0], up * at.value)))
+  surface = condition(observations, Kernel.smooth(3.0 * across, up), noise: 0.0)
+  expect_tied(surface, [0.5 * across], [9.5 * across])
+  expect surface.suggest([[0.5 * across], [9.501 * across]]).index == 1
+  expect surface.suggest([[3.0 * across], [4.5 * across]]).index == 1
+}
+
+test "neither a huge baseline nor a faint, fast pattern hides a real difference" {
+  goal = each(Goal.all)
+  high = condition(on_a_line([(0.0, 1e15)]), Kernel.smooth(), noise: 0.0)
+  expect pick(high, [1.0, 1.000001], goal) == 1.000001
+
+  kernel = Kernel.smooth().plus(Kernel.periodic(1e-9, amplitude: 1e-9))
+  expect pick(condition(on_a_line([(0.0, 0.0)]), kernel, 0.0), [1.0, 1.000001], goal) == 1.000001
 }
 
 // Draws from 10 to the power of `low` up to 10 to the power of `high`, evenly on a log scale.
@@ -155,5 +221,23 @@ test "on noisy data, no candidate is worth noticeably more than the suggestion" 
     scores = surface.scores(candidates, goal)
     chosen = scores[surface.suggest(candidates, goal).index]
     expect scores.all(score => score <= chosen + 1e-8 * max(1.0, chosen.abs()))
+  }
+}
+
+test "on crowded, exact data, a clearly greater variance wins" (seed: u32) {
+  var rng = random.new(seed)
+  count = 4 + rng.below(18)
+  observations = on_a_line(List.filled_by(count, x => (F64(x), rng.normal())))
+  surface = condition(observations, Kernel.smooth(magnitude(edit rng, 0.0, 2.0)), noise: 0.0)
+  candidates: List<List<F64>> = List.filled_by(12, _ => [F64(count + 1) * rng.float() - 1.0])
+  for a in candidates {
+    for b in candidates {
+      // Beyond the ends, the observations' weights grow quickly, and rounding grows with them.
+      is_between = [a[0], b[0]].all(x => 0.0 <= x <= F64(count - 1))
+      margin = if is_between { 1e-13 } else { 2e-12 }
+      if surface.predict(b).variance > 1.1 * surface.predict(a).variance + margin {
+        expect surface.suggest([a, b]).index == 1
+      }
+    }
   }
 }

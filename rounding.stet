@@ -1,0 +1,66 @@
+// Works out how far rounding could have moved a prediction.
+//
+// Suppose that each covariance with an observation is off by a few float epsilons of the two
+// locations' deviations multiplied together, which stands for the rounding in the solve as well.
+// To first order, that moves a prediction by each error times the weights that it's multiplied by.
+// Those weights are huge where observations are crowded, so no fixed tolerance could do this job.
+
+part of surface
+
+// A prediction whose mean is measured from the baseline, so that adding a large one loses nothing.
+// In exact arithmetic, its mean and its variance would differ by no more than these errors.
+type Rounded { prediction: Prediction, mean_error: F64, variance_error: F64 }
+
+fn Surface.predict_rounded(self, locations: [List<F64>]) -> List<Rounded> fails Problem {
+  claim if succeeds { result.size == locations.size }
+
+  @check_locations(locations)
+  observed = List.filled_by(@sample.locations.size, i => {
+    @magnitude(@sample.locations[i], @sample.noise_variance(i, @noise))
+  })
+
+  residual_size = weighted(observed, @weights).deviation
+  var all = List<Rounded>()
+  while all.size < locations.size {
+    batch = locations[all.size..].first_items(lane_count)
+    covariances = batch.map(location => @kernel.covariances(location, @sample.locations))
+    solutions = @stabilized.factor.solve_all(covariances)
+    for i, location in batch {
+      mean = @mean_from(0.0, covariances[i])
+      prediction = Prediction.new(mean, @kernel.variance(location), solutions[i].inverse_form)
+
+      (own, others) = (@magnitude(location, 0.0), weighted(observed, solutions[i].x))
+      error = own.error + others.error
+      mean_error = error * residual_size
+      variance_error = error * (own.deviation + others.deviation)
+      if not (mean_error.is_finite() and variance_error.is_finite()) { fail :out_of_range }
+      all.push(Rounded { prediction, mean_error, variance_error })
+    }
+  }
+
+  all
+}
+
+// A location's deviation before seeing any data. Its covariance with an observation may be off by
+// `error` times that observation's deviation.
+type Magnitude { deviation: F64, error: F64 }
+
+fn Surface.magnitude(self, location: [F64], noise_variance: F64) -> Magnitude {
+  deviation = (@kernel.variance(location) + noise_variance).sqrt()
+
+  // The solve's errors grow as the root of the length of its sums. These constants were measured:
+  // much smaller ones split exact ties, and much larger ones hide real differences.
+  solving = (1.0 + F64(@sample.locations.size).sqrt() / 2.0) * F64.epsilon() * deviation
+  Magnitude { deviation, error: solving + @kernel.rounding_error(location, @sample.locations) }
+}
+
+// Returns the magnitude of a weighted sum, if nothing in it cancels.
+fn weighted(magnitudes: [Magnitude], weights: [F64]) -> Magnitude {
+  var total = Magnitude { deviation: 0.0, error: 0.0 }
+  for i, magnitude in magnitudes {
+    total.deviation += weights[i].abs() * magnitude.deviation
+    total.error += weights[i].abs() * magnitude.error
+  }
+
+  total
+}

@@ -1,6 +1,8 @@
 import math { tau }
 import random
-import ./textbook { agree, on_a_line, random_formula, random_location, random_process }
+import ./textbook {
+  Process, agree, crowded_process, on_a_line, random_formula, random_location, random_process,
+}
 
 test "one observation gives the answer that's worked out by hand" {
   fitted = condition(on_a_line([(0.0, 10.0)]), Kernel.smooth(1.0, 2.0), noise: 1.0, baseline: 0.0)
@@ -211,4 +213,46 @@ test "a line whose center is far away needs jitter that matters, and the report 
   uncentered = condition(observations, Kernel.linear(), noise: 0.1)
   expect uncentered.jitter() == 1e-12 and agree(uncentered.jitter_deviation(), 1800.0, 1e-6)
   expect condition(observations, Kernel.linear(center: [1.8e9]), 0.1).jitter_deviation() == 0.0
+}
+
+test "the jitter's deviation is the most that any observation got, with its noise and error" {
+  // The repeat needs jitter. Each variance is 1 + x², plus the squares of the noise and the error.
+  repeated = Observation { location: [0.0], value: 1.0 }
+  (largest, variance) = each(
+    (Observation { location: [7.0], value: 2.0 }, 50.0),
+    (Observation { location: [2.0], value: 2.0, error: 10.0 }, 105.0),
+  )
+
+  var observations: List<Observation> = [repeated, repeated]
+  observations.insert(each(0..=2), largest)
+  fitted = condition(observations, Kernel.linear(), noise: 0.0)
+  expect fitted.jitter() == 1e-12 and agree(fitted.jitter_deviation().powi(2) / 1e-12, variance)
+}
+
+test "the jitter's deviation counts the shared noise too" {
+  // Noise that's much of the variance leaves no need for jitter, unless the kernel is broken, as
+  // this one is by rounding: floats put 1e17 a whole number of cycles from both 0 and 0.5.
+  observations = on_a_line([(0.0, 1.0), (0.5, 2.0), (1e17, 3.0)])
+  fitted = condition(observations, Kernel.periodic(1.0), noise: 0.59)
+  expect fitted.jitter() == 1e-4
+  expect agree(fitted.jitter_deviation().powi(2) / 1e-4, 1.0 + 0.59 * 0.59)
+}
+
+// Whether the smallest eigenvalue is above `floor`, with this jitter and a unit diagonal. Taking
+// that much off the diagonal then leaves every pivot positive.
+fn Process.has_eigenvalues_above(self, floor: F64, jitter: F64) -> Bool {
+  @inverse(jitter - floor).ln_determinant.is_finite()
+}
+
+test "the jitter is the least that lifts the true smallest eigenvalue far enough" {
+  var rng = random.new(each(0..200))
+  process = crowded_process(edit rng)
+  jitter = condition(process.observations, process.formula.kernel(), process.noise).jitter()
+  needed = 1000.0 * F64(process.observations.size) * F64.epsilon()
+  for rung in jitter_ladder.filter(rung => rung < jitter) {
+    expect not process.has_eigenvalues_above(1.01 * needed, rung)
+  }
+
+  // The package only estimates that eigenvalue, and the estimate can be too high.
+  expect process.has_eigenvalues_above(needed / 2.0, jitter)
 }

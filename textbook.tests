@@ -132,6 +132,26 @@ pub fn random_process(edit rng: Rng) -> Process {
   Process { formula, observations, noise: 0.2 + rng.float(), dimensions }
 }
 
+// Draws jagged values at crowded places with little or no noise, so that the equations are nearly
+// singular, and most need stabilizing noise. The kernel has at least two parts.
+pub fn crowded_process(edit rng: Rng) -> Process {
+  dimensions = 1 + rng.below(2)
+  width = (10.0).pow(-2.0 * rng.float())
+  observations = List.filled_by(2 + rng.below(19), _ => Observation {
+    location: random_location(edit rng, dimensions).map(x => width * x),
+    value: 10.0 + rng.normal(),
+    error: if rng.chance(0.1) { rng.float() } else { 0.0 },
+  })
+
+  formula = Formula.plus(
+    random_formula(edit rng, dimensions, depth: 1),
+    random_formula(edit rng, dimensions, depth: 1),
+  )
+
+  noise = if rng.chance(0.7) { 0.0 } else { (10.0).pow(-4.0 - 4.0 * rng.float()) }
+  Process { formula, observations, noise, dimensions }
+}
+
 pub fn Process.average(self) -> F64 {
   @observations.sum(observation => observation.value) / F64(@observations.size)
 }

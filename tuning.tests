@@ -119,3 +119,27 @@ test "a period is found from a rough guess, though the peaks between are many" {
   period = fit(observations, kernel, search: Search { restarts: 1 }).kernel.scales()[1]
   expect period.value.is_near(7.0, 0.03)
 }
+
+test "a given baseline is kept, whether or not the noise is tuned" {
+  noise: F64? = each(none, some(0.1))
+  observations = noisy_wave(12, 0.1)
+  fitted = fit(observations, Kernel.smooth(), noise, 3.0, Search { restarts: 1 })
+  expect fitted.baseline() == 3.0 and fitted.predict([1e9]).mean == 3.0
+
+  again = condition(observations, fitted.kernel, fitted.noise, baseline: 3.0)
+  expect again.log_likelihood == fitted.log_likelihood
+}
+
+test "the seed decides the random restarts, and nothing else" {
+  // With no steps to climb, the result is one of the starts, and here a random one is the best.
+  observations = noisy_wave(25, 0.02)
+  for restarts in [0, 1, 6] {
+    kernels = [0, 0, 1, 2].map(seed => {
+      search = Search { restarts: Size(restarts), max_steps: 0, seed: u64(seed) }
+      fit(observations, Kernel.smooth(1e-9), search: search).kernel
+    })
+
+    expect kernels[0] == kernels[1]
+    for (a, b) in [(1, 2), (1, 3), (2, 3)] { expect (kernels[a] == kernels[b]) == (restarts < 2) }
+  }
+}

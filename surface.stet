@@ -25,6 +25,7 @@ pub type Surface {
   weights: List<F64>,
 }
   claim ladder.is_least_that_works(covariance_matrix(@sample, @kernel, @noise), @stabilized)
+  claim @log_likelihood.is_finite()
 
 // What's known about the surface at one location. The variance leaves out measurement noise, and
 // `prior_variance` is what it was before seeing any data.

@@ -35,12 +35,21 @@ pub fn fit(
   search: Search = Search {},
 ) -> Surface fails Problem {
   claim if succeeds and noise is some(known) {
-    not (result.log_likelihood < condition(observations, kernel, known, baseline).log_likelihood)
+    result.log_likelihood >= condition(observations, kernel, known, baseline).log_likelihood
+  }
+
+  // Whether or not the noise was tuned, the given kernel is no more likely with the same noise.
+  claim if succeeds and condition(observations, kernel, result.noise, baseline) returns untuned {
+    result.log_likelihood >= untuned.log_likelihood
   }
 
   sample = Sample.new(observations, baseline)
   start = Surface.new(sample, kernel, noise else { 0.1 * sample.spread() })
-  tuning.tune(start, noise is not none, search)
+  tuned = tuning.tune(start, noise is not none, search)
+
+  // A search that's cut short can end at a noise that suits the given kernel better than its own.
+  untuned = Surface.new(sample, kernel, tuned.noise) catch _ { return tuned }
+  if untuned.log_likelihood > tuned.log_likelihood { untuned } else { tuned }
 }
 
 // Conditions on the observations, and uses the kernel just as it's given. `noise` is the standard

@@ -3,7 +3,7 @@ import random
 import ./kernel { Kernel, Scale, ScaleKind }
 import ./observations { Observation }
 import ./surfaces { condition, fit }
-import ./textbook { agree, on_a_line, random_process }
+import ./textbook { agree, crowded_process, on_a_line, random_process }
 
 // Noisy samples of a wave with a period of 2 pi, at scattered places between 0 and 10.
 fn noisy_wave(count: Size, noise: F64) -> List<Observation> {
@@ -142,4 +142,26 @@ test "the seed decides the random restarts, and nothing else" {
     expect kernels[0] == kernels[1]
     for (a, b) in [(1, 2), (1, 3), (2, 3)] { expect (kernels[a] == kernels[b]) == (restarts < 2) }
   }
+}
+
+test "a short search doesn't end on a kernel that's less likely than mine, at the noise it found" {
+  // One step takes these to a noise at which the given kernel is more likely by 2.2.
+  (observations, kernel) = (noisy_wave(10, 0.1), Kernel.smooth(2.0))
+  fitted = fit(observations, kernel, search: Search { restarts: 0, max_steps: 1 })
+  expect fitted.log_likelihood >= condition(observations, kernel, fitted.noise).log_likelihood
+}
+
+test "tuning the noise too only gains likelihood, and leaves what's fixed alone" (
+  seed: u32,
+  kind: ScaleKind,
+) {
+  var rng = random.new(seed)
+  process = if rng.chance(0.5) { random_process(edit rng) } else { crowded_process(edit rng) }
+  observations = process.observations.first_items(8)
+  kernel = process.formula.kernel().fixing(kind)
+  search = Search { restarts: rng.below(3), max_steps: rng.below(4), seed }
+  fitted = fit(observations, kernel, search: search)
+  expect fitted.log_likelihood >= condition(observations, kernel, fitted.noise).log_likelihood
+  expect fitted.kernel.scales().filter(scale => scale.is_fixed)
+    == kernel.scales().filter(scale => scale.is_fixed)
 }

@@ -111,15 +111,43 @@ pub fn Kernel.scales(self) -> List<Scale> { @basics().flat_map(basic => basic.sc
 // Returns this kernel with new values for its scales, which are in the order that `scales` gives.
 // A fixed scale keeps the value that it has.
 internal fn Kernel.with_values(take self, values: [F64]) -> Kernel {
+  claim identical(result.fixed_part(), (old self).fixed_part())
+
   var next = 0
-  @edit_basics((edit basic) => {
-    for edit scale in basic.scales {
+  @set_values(values, edit next)
+  self
+}
+
+// allow(deep-input): it's as deep as the caller's own nesting of sums and products.
+fn Kernel.set_values(edit self, values: [F64], edit next: Int) {
+  claim terminates
+  claim identical(@fixed_part(), (old self).fixed_part())
+
+  match edit @form {
+    :basic(basic) => for edit scale in basic.scales {
       if not scale.is_fixed { scale.value = values[next] }
       next += 1
     }
-  })
+    :sum(kernels) | :product(kernels) => for edit kernel in kernels {
+      kernel.set_values(values, edit next)
+    }
+  }
+}
 
-  self
+// All that tuning has to leave alone, which is the kernel with each free scale's value blanked out.
+internal spec fn Kernel.fixed_part(self) -> Kernel {
+  Kernel {
+    form: match @form {
+      :basic(basic) =>
+        :basic(Basic { ..basic, scales: basic.scales.map(scale => scale.fixed_part()) })
+      :sum(parts) => :sum(parts.map(part => part.fixed_part()))
+      :product(factors) => :product(factors.map(factor => factor.fixed_part()))
+    },
+  }
+}
+
+spec fn Scale.fixed_part(self) -> Scale {
+  if @is_fixed { self } else { Scale { ..self, value: 0.0 } }
 }
 
 internal fn Kernel.check_scales(self) fails Problem {

@@ -47,7 +47,9 @@ pub data Contribution { part: Kernel, predictions: List<Prediction> }
 
 internal fn Surface.new(sample: Sample, kernel: Kernel, noise: F64) -> Surface fails Problem {
   claim if succeeds {
-    identical(result.kernel, kernel) and identical(result.noise, noise)
+    identical(result.kernel, kernel)
+      and identical(result.noise, noise)
+      and identical(result.sample, sample)
   }
 
   if not is_nonnegative(noise) { fail :bad_noise }

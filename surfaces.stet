@@ -34,6 +34,19 @@ pub fn fit(
   baseline: F64? = none,
   search: Search = Search {},
 ) -> Surface fails Problem {
+  // Only the free scales change, and the noise if it isn't given.
+  claim if succeeds { identical(result.kernel.fixed_part(), kernel.fixed_part()) }
+  claim if succeeds {
+    identical(result.sample(), Sample.new(observations, baseline))
+  }
+
+  claim if succeeds and baseline is some(given) { identical(result.baseline(), given) }
+  claim if succeeds and noise is some(known) { identical(result.noise, known) }
+
+  claim if noise is some(known) and condition(observations, kernel, known, baseline) succeeds {
+    succeeds
+  }
+
   claim if succeeds and noise is some(known) {
     result.log_likelihood >= condition(observations, kernel, known, baseline).log_likelihood
   }
@@ -61,5 +74,11 @@ pub fn condition(
   noise: F64,
   baseline: F64? = none,
 ) -> Surface fails Problem {
+  claim if succeeds {
+    identical(result.kernel, kernel) and identical(result.noise, noise)
+  }
+
+  claim if succeeds and baseline is some(given) { identical(result.baseline(), given) }
+
   Surface.new(Sample.new(observations, baseline), kernel, noise)
 }

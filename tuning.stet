@@ -38,6 +38,18 @@ Trial is Position {
     for i, edit value in values { value *= step[i].exp() }
     @with_values(values)
   }
+
+  spec fn shares_function_with(self, other: Trial) -> Bool {
+    @is_noise_known == other.is_noise_known
+      and is_tuning_of(@surface, other.surface, @is_noise_known)
+  }
+}
+
+// The two have the same observations and baseline, and only differ in what's free to be tuned.
+internal spec fn is_tuning_of(tuned: Surface, start: Surface, is_noise_known: Bool) -> Bool {
+  identical(tuned.sample(), start.sample())
+    and identical(tuned.kernel.fixed_part(), start.kernel.fixed_part())
+    and if is_noise_known { identical(tuned.noise, start.noise) }
 }
 
 // Returns the scales' values, and then the noise.
@@ -48,6 +60,8 @@ fn Trial.values(self) -> List<F64> {
 // Anything that's fixed keeps its value. Returns none if floats can't cope with the new values,
 // which only means that the search has to look elsewhere.
 fn Trial.with_values(self, values: [F64]) -> Trial? {
+  claim if result is some(trial) { trial.shares_function_with(self) }
+
   kernel = @surface.kernel.with_values(values[..values.size - 1])
   noise = if @is_noise_known { @surface.noise } else { values[values.size - 1] }
   surface = Surface.new(@surface.sample(), kernel, noise) catch problem {
@@ -61,6 +75,7 @@ fn Trial.with_values(self, values: [F64]) -> Trial? {
 // Returns the most likely surface that the search finds. Unless the noise is known, it's tuned too.
 internal fn tune(start: Surface, is_noise_known: Bool, search: Search) -> Surface {
   claim not (result.log_likelihood < start.log_likelihood)
+  claim is_tuning_of(result, start, is_noise_known)
 
   // If every value is at the baseline, the likelihood grows without limit as the amplitudes shrink,
   // and the result would claim to be certain everywhere.
@@ -75,6 +90,7 @@ internal fn tune(start: Surface, is_noise_known: Bool, search: Search) -> Surfac
   var rng = random.new(search.seed)
   for restart in 0..search.restarts {
     invariant not (best.height() < start.log_likelihood)
+    invariant best.shares_function_with(given)
 
     trial = if restart == 0 {
       given.with_values(guesses.map(guess => guess.at(0.5)))
@@ -129,6 +145,8 @@ fn choose_alternatives(given: Trial, take guesses: List<Guess>) -> List<Guess> {
 }
 
 fn draw_start(given: Trial, guesses: [Guess], edit rng: Rng) -> Trial? {
+  claim if result is some(trial) { trial.shares_function_with(given) }
+
   var best: Trial? = none
   for _ in 0..draws_per_restart {
     drawn = given.with_values(guesses.map(guess => guess.at(rng.float())))
@@ -140,6 +158,7 @@ fn draw_start(given: Trial, guesses: [Guess], edit rng: Rng) -> Trial? {
 
 fn more_likely(take leader: Trial, take challenger: Trial?) -> Trial {
   claim not (result.height() < (old leader).height())
+  claim identical(result, old leader) or identical(some(result), old challenger)
 
   rival = challenger else return leader
   if rival.height() > leader.height() + least_improvement { rival } else { leader }

@@ -16,10 +16,14 @@ pub trait Position {
 
   // Returns none if the function has no value there.
   moved_by(self, step: [F64]) -> Self?
+
+  // Whether two points are on the same function, which a climb never leaves.
+  spec shares_function_with(self, _other: Self) -> Bool { true }
 }
 
 pub fn climb<P: Position + Owned>(take start: P, max_steps: Size) -> P {
   claim not (result.height() < (old start).height())
+  claim result.shares_function_with(old start)
 
   var position = start, gradient = position.gradient()
 
@@ -45,6 +49,7 @@ pub fn climb<P: Position + Owned>(take start: P, max_steps: Size) -> P {
 // first position that's higher by a fair share of what the slope promised, and how far along it is.
 fn step_uphill<P: Position + Owned>(from: P, direction: [F64], slope: F64) -> (P, F64)? {
   claim if result is some((next, _)) { next.height() > from.height() }
+  claim if result is some((next, _)) { next.shares_function_with(from) }
 
   if not slope.is_finite() { return none }
   reach = try direction.map(x => x.abs()).max()

@@ -1,5 +1,6 @@
 import math { tau }
 import random
+import ./precise { Posterior, Truth }
 import ./textbook {
   Process, agree, crowded_process, on_a_line, random_formula, random_location, random_process,
 }
@@ -206,6 +207,33 @@ test "at the edge of what's solvable, answers keep three digits of 60-digit arit
     prediction = fitted.predict([x])
     expect agree(prediction.mean, mean, 1e-3) and agree(prediction.variance / variance, 1.0, 1e-3)
   }
+}
+
+test "on crowded data, the surface and its parts are as true as rounding allows" (seed: u32) {
+  var rng = random.new(seed)
+  process = crowded_process(edit rng)
+  fitted = condition(process.observations, process.formula.kernel(), process.noise)
+  truth = Truth.new(process, fitted.baseline(), fitted.jitter())
+  for location in [
+    process.observations[0].location.map(x => 0.99 * x),
+    random_location(edit rng, process.dimensions),
+  ] {
+    expect_true(fitted.predict(location), fitted.baseline(), truth.at(process.formula, location))
+    contributions = fitted.contributions([location])
+    for i, part in process.formula.parts() {
+      expect_true(contributions[i].predictions[0], 0.0, truth.at(part, location))
+    }
+  }
+}
+
+// Allows for each covariance to be off by eight epsilons, and the baseline by one.
+fn expect_true(prediction: Prediction, baseline: F64, truth: Posterior) {
+  mean_error = F64.epsilon() * (8.0 * truth.mean_sensitivity + baseline.abs())
+  expect prediction.mean.is_near(baseline + truth.mean, mean_error)
+  expect prediction.variance.is_near(
+    truth.variance,
+    8.0 * F64.epsilon() * truth.variance_sensitivity,
+  )
 }
 
 test "a line whose center is far away needs jitter that matters, and the report shows it" {

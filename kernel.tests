@@ -65,3 +65,22 @@ test "a periodic kernel still repeats exactly after a trillion cycles" {
   kernel = Kernel.periodic(2.0, smoothness: 0.01)
   expect kernel.covariances([0.0], [[2e12], [2e30]]) == [1.0, 1.0]
 }
+
+fn epsilons_allowed(kernel: Kernel, location: [F64], others: [List<F64>]) -> F64 {
+  kernel.rounding_error(location, others) / F64.epsilon()
+}
+
+test "each piece of a kernel is allowed one epsilon of rounding" {
+  (a, b) = (Kernel.smooth(amplitude: 2.0), Kernel.linear(slope: 4.0, offset: 3.0))
+  expect agree(epsilons_allowed(a, [1.0], [[9.0]]), 2.0)
+  expect agree(epsilons_allowed(a.plus(b), [1.0], [[9.0]]), 2.0 + 5.0)
+  expect agree(epsilons_allowed(a.times(b).times(a), [1.0], [[9.0]]), 3.0 * (2.0 * 5.0 * 2.0))
+}
+
+test "a period is allowed more for each cycle to the furthest location, up to its whole peak" {
+  // With a smoothness of 3, each cycle adds 8 / (3 + 9) epsilons.
+  kernel = Kernel.periodic(2.0, smoothness: 3.0, amplitude: 5.0).along([0, 1])
+  others: List<List<F64>> = [[1.0, 0.0, 0.0], [-4.0, 8.0, 99.0], [0.0, 2.0, 0.0]]
+  expect agree(epsilons_allowed(kernel, [0.0, 0.0, 0.0], others), 5.0 * (1.0 + 6.0 * 8.0 / 12.0))
+  expect agree(kernel.rounding_error([1e30, 0.0, 0.0], others), 5.0)
+}

@@ -57,11 +57,11 @@ pub fn Factor.solve(self, b: [F64]) -> List<F64> {
 // Returns bᵀ A⁻¹ b for each of up to 16 vectors b. It's found as a sum of squares, so rounding
 // can't make it negative.
 pub fn Factor.inverse_forms(self, vectors: [List<F64>]) -> List<F64> {
-  require vectors.size <= lane_count
+  require vectors.size <= lane_count, vectors.all(b => b.size == @rows.size)
+  claim result.size == vectors.size
+    and every lane, b in vectors { identical(result[lane], @inverse_form(b)) }
 
-  var block = interleave(vectors, @rows.size)
-  substitute_forward(@rows, edit block, 0, 0)
-  squared_lengths(block, vectors.size)
+  squared_lengths(@forward_block(vectors), vectors.size)
 }
 
 // The x for which A x = b, and bᵀ A⁻¹ b just as `inverse_forms` gives it.
@@ -69,14 +69,15 @@ pub data Solution { x: List<F64>, inverse_form: F64 }
 
 // Solves for each of up to 16 vectors b.
 pub fn Factor.solve_all(self, vectors: [List<F64>]) -> List<Solution> {
-  require vectors.size <= lane_count
+  require vectors.size <= lane_count, vectors.all(b => b.size == @rows.size)
+  claim result.size == vectors.size
+    and every lane, b in vectors { identical(result[lane].inverse_form, @inverse_form(b)) }
 
-  var block = interleave(vectors, @rows.size)
-  substitute_forward(@rows, edit block, 0, 0)
+  var block = @forward_block(vectors)
   forms = squared_lengths(block, vectors.size)
   substitute_backward(@rows, edit block, 0)
   List.filled_by(vectors.size, lane => {
-    Solution { x: block.map(entry => entry[lane]), inverse_form: forms[lane] }
+    Solution { x: lane_of(block, lane), inverse_form: forms[lane] }
   })
 }
 
@@ -105,8 +106,25 @@ pub fn Factor.ln_determinant(self) -> F64 {
   total
 }
 
+// Returns L⁻¹ b for each vector b, in its own lane.
+fn Factor.forward_block(self, vectors: [List<F64>]) -> List<Lanes> {
+  require vectors.size <= lane_count, vectors.all(b => b.size == @rows.size)
+  claim every lane, b in vectors { identical(lane_of(result, lane), plain_forward(@rows, b)) }
+
+  var block = interleave(vectors, @rows.size)
+  spec start = block
+  substitute_forward(@rows, edit block, 0, 0)
+  prove every lane, b in vectors { identical(start.map(entry => entry[lane]), b) }
+  block
+}
+
 // Puts each vector in its own lane, and zeros in the rest of the block.
 fn interleave(vectors: [List<F64>], size: Size) -> List<Lanes> {
+  require vectors.size <= lane_count, vectors.all(vector => vector.size <= size)
+  claim result.size == size and every lane, vector in vectors {
+    every i, x in vector { identical(result[i][lane], x) }
+  }
+
   var block = List.filled(size, [0.0; lane_count])
   for lane, vector in vectors {
     for i, x in vector { block[i][lane] = x }
@@ -115,19 +133,39 @@ fn interleave(vectors: [List<F64>], size: Size) -> List<Lanes> {
   block
 }
 
+fn lane_of(block: [Lanes], lane: Size) -> List<F64> {
+  require lane < lane_count
+
+  block.map(entry => entry[lane])
+}
+
 // Returns the sum of squares in each of the first `count` lanes.
 fn squared_lengths(block: [Lanes], count: Size) -> List<F64> {
-  List.filled_by(count, lane => math.sum_of(block, entry => entry[lane] * entry[lane]))
+  List.filled_by(count, lane => squared_length(lane_of(block, lane)))
 }
+
+fn squared_length(vector: [F64]) -> F64 { math.sum_of(vector, x => x * x) }
 
 // Replaces b by L⁻¹ b in each lane. The entries before `solved` are already done, and those before
 // `zeros` are known to be zero.
 simd fn substitute_forward(rows: [List<F64>], edit block: [Lanes], zeros: Size, solved: Size) {
+  claim block.size == old block.size
+  claim if zeros == 0 and solved == 0 { is_substituted(rows, old block, block, rows.size) }
+
   for i in solved..rows.size {
+    invariant block.size == old block.size
+    invariant if zeros == 0 and solved == 0 { is_substituted(rows, old block, block, i) }
+
     row = rows[i][zeros..i]
     known = block[zeros..i]
     var rest = block[i]
     for column, weight in row {
+      invariant if zeros == 0 and solved == 0 {
+        every lane in 0..lane_count {
+          identical(rest[lane], remainder(rows, (old block).map(entry => entry[lane]), i, column))
+        }
+      }
+
       for lane in 0..lane_count { rest[lane] -= weight * known[column][lane] }
     }
 
@@ -150,6 +188,44 @@ simd fn substitute_backward(rows: [List<F64>], edit block: [Lanes], first: Size)
       var rest = unknown[column]
       for lane in 0..lane_count { rest[lane] -= weight * solved[lane] }
       unknown[column] = rest
+    }
+  }
+}
+
+// bᵀ A⁻¹ b for one vector alone. The batches are proved to give this, bit for bit.
+pub spec fn Factor.inverse_form(self, b: [F64]) -> F64 { squared_length(plain_forward(@rows, b)) }
+
+// L⁻¹ b, by plain forward substitution.
+spec fn plain_forward(rows: [List<F64>], b: [F64]) -> [F64] {
+  range_list(0, b.size).map(i => remainder(rows, b, i, i) / entry_of(rows, i, i))
+}
+
+// What's left of b[i], once the first `count` entries of L⁻¹ b have been accounted for.
+spec fn remainder(rows: [List<F64>], b: [F64], i: Int, count: Int) -> F64 {
+  decreases count
+
+  if count <= 0 { return b.get(i) else 0.0 }
+  column = count - 1
+  solved = remainder(rows, b, column, column) / entry_of(rows, column, column)
+  remainder(rows, b, i, column) - entry_of(rows, i, column) * solved
+}
+
+spec fn entry_of(rows: [List<F64>], i: Int, column: Int) -> F64 {
+  if 0 <= i < rows.size and 0 <= column < rows[i].size { rows[i][column] } else { 0.0 }
+}
+
+// In each lane, the first `count` entries are solved, and the rest are as they were at the start.
+spec fn is_substituted(rows: [List<F64>], start: [Lanes], block: [Lanes], count: Int) -> Bool {
+  block.size == start.size and every i in 0..block.size {
+    every lane in 0..lane_count {
+      identical(
+        block[i][lane],
+        if i < count {
+          remainder(rows, start.map(entry => entry[lane]), i, i) / entry_of(rows, i, i)
+        } else {
+          start[i][lane]
+        },
+      )
     }
   }
 }

@@ -20,13 +20,14 @@ fn Surface.predict_rounded(self, locations: [List<F64>]) -> List<Rounded> fails 
   })
 
   residual_size = weighted(observed, @weights).deviation
+  parts = @kernel.parts()
   var all = List<Rounded>()
   while all.size < locations.size {
     batch = locations[all.size..].first_items(lane_count)
-    covariances = batch.map(location => @kernel.covariances(location, @sample.locations))
-    solutions = @stabilized.factor.solve_all(covariances)
+    relations = batch.map(location => @relation(parts, location))
+    solutions = @stabilized.factor.solve_all(relations.map(relation => relation.covariances))
     for i, location in batch {
-      mean = @mean_from(0.0, covariances[i])
+      mean = relations[i].mean(0.0)
       prediction = Prediction.new(mean, @kernel.variance(location), solutions[i].inverse_form)
 
       (own, others) = (@magnitude(location, 0.0), weighted(observed, solutions[i].x))

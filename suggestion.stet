@@ -90,10 +90,8 @@ fn Surface.best_mean(self, goal: Goal, baseline: F64) -> F64 fails Problem {
   if goal == :explore { return baseline }
 
   // Means are compared, and not the observed values, since the best of those may just be noise.
-  means = @sample.locations.map(location => {
-    @mean_from(baseline, @kernel.covariances(location, @sample.locations))
-  })
-
+  parts = @kernel.parts()
+  means = @sample.locations.map(location => @relation(parts, location).mean(baseline))
   (if goal == :maximize { means.max() } else { means.min() }) else baseline
 }
 

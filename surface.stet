@@ -189,13 +189,14 @@ fn Surface.predict_with(
 ) -> List<Prediction> fails Problem {
   claim if succeeds { is_bounded_by_prior(result, kernel, locations) }
 
+  parts = kernel.parts()
   var predictions = List<Prediction>()
   while predictions.size < locations.size {
     batch = locations[predictions.size..].first_items(lane_count)
-    covariances = batch.map(location => kernel.covariances(location, @sample.locations))
-    explained = @stabilized.factor.inverse_forms(covariances)
+    relations = batch.map(location => @relation(parts, location))
+    explained = @stabilized.factor.inverse_forms(relations.map(relation => relation.covariances))
     for i, location in batch {
-      mean = @mean_from(baseline, covariances[i])
+      mean = relations[i].mean(baseline)
       predictions.push(Prediction.new(mean, kernel.variance(location), explained[i]))
     }
   }
@@ -203,9 +204,24 @@ fn Surface.predict_with(
   predictions
 }
 
-// Returns the mean at a location, from its covariances with the observations.
-fn Surface.mean_from(self, baseline: F64, covariances: [F64]) -> F64 fails Problem {
-  mean = baseline + math.dot(covariances, @weights)
+// A location's covariances with the observations, and how far those move its mean.
+type Relation { covariances: List<F64>, shift: F64 }
+
+// The shift is added up a part at a time, so that contributions add up to the mean exactly. On
+// crowded data the weights are huge, and adding the covariances first would miss it by 1e-4.
+fn Surface.relation(self, parts: [Kernel], location: [F64]) -> Relation {
+  var covariances = List.filled(@weights.size, 0.0), shift = 0.0
+  for part in parts {
+    row = part.covariances(location, @sample.locations)
+    shift += math.dot(row, @weights)
+    for i, covariance in row { covariances[i] += covariance }
+  }
+
+  Relation { covariances, shift }
+}
+
+fn Relation.mean(self, baseline: F64) -> F64 fails Problem {
+  mean = baseline + @shift
   if not mean.is_finite() { fail :out_of_range }
   mean
 }

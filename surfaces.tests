@@ -140,6 +140,25 @@ test "contributions agree with the textbook, and add up to the mean" (seed: u32)
   expect agree(total, fitted.predict(location).mean)
 }
 
+test "on crowded data too, the parts' means and the baseline add up exactly" (seed: u32) {
+  var rng = random.new(seed)
+  process = crowded_process(edit rng)
+  fitted = condition(process.observations, process.formula.kernel(), process.noise)
+  locations = List.filled_by(18, _ => random_location(edit rng, process.dimensions))
+  contributions = fitted.contributions(locations)
+  for i, prediction in fitted.predict_all(locations) {
+    expect prediction.mean
+      == fitted.baseline() + contributions.sum(part => part.predictions[i].mean)
+  }
+}
+
+test "the parts add up where the weights are so huge that the order of adding matters" {
+  observations = on_a_line(List.filled_by(30, i => (F64(i) / 8.0, F64(i * 7 % 5))))
+  fitted = condition(observations, Kernel.smooth().plus(Kernel.linear()), noise: 0.0)
+  total = fitted.baseline() + fitted.contributions([[2.0]]).sum(part => part.predictions[0].mean)
+  expect fitted.predict([2.0]).mean == total
+}
+
 test "contributions separate a trend from a season" {
   xs = List.filled_by(40, i => 0.37 * F64(i))
   observations = on_a_line(xs.map(x => (x, 0.5 * x + (tau * x / 2.0).sin())))

@@ -4,6 +4,8 @@ part of kernel
 
 // Returns the covariance of the surface at `location` with the surface at each of the others.
 internal fn Kernel.covariances(self, location: [F64], others: [List<F64>]) -> List<F64> {
+  claim result.size == others.size
+
   match @form {
     :basic(basic) => {
       axes = basic.axes_in(location.size)

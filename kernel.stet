@@ -14,6 +14,9 @@ pub type ScaleKind = amplitude | length | period | smoothness | offset | slope
 pub data Scale { kind: ScaleKind, value: F64, is_fixed: Bool = false }
 
 pub type Kernel { form: Form }
+  claim if @form is :sum(parts) {
+    every part in parts { part.form is not :sum(_) }
+  }
 
 // A sum or a product has two or more kernels, none of which has the same form as it does.
 type Form = basic(Basic) | sum(List<Kernel>) | product(List<Kernel>)
@@ -121,6 +124,7 @@ internal fn Kernel.with_values(take self, values: [F64]) -> Kernel {
 // allow(deep-input): it's as deep as the caller's own nesting of sums and products.
 fn Kernel.set_values(edit self, values: [F64], edit next: Int) {
   claim terminates
+  claim (@form is :sum(_)) == (old @form is :sum(_))
   claim identical(@fixed_part(), (old self).fixed_part())
 
   match edit @form {
@@ -136,6 +140,8 @@ fn Kernel.set_values(edit self, values: [F64], edit next: Int) {
 
 // All that tuning has to leave alone, which is the kernel with each free scale's value blanked out.
 internal spec fn Kernel.fixed_part(self) -> Kernel {
+  claim (result.form is :sum(_)) == (@form is :sum(_))
+
   Kernel {
     form: match @form {
       :basic(basic) =>
@@ -191,6 +197,7 @@ fn Kernel.basics(self) -> List<Basic> {
 // allow(deep-input): it's as deep as the caller's own nesting of sums and products.
 fn Kernel.edit_basics(edit self, change: fn(edit Basic)) {
   claim terminates
+  claim (@form is :sum(_)) == (old @form is :sum(_))
 
   match edit @form {
     :basic(basic) => change(edit basic)

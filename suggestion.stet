@@ -33,6 +33,7 @@ pub fn Surface.suggest(self, candidates: [List<F64>], goal: Goal = :explore) -> 
     result.index < candidates.size and identical(result.location, candidates[result.index])
   }
 
+  claim if succeeds { identical(result.prediction, @predict(result.location)) }
   claim if succeeds { is_first_best(@score_ranges(candidates, goal), result.index) }
 
   index = first_best(@score_ranges(candidates, goal)) else fail :no_candidates

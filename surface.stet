@@ -1,6 +1,6 @@
 // A Gaussian process that has been conditioned on observations.
 
-part rounding, suggestion
+part proofs/contributions, rounding, suggestion
 
 import math { tau }
 import ./kernel { Kernel }
@@ -130,6 +130,7 @@ pub fn Surface.jitter_deviation(self) -> F64 {
 // Returns the mean and the variance of the surface at a location.
 pub fn Surface.predict(self, location: [F64]) -> Prediction fails Problem {
   claim if succeeds { result.prior_variance == @kernel.variance(location) }
+  claim if succeeds { @predicts(@kernel, @baseline(), location, result) }
 
   @predict_all([copy location])[0]
 }
@@ -137,6 +138,13 @@ pub fn Surface.predict(self, location: [F64]) -> Prediction fails Problem {
 // Gives the same answers as `predict` does for each location, and is much faster for many.
 pub fn Surface.predict_all(self, locations: [List<F64>]) -> List<Prediction> fails Problem {
   claim if succeeds { is_bounded_by_prior(result, @kernel, locations) }
+  claim if succeeds {
+    every i, location in locations { @predicts(@kernel, @baseline(), location, result[i]) }
+  }
+
+  claim if succeeds {
+    every location in locations { @relation(@kernel.parts(), location) returns _ }
+  }
 
   @check_locations(locations)
   @predict_with(@kernel, @baseline(), locations)
@@ -153,9 +161,26 @@ pub fn Surface.contributions(self, locations: [List<F64>]) -> List<Contribution>
     }
   }
 
+  claim if succeeds and @predict_all(locations) returns predictions {
+    every i, prediction in predictions { prediction.mean == @baseline() + total_mean(result, i) }
+  }
+
   @check_locations(locations)
-  @kernel.parts()
-    .map(part => Contribution { part, predictions: @predict_with(part, 0.0, locations) })
+  parts = @kernel.parts()
+  contributions =
+    parts.map(part => Contribution { part, predictions: @predict_with(part, 0.0, locations) })
+
+  prove every part in parts { identical(part.parts(), [part]) }
+  prove every i, location in locations { @adds_up_at(location, contributions, i) } by {
+    @parts_add_up(location, contributions, i)
+  }
+
+  contributions
+}
+
+// The parts' means at the ith location, added up in order.
+spec fn total_mean(contributions: [Contribution], i: Int) -> F64 {
+  contributions.sum(contribution => contribution.predictions.get(i)?.mean else F64.nan())
 }
 
 // There's a prediction for each location, whose variance is between zero and the kernel's there.
@@ -168,6 +193,22 @@ spec fn is_bounded_by_prior(
     0.0 <= prediction.variance <= prediction.prior_variance
       and prediction.prior_variance == kernel.variance(locations[i])
   }
+}
+
+// Whether this is the prediction at a location, as it would be worked out for that one alone.
+spec fn Surface.predicts(
+  self,
+  kernel: Kernel,
+  baseline: F64,
+  location: [F64],
+  prediction: Prediction,
+) -> Bool {
+  relation = @relation(kernel.parts(), location)
+  explained = @stabilized.factor.inverse_form(relation.covariances)
+  prior = kernel.variance(location)
+  identical(prediction.mean, baseline + relation.shifts.sum())
+    and identical(prediction.prior_variance, prior)
+    and identical(prediction.variance, if explained < prior { prior - explained } else { 0.0 })
 }
 
 fn Surface.check_locations(self, locations: [List<F64>]) fails Problem {
@@ -188,10 +229,23 @@ fn Surface.predict_with(
   locations: [List<F64>],
 ) -> List<Prediction> fails Problem {
   claim if succeeds { is_bounded_by_prior(result, kernel, locations) }
+  claim if succeeds {
+    every i, location in locations { @predicts(kernel, baseline, location, result[i]) }
+  }
+
+  claim if succeeds {
+    every location in locations { @relation(kernel.parts(), location) returns _ }
+  }
 
   parts = kernel.parts()
   var predictions = List<Prediction>()
   while predictions.size < locations.size {
+    invariant predictions.size <= locations.size
+    invariant every i in 0..predictions.size { @relation(parts, locations[i]) returns _ }
+    invariant every i, prediction in predictions {
+      @predicts(kernel, baseline, locations[i], prediction)
+    }
+
     batch = locations[predictions.size..].first_items(lane_count)
     relations = batch.map(location => @relation(parts, location))
     explained = @stabilized.factor.inverse_forms(relations.map(relation => relation.covariances))
@@ -204,24 +258,31 @@ fn Surface.predict_with(
   predictions
 }
 
-// A location's covariances with the observations, and how far those move its mean.
-type Relation { covariances: List<F64>, shift: F64 }
+// A location's covariances with the observations, and how far each part moves its mean.
+type Relation { covariances: List<F64>, shifts: List<F64> }
 
-// The shift is added up a part at a time, so that contributions add up to the mean exactly. On
+// A mean is added up a part at a time, so that contributions add up to the mean exactly. On
 // crowded data the weights are huge, and adding the covariances first would miss it by 1e-4.
 fn Surface.relation(self, parts: [Kernel], location: [F64]) -> Relation {
-  var covariances = List.filled(@weights.size, 0.0), shift = 0.0
-  for part in parts {
-    row = part.covariances(location, @sample.locations)
-    shift += math.dot(row, @weights)
+  claim result.shifts.size == parts.size
+  claim every k, part in parts {
+    @shift(part.covariances(location, @sample.locations)) returns _
+      and identical(result.shifts[k], @shift(part.covariances(location, @sample.locations)))
+  }
+
+  rows = parts.map(part => part.covariances(location, @sample.locations))
+  var covariances = List.filled(@weights.size, 0.0)
+  for row in rows {
     for i, covariance in row { covariances[i] += covariance }
   }
 
-  Relation { covariances, shift }
+  Relation { covariances, shifts: rows.map(row => @shift(row)) }
 }
 
+fn Surface.shift(self, covariances: [F64]) -> F64 { math.dot(covariances, @weights) }
+
 fn Relation.mean(self, baseline: F64) -> F64 fails Problem {
-  mean = baseline + @shift
+  mean = baseline + @shifts.sum()
   if not mean.is_finite() { fail :out_of_range }
   mean
 }

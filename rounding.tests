@@ -30,10 +30,8 @@ test "the true mean and variance are within the allowance, and the true score in
 
     for goal in Goal.all {
       range = surface.score_ranges(locations, goal)[i]
-      score = goal.score(
-        goal.gain(posterior.mean, surface.best_mean(goal, 0.0)),
-        max(posterior.variance, 0.0),
-      )
+      score =
+        goal.score(goal.gain(posterior.mean, surface.best_mean(goal)), max(posterior.variance, 0.0))
 
       // The score's own formula rounds too, which the tie margin covers many times over.
       slack = 1e-12 * max(1.0, score.abs())
@@ -58,7 +56,7 @@ test "each covariance is allowed 2 + √n / 2 epsilons, and a range is just what
   expect variance_error.is_near(allowed * posterior.variance_sensitivity, 0.01 * variance_error)
 
   for goal in Goal.all {
-    gain = goal.gain(prediction.mean, surface.best_mean(goal, 0.0))
+    gain = goal.gain(prediction.mean, surface.best_mean(goal))
     range = surface.score_ranges([location], goal)[0]
     expect range.least
       == goal.score(gain - mean_error, max(prediction.variance - variance_error, 0.0))

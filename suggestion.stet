@@ -45,9 +45,14 @@ pub fn Surface.suggest(self, candidates: [List<F64>], goal: Goal = :explore) -> 
 pub fn Surface.scores(self, candidates: [List<F64>], goal: Goal) -> List<Score> fails Problem {
   claim if succeeds { result.size == candidates.size }
 
-  predictions = @predict_all(candidates)
-  best = @best_mean(goal, @baseline())
-  predictions.map(prediction => goal.score(goal.gain(prediction.mean, best), prediction.variance))
+  // Means are measured from the baseline, so that adding a large one loses nothing.
+  @check_locations(candidates)
+  predictions = @predict_with(@kernel, 0.0, candidates)
+  best = @best_mean(goal)
+  List.filled_by(candidates.size, i => {
+    if @is_known_exactly(candidates[i]) { return worthless }
+    goal.score(goal.gain(predictions[i].mean, best), predictions[i].variance)
+  })
 }
 
 fn Surface.score_ranges(self, candidates: [List<F64>], goal: Goal) -> List<ScoreRange>
@@ -57,23 +62,23 @@ fn Surface.score_ranges(self, candidates: [List<F64>], goal: Goal) -> List<Score
   estimates = @predict_rounded(candidates)
 
   // Every candidate is measured from this same number, so its rounding can't split a tie.
-  best = @best_mean(goal, 0.0)
+  best = @best_mean(goal)
   List.filled_by(candidates.size, i => {
     // Without this, a doubt about its worth would tie it with candidates that have a tiny real one.
-    if @is_known_exactly(candidates[i]) { return ScoreRange.between(worthless, worthless) }
-
-    Rounded { prediction, mean_error, variance_error } = estimates[i]
-    gain = goal.gain(prediction.mean, best)
-    ScoreRange.between(
-      goal.score(gain - mean_error, max(prediction.variance - variance_error, 0.0)),
-      goal.score(gain + mean_error, prediction.variance + variance_error),
-    )
+    if @is_known_exactly(candidates[i]) { return ScoreRange { least: worthless, most: worthless } }
+    goal.score_range(estimates[i], best)
   })
 }
 
-// Two ends that are very close can come out in either order.
-fn ScoreRange.between(a: Score, b: Score) -> ScoreRange {
-  if a <= b { ScoreRange { least: a, most: b } } else { ScoreRange { least: b, most: a } }
+fn Goal.score_range(self, estimate: Rounded, best: F64) -> ScoreRange {
+  Rounded { prediction, mean_error, variance_error } = estimate
+  gain = @gain(prediction.mean, best)
+  score = @score(gain, prediction.variance)
+  low = @score(gain - mean_error, max(prediction.variance - variance_error, 0.0))
+  high = @score(gain + mean_error, prediction.variance + variance_error)
+
+  // Scores that are very close can come out in either order.
+  ScoreRange { least: min(low, score), most: max(score, high) }
 }
 
 // Whether the location was observed with no noise of any kind, which leaves it worth nothing.
@@ -86,14 +91,14 @@ fn Surface.is_known_exactly(self, location: [F64]) -> Bool {
   false
 }
 
-// Returns the mean that improvement is measured from, as it would be with this baseline.
-fn Surface.best_mean(self, goal: Goal, baseline: F64) -> F64 fails Problem {
-  if goal == :explore { return baseline }
+// Returns the mean that improvement is measured from, less the baseline.
+fn Surface.best_mean(self, goal: Goal) -> F64 fails Problem {
+  if goal == :explore { return 0.0 }
 
   // Means are compared, and not the observed values, since the best of those may just be noise.
   parts = @kernel.parts()
-  means = @sample.locations.map(location => @relation(parts, location).mean(baseline))
-  (if goal == :maximize { means.max() } else { means.min() }) else baseline
+  means = @sample.locations.map(location => @relation(parts, location).mean(0.0))
+  (if goal == :maximize { means.max() } else { means.min() }) else 0.0
 }
 
 // Returns how much better a mean is than the best so far.

@@ -2,7 +2,7 @@
 
 import random { Rng }
 import ./surfaces { Goal, Kernel, Observation, Surface, condition, fit }
-import ./textbook { Formula, on_a_line, random_formula, random_location, random_process }
+import ./textbook { Formula, agree, on_a_line, random_formula, random_location, random_process }
 
 fn bowl() -> List<Observation> {
   on_a_line(List.filled_by(11, x => (F64(x), F64((x - 5) * (x - 5)))))
@@ -240,4 +240,38 @@ test "on crowded, exact data, a clearly greater variance wins" (seed: u32) {
       }
     }
   }
+}
+
+test "a location that was measured exactly scores as worthless, as suggest takes it to be" {
+  // Rounding leaves the last of these with a variance of 3e-16.
+  observations = on_a_line([(0.0, 1.0), (1.0, 2.0), (2.0, 0.0), (3.0, 1.0), (4.0, 4.0)])
+  surface = condition(observations, Kernel.smooth(), noise: 0.0)
+  scores = surface.scores(observations.map(observation => observation.location), each(Goal.all))
+  expect scores.all(score => score == -F64.infinity())
+}
+
+test "a location only counts as measured if every coordinate matches" {
+  goal = each(Goal.all)
+  measured: List<F64> = [1.0, 2.0, 3.0]
+  var other = copy measured
+  other[each(0..3)] += 0.5
+  surface = condition([Observation { location: measured, value: 1.0 }], Kernel.smooth(), 0.0)
+  expect surface.suggest([measured, other], goal).index == 1
+  expect surface.scores([other], goal)[0].is_finite()
+}
+
+test "scores don't depend on the baseline, if the values move with it" {
+  goal = each(Goal.all)
+  pairs = [(0.0, 1.0), (1.0, 2.0)].first_items(each(0, 2))
+  level = each(-3.0, 5.0, 1e15)
+  candidates: List<List<F64>> = [[0.5], [1.2], [1.3]]
+  raised = on_a_line(pairs.map(((x, value)) => (x, level + value)))
+  expect condition(raised, Kernel.smooth(), 0.1, level).scores(candidates, goal)
+    == condition(on_a_line(pairs), Kernel.smooth(), 0.1, 0.0).scores(candidates, goal)
+}
+
+test "with no observations, improvement is measured from the baseline" {
+  // A normal value with a deviation of 2 is expected to exceed its own mean by 2 / √(2π).
+  prior = condition([], Kernel.smooth(amplitude: 2.0), 0.0, baseline: each(-7.0, 7.0))
+  expect agree(prior.scores([[0.0]], each(Goal.maximize, :minimize))[0].exp(), 0.7978845608028654)
 }

@@ -10,9 +10,13 @@ part of surface
 // A prediction whose mean is measured from the baseline, so that adding a large one loses nothing.
 // In exact arithmetic, its mean and its variance would differ by no more than these errors.
 type Rounded { prediction: Prediction, mean_error: F64, variance_error: F64 }
+  claim @mean_error.is_finite() and @variance_error.is_finite()
 
 fn Surface.predict_rounded(self, locations: [List<F64>]) -> List<Rounded> fails Problem {
   claim if succeeds { result.size == locations.size }
+  claim if succeeds {
+    every i, location in locations { @predicts(@kernel, 0.0, location, result[i].prediction) }
+  }
 
   @check_locations(locations)
   observed = List.filled_by(@sample.locations.size, i => {
@@ -23,6 +27,9 @@ fn Surface.predict_rounded(self, locations: [List<F64>]) -> List<Rounded> fails 
   parts = @kernel.parts()
   var all = List<Rounded>()
   while all.size < locations.size {
+    invariant all.size <= locations.size
+    invariant every i, rounded in all { @predicts(@kernel, 0.0, locations[i], rounded.prediction) }
+
     batch = locations[all.size..].first_items(lane_count)
     relations = batch.map(location => @relation(parts, location))
     solutions = @stabilized.factor.solve_all(relations.map(relation => relation.covariances))

@@ -36,7 +36,23 @@ pub fn Surface.suggest(self, candidates: [List<F64>], goal: Goal = :explore) -> 
   claim if succeeds { identical(result.prediction, @predict(result.location)) }
   claim if succeeds { is_first_best(@score_ranges(candidates, goal), result.index) }
 
-  index = first_best(@score_ranges(candidates, goal)) else fail :no_candidates
+  // An earlier candidate is only passed over for one that has a higher score.
+  claim if succeeds and @scores(candidates, goal) returns scores {
+    every i in 0..result.index {
+      any score in scores { score > scores[i] }
+    }
+  }
+
+  ranges = @score_ranges(candidates, goal)
+  index = first_best(ranges) else fail :no_candidates
+  prove if @scores(candidates, goal) returns scores {
+    every i in 0..index {
+      any score in scores { score > scores[i] }
+    }
+  } by {
+    if @scores(candidates, goal) returns scores { earlier_scores_are_beaten(ranges, scores, index) }
+  }
+
   Suggestion { index, location: candidates[index], prediction: @predict(candidates[index]) }
 }
 
@@ -44,6 +60,18 @@ pub fn Surface.suggest(self, candidates: [List<F64>], goal: Goal = :explore) -> 
 // Use them to weigh a candidate against its cost, or to stop once nothing is worth measuring.
 pub fn Surface.scores(self, candidates: [List<F64>], goal: Goal) -> List<Score> fails Problem {
   claim if succeeds { result.size == candidates.size }
+  claim if succeeds {
+    every i, score in result {
+      identical(
+        score,
+        if @is_known_exactly(candidates[i]) {
+          worthless
+        } else {
+          goal.score_of(@predict_with(@kernel, 0.0, candidates)[i], @best_mean(goal))
+        },
+      )
+    }
+  }
 
   // Means are measured from the baseline, so that adding a large one loses nothing.
   @check_locations(candidates)
@@ -51,13 +79,26 @@ pub fn Surface.scores(self, candidates: [List<F64>], goal: Goal) -> List<Score> 
   best = @best_mean(goal)
   List.filled_by(candidates.size, i => {
     if @is_known_exactly(candidates[i]) { return worthless }
-    goal.score(goal.gain(predictions[i].mean, best), predictions[i].variance)
+    goal.score_of(predictions[i], best)
   })
 }
 
 fn Surface.score_ranges(self, candidates: [List<F64>], goal: Goal) -> List<ScoreRange>
     fails Problem {
   claim if succeeds { result.size == candidates.size }
+  claim if succeeds and @scores(candidates, goal) returns scores {
+    every i, range in result { range.least <= scores[i] <= range.most }
+  }
+
+  claim if succeeds {
+    every i, range in result {
+      if @is_known_exactly(candidates[i]) {
+        range.most == worthless
+      } else {
+        is_within_allowance(range, goal, @predict_rounded(candidates)[i], @best_mean(goal))
+      }
+    }
+  }
 
   estimates = @predict_rounded(candidates)
 
@@ -73,7 +114,7 @@ fn Surface.score_ranges(self, candidates: [List<F64>], goal: Goal) -> List<Score
 fn Goal.score_range(self, estimate: Rounded, best: F64) -> ScoreRange {
   Rounded { prediction, mean_error, variance_error } = estimate
   gain = @gain(prediction.mean, best)
-  score = @score(gain, prediction.variance)
+  score = @score_of(prediction, best)
   low = @score(gain - mean_error, max(prediction.variance - variance_error, 0.0))
   high = @score(gain + mean_error, prediction.variance + variance_error)
 
@@ -81,10 +122,33 @@ fn Goal.score_range(self, estimate: Rounded, best: F64) -> ScoreRange {
   ScoreRange { least: min(low, score), most: max(score, high) }
 }
 
+// Each end is the score itself, or what it becomes when the prediction moves by its allowance.
+spec fn is_within_allowance(range: ScoreRange, goal: Goal, estimate: Rounded, best: F64) -> Bool {
+  prediction = estimate.prediction
+  gain = goal.gain(prediction.mean, best)
+  score = goal.score_of(prediction, best)
+  low = goal.score(
+    gain - estimate.mean_error,
+    max(prediction.variance - estimate.variance_error, 0.0),
+  )
+  high = goal.score(gain + estimate.mean_error, prediction.variance + estimate.variance_error)
+  (range.least == score or range.least == low) and (range.most == score or range.most == high)
+}
+
 // Whether the location was observed with no noise of any kind, which leaves it worth nothing.
 fn Surface.is_known_exactly(self, location: [F64]) -> Bool {
+  claim result
+    == (not (@jitter() > 0.0) and any i, observed in @sample.locations {
+      observed == location and @sample.noise_variance(i, @noise) == 0.0
+    })
+
   if @jitter() > 0.0 { return false }
   for i, observed in @sample.locations {
+    // This spares the prover a long search.
+    invariant every j in 0..i {
+      not (@sample.noise_variance(j, @noise) == 0.0 and @sample.locations[j] == location)
+    }
+
     if @sample.noise_variance(i, @noise) == 0.0 and observed == location { return true }
   }
 
@@ -104,6 +168,10 @@ fn Surface.best_mean(self, goal: Goal) -> F64 fails Problem {
 // Returns how much better a mean is than the best so far.
 fn Goal.gain(self, mean: F64, best: F64) -> F64 {
   if self == :minimize { best - mean } else { mean - best }
+}
+
+fn Goal.score_of(self, prediction: Prediction, best: F64) -> Score {
+  @score(@gain(prediction.mean, best), prediction.variance)
 }
 
 // A score never falls as the gain or the variance grows.
@@ -148,4 +216,17 @@ spec fn is_first_best(ranges: [ScoreRange], chosen: Int) -> Bool {
       any range in ranges { ranges[i].most < range.least - 1e-9 }
     })
     and every i in 0..chosen { ranges[i].most < ranges[chosen].most }
+}
+
+proof fn earlier_scores_are_beaten(ranges: [ScoreRange], scores: [Score], chosen: Int) {
+  require scores.size == ranges.size, is_first_best(ranges, chosen)
+  require every i, range in ranges { range.least <= scores[i] <= range.most }
+  claim every i in 0..chosen {
+    any score in scores { score > scores[i] }
+  }
+
+  prove every range in ranges { range.least - 1e-9 <= range.least }
+  prove every i in 0..chosen {
+    any j in 0..ranges.size { ranges[i].most < ranges[j].least }
+  }
 }

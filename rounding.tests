@@ -4,7 +4,9 @@
 import random
 import ./observations { Observation }
 import ./precise { Truth }
-import ./textbook { Formula, Process, agree, crowded_process, random_location, random_process }
+import ./textbook {
+  Formula, Process, agree, crowded_process, on_a_line, random_location, random_process,
+}
 
 fn surface_of(process: Process) -> Surface {
   Surface.new(Sample.new(process.observations, none), process.formula.kernel(), process.noise)
@@ -68,10 +70,19 @@ test "an observation's noise counts in its deviation" {
   // The deviations are 3 and 5, and the observation's weight is 9 / 25 in the variance, and 2 / 25
   // in the mean. Solving is allowed 1.5 epsilons of each deviation, and the kernel one of its
   // own 3.
-  observations = [Observation { location: [0.0], value: 2.0, error: 4.0 }]
-  surface = Surface.new(Sample.new(observations, 0.0), Kernel.smooth(amplitude: 3.0), 0.0)
+  (noise, error) = each((4.0, 0.0), (0.0, 4.0))
+  observations = [Observation { location: [0.0], value: 2.0, error }]
+  surface = Surface.new(Sample.new(observations, 0.0), Kernel.smooth(amplitude: 3.0), noise)
   rounded = surface.predict_rounded([[0.0]])[0]
   epsilons = (1.5 * 3.0 + 3.0) + 0.36 * (1.5 * 5.0 + 3.0)
   expect agree(rounded.mean_error / F64.epsilon(), epsilons * 0.08 * 5.0)
   expect agree(rounded.variance_error / F64.epsilon(), epsilons * (3.0 + 0.36 * 5.0))
+}
+
+test "a period's allowance goes by the furthest observation, wherever that's listed" {
+  observations = on_a_line(each([(0.3, 1.0), (1e6, 2.0)], [(1e6, 2.0), (0.3, 1.0)]))
+  surface = Surface.new(Sample.new(observations, none), Kernel.periodic(1.0), 0.1)
+
+  // A million cycles are allowed 4 epsilons each.
+  expect agree(surface.magnitude([0.0], 0.0).error / F64.epsilon(), 4e6, 1e-5)
 }

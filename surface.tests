@@ -5,6 +5,10 @@ fn exact_surface(pairs: [(F64, F64)], length: F64 = 1.0) -> Surface {
   Surface.new(Sample.new(on_a_line(pairs), none), Kernel.smooth(length), 0.0)
 }
 
+test "an explained variance that isn't a number is refused, and not taken for certainty" {
+  expect Prediction.new(0.0, 1.0, each(F64.nan(), F64.infinity())) fails :out_of_range
+}
+
 test "expected improvement matches 80-digit arithmetic, far into the tail" {
   for (mean, deviation, expected) in [
     (0.0, 1.0, -0.9189385332046728),

@@ -37,6 +37,7 @@ test "with no observations, a prediction is the prior" {
   prior = condition([], Kernel.smooth(amplitude: 3.0).plus(Kernel.linear()), 0.0, baseline: 5.0)
   prediction = prior.predict([1.0, 2.0])
   expect prediction.mean == 5.0 and prediction.variance == 15.0 and prior.jitter() == 0.0
+  expect condition([], Kernel.smooth(), 0.0).baseline() == 0.0
 }
 
 test "exact observations are reproduced, with almost no variance" {
@@ -105,6 +106,38 @@ test "numbers that floats can't hold are refused" {
   expect condition(one, Kernel.smooth(), 0.0, baseline: 1e200) fails :out_of_range
   expect condition(one, Kernel.linear(), 0.1).predict([1e200]) fails :out_of_range
   expect condition(on_a_line([(0.0, 1e308)]), Kernel.smooth(), 0.0, -1e308) fails :out_of_range
+}
+
+test "a variance too small to keep its digits is refused, and one just above that isn't" {
+  one = on_a_line([(0.0, 1.0)])
+  expect condition(one, Kernel.smooth(amplitude: 1e-154), 0.0) fails :out_of_range
+  expect condition(one, Kernel.smooth(amplitude: 1e-153), 0.0) succeeds
+}
+
+test "a mean or an allowance for rounding that overflows is refused" {
+  rising = condition(on_a_line([(1.0, 1.795e308)]), Kernel.linear(1e152), 0.0, baseline: 1.79e308)
+  expect rising.predict([1.0]) succeeds
+  expect rising.predict([10.0]) fails :out_of_range
+
+  // After this many cycles, rounding could move a covariance by its whole peak of 1e308.
+  huge = condition(on_a_line([(0.0, 1.0)]), Kernel.periodic(1.0, amplitude: 1e154), 0.0)
+  expect huge.suggest([[0.5]]) succeeds
+  expect huge.suggest([[1e30]]) fails :out_of_range
+}
+
+test "every call refuses a bad location, with or without observations" {
+  surface = condition(on_a_line([(0.0, 1.0)]).first_items(each(0, 1)), Kernel.smooth(), 0.1)
+  var locations: List<List<F64>> = [[0.0], [1.0]]
+  match each(0..3) {
+    0 => locations[1].push(1.0)
+    1 => locations[1].clear()
+    else => locations[1][0] = F64.infinity()
+  }
+
+  expect surface.predict_all(locations) fails :bad_location(1)
+  expect surface.contributions(locations) fails :bad_location(1)
+  expect surface.scores(locations, :explore) fails :bad_location(1)
+  expect surface.suggest(locations) fails :bad_location(1)
 }
 
 test "covariances that rounding has made inconsistent are refused" {

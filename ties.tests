@@ -95,6 +95,7 @@ test "a location that was measured with any kind of noise is worth measuring aga
   for surface in [
     condition([near, near, far], kernel, noise: 0.1),
     condition([near, Observation { ..far, error: 0.1 }], kernel, noise: 0.0),
+    condition([near, Observation { ..far, error: 3e-7 }], kernel, noise: 0.0),
     condition([near, near, far], kernel, noise: 0.0),  // The repeat needs stabilizing noise.
   ] {
     expect pick(surface, [0.0, 9.0], :explore) == 9.0

@@ -84,3 +84,19 @@ test "a period is allowed more for each cycle to the furthest location, up to it
   expect agree(epsilons_allowed(kernel, [0.0, 0.0, 0.0], others), 5.0 * (1.0 + 6.0 * 8.0 / 12.0))
   expect agree(kernel.rounding_error([1e30, 0.0, 0.0], others), 5.0)
 }
+
+test "the periods that are scanned cover a factor of 1.5 each way, a quarter of a cycle apart" {
+  // Over this width, the guess makes 12 cycles, so the scan should go from 8 to 18.
+  cycles = (nearby_periods(10.0, 120.1, 100) + [10.0]).map(period => 120.1 / period).sorted()
+  expect 8.0 <= cycles[0] < 8.25 and 17.75 < cycles[cycles.size - 1] < 18.02
+  for i in 1..cycles.size { expect agree(cycles[i] - cycles[i - 1], 0.25) }
+  expect nearby_periods(10.0, 120.0, 3).size == 6
+}
+
+test "a kernel at the middle of its guesses varies about as much as the values do" {
+  extent = Extent { lows: [1000.0], highs: [1010.0], count: 20 }
+  (wave, line) = (Kernel.periodic(3.0), Kernel.linear(center: [1000.0]))
+  kernel = each(Kernel.smooth(), wave, line, wave.times(Kernel.smooth()).times(line))
+  guessed = kernel.with_values(kernel.guesses(extent, 1e6).map(guess => guess.at(0.5)))
+  expect agree(guessed.variance([1000.0]).sqrt(), 1e6)
+}

@@ -165,3 +165,52 @@ test "tuning the noise too only gains likelihood, and leaves what's fixed alone"
   expect fitted.kernel.scales().filter(scale => scale.is_fixed)
     == kernel.scales().filter(scale => scale.is_fixed)
 }
+
+test "with the noise or a length fixed far from its best, the other scales still reach their peak" {
+  observations = noisy_wave(30, 0.1)
+  (kernel, noise, free) = each<(Kernel, F64?, Int)>(
+    (Kernel.smooth(), some(0.01), 1),
+    (Kernel.smooth(0.2).fixing(:length), none, 0),
+    (Kernel.smooth(amplitude: 0.05).fixing(:amplitude), none, 1),
+  )
+
+  fitted = fit(observations, kernel, noise, search: Search { restarts: 0 })
+  for change in [0.98, 1.02] {
+    var values = fitted.kernel.scales().map(scale => scale.value)
+    values[free] *= change
+    nearby = condition(observations, kernel.with_values(values), fitted.noise)
+    expect nearby.log_likelihood < fitted.log_likelihood
+  }
+}
+
+test "with no steps and no restarts, only the amplitude changes, to the size of the values" {
+  // The values' root mean square is 5,000, and the noise starts at a tenth of that.
+  observations = on_a_line([(0.0, 1000.0), (9.0, -7000.0)])
+  fitted = fit(observations, Kernel.smooth(2.0), none, 0.0, Search { restarts: 0, max_steps: 0 })
+  [amplitude, length] = fitted.kernel.scales() else panic("there are two scales")
+  expect agree(amplitude.value, 5000.0) and length.value == 2.0 and agree(fitted.noise, 500.0)
+}
+
+test "a rival has to gain 0.001 in log likelihood to replace the leader" {
+  // For one value of 1, an amplitude of 1 is best, and one of 1 + d loses about d².
+  best = lone_trial(1.0)
+  expect more_likely(lone_trial(1.031), best).values()[0] == 1.031
+  expect more_likely(lone_trial(1.034), best).values()[0] == 1.0
+}
+
+fn lone_trial(amplitude: F64) -> Trial {
+  surface = condition(on_a_line([(0.0, 1.0)]), Kernel.smooth(1.0, amplitude), 0.0, baseline: 0.0)
+  Trial { surface, is_noise_known: true }
+}
+
+test "a period is found from a rough guess when the noise is known to be tiny" {
+  var rng = random.new(each(1, 2))
+  observations = List.filled_by(30, _ => {
+    x = 100.0 * rng.float()
+    Observation { location: [x], value: 0.05 * x + (tau * x / 7.0).sin() + 0.001 * rng.normal() }
+  })
+
+  kernel = Kernel.periodic(each(5.0, 10.0)).plus(Kernel.linear())
+  period = fit(observations, kernel, 0.001, search: Search { restarts: 1 }).kernel.scales()[1]
+  expect period.value.is_near(7.0, 0.001)
+}

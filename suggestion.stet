@@ -144,7 +144,6 @@ fn Surface.is_known_exactly(self, location: [F64]) -> Bool {
 
   if @jitter() > 0.0 { return false }
   for i, observed in @sample.locations {
-    // This spares the prover a long search.
     invariant every j in 0..i {
       not (@sample.noise_variance(j, @noise) == 0.0 and @sample.locations[j] == location)
     }
@@ -226,7 +225,4 @@ proof fn earlier_scores_are_beaten(ranges: [ScoreRange], scores: [Score], chosen
   }
 
   prove every range in ranges { range.least - 1e-9 <= range.least }
-  prove every i in 0..chosen {
-    any j in 0..ranges.size { ranges[i].most < ranges[j].least }
-  }
 }

@@ -170,7 +170,6 @@ pub fn Surface.contributions(self, locations: [List<F64>]) -> List<Contribution>
   contributions =
     parts.map(part => Contribution { part, predictions: @predict_with(part, 0.0, locations) })
 
-  prove every part in parts { identical(part.parts(), [part]) }
   prove every i, location in locations { @adds_up_at(location, contributions, i) } by {
     @parts_add_up(location, contributions, i)
   }
@@ -240,7 +239,6 @@ fn Surface.predict_with(
   parts = kernel.parts()
   var predictions = List<Prediction>()
   while predictions.size < locations.size {
-    invariant predictions.size <= locations.size
     invariant every i in 0..predictions.size { @relation(parts, locations[i]) returns _ }
     invariant every i, prediction in predictions {
       @predicts(kernel, baseline, locations[i], prediction)

@@ -89,6 +89,7 @@ internal fn tune(start: Surface, is_noise_known: Bool, search: Search) -> Surfac
   guesses = choose_alternatives(given, guesses)
   var rng = random.new(search.seed)
   for restart in 0..search.restarts {
+    // No restart loses likelihood, or changes anything that's fixed.
     invariant not (best.height() < start.log_likelihood)
     invariant best.shares_function_with(given)
 

@@ -153,7 +153,6 @@ simd fn substitute_forward(rows: [List<F64>], edit block: [Lanes], zeros: Size, 
   claim if zeros == 0 and solved == 0 { is_substituted(rows, old block, block, rows.size) }
 
   for i in solved..rows.size {
-    invariant block.size == old block.size
     invariant if zeros == 0 and solved == 0 { is_substituted(rows, old block, block, i) }
 
     row = rows[i][zeros..i]

@@ -19,9 +19,6 @@ proof fn Surface.parts_add_up(self, location: [F64], contributions: [Contributio
   parts = @kernel.parts()
   if @relation(parts, location) returns whole {
     prove every k, shift in whole.shifts { contributions[k].predictions[i].mean == shift } by {
-      @lone_part_has_its_shift(parts, k, location)
-      prove identical(contributions[k].predictions[i].mean, 0.0 + (0.0 + shift))
-      prove contributions[k].predictions[i].mean.is_finite()
       zeros_add_nothing(shift)
     }
 
@@ -34,17 +31,6 @@ spec fn Surface.adds_up_at(self, location: [F64], contributions: [Contribution],
   if @relation(@kernel.parts(), location) returns whole {
     if (@baseline() + whole.shifts.sum()).is_finite() {
       @baseline() + whole.shifts.sum() == @baseline() + total_mean(contributions, i)
-    }
-  }
-}
-
-proof fn Surface.lone_part_has_its_shift(self, parts: [Kernel], k: Int, location: [F64]) {
-  require 0 <= k < parts.size
-  claim if identical(parts[k].parts(), [parts[k]]) {
-    if @relation(parts, location) returns whole {
-      if @relation(parts[k].parts(), location) returns own {
-        identical(own.shifts.sum(), 0.0 + whole.shifts[k])
-      }
     }
   }
 }

@@ -138,8 +138,8 @@ spec fn is_within_allowance(range: ScoreRange, goal: Goal, estimate: Rounded, be
 // Whether the location was observed with no noise of any kind, which leaves it worth nothing.
 fn Surface.is_known_exactly(self, location: [F64]) -> Bool {
   claim result
-    == (not (@jitter() > 0.0) and any i, observed in @sample.locations {
-      observed == location and @sample.noise_variance(i, @noise) == 0.0
+    == (not (@jitter() > 0.0) and any i in 0..@sample.locations.size {
+      @sample.noise_variance(i, @noise) == 0.0 and @sample.locations[i] == location
     })
 
   if @jitter() > 0.0 { return false }

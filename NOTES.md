@@ -4,6 +4,8 @@
 - **With stabilizing noise, is a location that was measured exactly still worth nothing?** It isn't.
   Stabilizing noise counts as noise, so such a location keeps the tiny variance that `predict`
   reports, and is ranked by it. Calling it worthless would make `suggest` disagree with `scores`.
+- **When the noise is tuned, at what noise is my kernel judged for rule 7?** At the one that `fit`
+  reports. A kernel has no likelihood without a noise, and finding its best one would take a search.
 
 ## Rules that must always hold
 1. A predicted variance is never negative, and never above its value before seeing data.
@@ -22,6 +24,8 @@
 - The parts are the terms of the outermost sum. `(a + b) * c` is one part.
 - If every value equals the baseline, as a single observation does by default, `fit` keeps the kernel
   as given, and the noise is 0 unless it was given. With no observations, the default baseline is 0.
+- A tuned noise starts at a tenth of the values' root mean square distance from the baseline. If the
+  given kernel is more likely than the tuned one at the noise that was found, `fit` returns it.
 - The same arguments always give the same fit. A restart has to gain 0.001 in log likelihood to
   replace an earlier result, and `restarts: 0` only climbs from the given lengths and periods.
 - The scan for a period tries at most as many on each side of the guess as there are observations, so

@@ -142,6 +142,7 @@ pub fn Surface.predict_all(self, locations: [List<F64>]) -> List<Prediction> fai
     every i, location in locations { @predicts(@kernel, @baseline(), location, result[i]) }
   }
 
+  // The proof that the parts add up needs this.
   claim if succeeds {
     every location in locations { @relation(@kernel.parts(), location) returns _ }
   }

@@ -1,12 +1,80 @@
 // Which period `fit` finds, as a caller sees it.
 
 import math { tau }
-import random
+import random { Rng }
 import ./surfaces { Kernel, Observation, Surface, fit }
 import ./textbook { on_a_line }
 
 fn periods_of(surface: Surface) -> List<F64> {
   surface.kernel.scales().filter(scale => scale.kind == :period).map(scale => scale.value)
+}
+
+// A pattern about 1 high, on a trend that rises by about `rise` over the observations.
+data Season {
+  period: F64,
+  cycles: F64,
+  count: Size,
+  noise: F64,
+  rise: F64,
+  is_winding: Bool,
+  is_even: Bool,
+}
+
+// Draws one that has several observations in each cycle, some noise, and a mild trend.
+fn random_season(edit rng: Rng) -> Season {
+  Season {
+    period: between(edit rng, 0.01, 1000.0),
+    cycles: between(edit rng, 4.0, 8.0),
+    count: 36 + rng.below(10),
+    noise: between(edit rng, 0.02, 0.1),
+    rise: between(edit rng, 0.1, 3.0),
+    is_winding: rng.chance(0.5),
+    is_even: rng.chance(0.5),
+  }
+}
+
+// Draws evenly on a log scale.
+fn between(edit rng: Rng, low: F64, high: F64) -> F64 { low * (high / low).pow(rng.float()) }
+
+fn Season.observe(self, edit rng: Rng) -> List<Observation> {
+  (shift, overtone) = (tau * rng.float(), 0.4 * rng.float())
+  on_a_line(List.filled_by(@count, i => {
+    t = if @is_even { F64(i) / F64(@count) } else { rng.float() }
+    angle = tau * @cycles * t + shift
+    trend = @rise * if @is_winding { t * t + 0.2 * (5.0 * t).sin() } else { t }
+    pattern = angle.sin() + overtone * (2.0 * angle).cos()
+    (t * @cycles * @period, trend + pattern + @noise * rng.normal())
+  }))
+}
+
+// Every scale but the period is left out, as README.md says that it can be.
+fn Season.kernel(self, guess: F64) -> Kernel {
+  (if @is_winding { Kernel.smooth() } else { Kernel.linear() }).plus(Kernel.periodic(guess))
+}
+
+// How many cycles apart two periods drift over the observations.
+fn Season.drift(self, a: F64, b: F64) -> F64 { @cycles * (@period / a - @period / b).abs() }
+
+fn Season.expect_found(self, surface: Surface) {
+  expect @drift(periods_of(surface)[0], @period) < 0.1
+}
+
+fn Season.rough_guess(self, edit rng: Rng) -> F64 { @period * between(edit rng, 0.75, 1.3) }
+
+// The search is local and can miss, so the tests of whole searches draw from fixed seeds.
+test "a rough guess does as well as the true period, however small the known noise" {
+  var rng = random.new(each(0..20))
+  season = Season {
+    ..random_season(edit rng),
+    noise: between(edit rng, 1e-6, 1e-2),
+    is_winding: false,
+  }
+
+  observations = season.observe(edit rng)
+  guessed = fit(observations, season.kernel(season.rough_guess(edit rng)), season.noise)
+  told = fit(observations, season.kernel(season.period).fixing(:period), season.noise)
+  season.expect_found(guessed)
+  expect guessed.log_likelihood > told.log_likelihood - 1.0
 }
 
 test "a tiny known noise doesn't keep a period from its peak" {

@@ -86,7 +86,7 @@ internal fn tune(start: Surface, is_noise_known: Bool, search: Search) -> Surfac
   var best = ascent.climb(more_likely(given, resized(given, guesses)), search.max_steps)
   if search.restarts == 0 { return best.surface }
 
-  guesses = choose_alternatives(given, guesses)
+  guesses = choose_alternatives(given, guesses, search.max_steps)
   var rng = random.new(search.seed)
   for restart in 0..search.restarts {
     // No restart loses likelihood, or changes anything that's fixed.
@@ -123,26 +123,45 @@ fn resized(given: Trial, guesses: [Guess]) -> Trial? {
   given.with_values(values)
 }
 
-// Settles each guess that has alternatives on the most likely of them, taking one at a time.
-fn choose_alternatives(given: Trial, take guesses: List<Guess>) -> List<Guess> {
+// Settles each guess that has alternatives on the most likely of them.
+fn choose_alternatives(given: Trial, take guesses: List<Guess>, max_steps: Size) -> List<Guess> {
+  if guesses.all(guess => guess.alternatives.is_empty()) { return guesses }
+
   // They're compared at the high end of every guess, where the kernel is stiffest and the noise is
   // greatest, even if the real noise is known. Otherwise a wrong period could bend to fit the data,
   // and beat one that's only a little off.
   lenient = Trial { surface: given.surface, is_noise_known: false }
-  var best = lenient.with_values(guesses.map(guess => guess.high)) else return guesses
-  for i, edit guess in guesses {
-    if guess.alternatives.is_empty() { continue }
-    for alternative in guess.alternatives {
-      var values = best.values()
-      values[i] = alternative
-      best = more_likely(best, lenient.with_values(values))
-    }
+  stiffest = lenient.with_values(guesses.map(guess => guess.high)) else return guesses
 
-    chosen = best.values()[i]
-    guess = Guess { low: chosen, high: chosen }
+  chosen = scan(stiffest, guesses, max_steps).values()
+  for i, edit guess in guesses {
+    if not guess.alternatives.is_empty() { guess = Guess { low: chosen[i], high: chosen[i] } }
   }
 
   guesses
+}
+
+// Tries each guess that has alternatives, and all of those, taking one scale at a time.
+fn scan(take trial: Trial, guesses: [Guess], max_steps: Size) -> Trial {
+  var best = trial
+  for i, guess in guesses {
+    for alternative in guess.alternatives {
+      var values = best.values()
+      values[i] = alternative
+      moved = best.with_values(values)
+      best = more_likely(best, moved)
+    }
+  }
+
+  // The best can still be an eighth of a cycle off, which dwarfs a small known noise. So those
+  // scales move on to the peak, and the others stay as lenient as they were.
+  peak = ascent.climb(best, max_steps).values()
+  var values = best.values()
+  for i, guess in guesses {
+    if not guess.alternatives.is_empty() { values[i] = peak[i] }
+  }
+
+  best.with_values(values) else best
 }
 
 fn draw_start(given: Trial, guesses: [Guess], edit rng: Rng) -> Trial? {

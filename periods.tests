@@ -88,3 +88,26 @@ test "a tiny known noise doesn't keep a period from its peak" {
   surface = fit(observations, Kernel.linear().plus(Kernel.periodic(each(6.79, 7.7))), 0.001)
   expect periods_of(surface)[0].is_near(7.0, 0.001)
 }
+
+test "daily values with a weekly pattern don't get a period of about a day" {
+  var rng = random.new(each(0..6))
+  observations = on_a_line(List.filled_by(60, day => {
+    weekend = if day % 7 >= 5 { 8.0 } else { 0.0 }
+    (F64(day), 100.0 + 2.0 * F64(day) + weekend + 0.5 * rng.normal())
+  }))
+
+  surface = fit(observations, Kernel.linear().plus(Kernel.periodic(each(4.8, 5.04, 5.5, 9.0))))
+  expect periods_of(surface)[0].is_near(7.0, 0.05)
+}
+
+test "a period of 12 that was given exactly isn't doubled" {
+  var rng = random.new(each(0..6))
+  observations = on_a_line(List.filled_by(96, month => {
+    t = F64(month) / 96.0
+    trend = 100.0 * (t * t + 0.2 * (5.0 * t).sin())
+    (F64(month), trend + (tau * F64(month) / 12.0).sin() + 0.1 * rng.normal())
+  }))
+
+  surface = fit(observations, Kernel.smooth().plus(Kernel.periodic(12.0)))
+  expect periods_of(surface)[0].is_near(12.0, 0.1)
+}

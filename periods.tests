@@ -2,7 +2,7 @@
 
 import math { tau }
 import random { Rng }
-import ./surfaces { Kernel, Observation, Surface, fit }
+import ./surfaces { Kernel, Observation, Search, Surface, fit }
 import ./textbook { on_a_line }
 
 fn periods_of(surface: Surface) -> List<F64> {
@@ -60,6 +60,23 @@ fn Season.expect_found(self, surface: Surface) {
 }
 
 fn Season.rough_guess(self, edit rng: Rng) -> F64 { @period * between(edit rng, 0.75, 1.3) }
+
+test "a climb never leaps from one of a period's peaks, which are a cycle apart, to another" (
+  seed: u32,
+) {
+  var rng = random.new(seed)
+  season = Season {
+    ..random_season(edit rng),
+    cycles: between(edit rng, 4.0, 1000.0),
+    count: 12,
+    is_even: true,
+  }
+
+  guess = season.rough_guess(edit rng)
+  search = Search { restarts: 0, max_steps: 1 + rng.below(3) }
+  surface = fit(season.observe(edit rng), season.kernel(guess), search: search)
+  expect season.drift(periods_of(surface)[0], guess) < 0.5 * F64(search.max_steps)
+}
 
 // The search is local and can miss, so the tests of whole searches draw from fixed seeds.
 test "a rough guess does as well as the true period, however small the known noise" {

@@ -5,6 +5,8 @@ part of kernel
 // The box that holds the observed locations, and how many there are.
 internal data Extent { lows: List<F64>, highs: List<F64>, count: Size }
 
+fn Extent.widths(self, axes: [Size]) -> List<F64> { axes.map(axis => @highs[axis] - @lows[axis]) }
+
 // A scale could well be anywhere from `low` to `high`. Tuning is free to leave this range. A scale
 // whose likelihood has many narrow peaks has alternatives instead, which are tried one by one.
 internal data Guess { low: F64, high: F64, alternatives: List<F64> = [] }
@@ -26,7 +28,7 @@ internal fn Kernel.guesses(self, extent: Extent, spread: F64) -> List<Guess> {
 
 fn Basic.guesses(self, extent: Extent, spread: F64) -> List<Guess> {
   axes = @axes_in(extent.lows.size)
-  widths = axes.map(axis => extent.highs[axis] - extent.lows[axis])
+  widths = extent.widths(axes)
   var guesses: List<Guess> = match @shape {
     :smooth => {
       // A length is likely to be between the gap from one observation to the next and the width.
@@ -76,6 +78,18 @@ fn nearby_periods(period: F64, width: F64, max_each_way: Size) -> List<F64> {
   }
 
   periods
+}
+
+// Returns how far a unit step of a climb should move the log of each scale. A period only drifts by
+// a quarter of a cycle over the width. A longer step could clear its peak, and land on a multiple
+// of it, or on a far shorter period that evenly spaced observations can't tell from it.
+internal fn Kernel.strides(self, extent: Extent) -> List<F64> {
+  @basics().flat_map(basic => {
+    width = diagonal(extent.widths(basic.axes_in(extent.lows.size)))
+    basic.scales.map(scale => {
+      if scale.kind == :period { min(1.0, scale.value / (4.0 * width)) } else { 1.0 }
+    })
+  })
 }
 
 fn around(value: F64) -> Guess { Guess { low: value / 3.0, high: value * 3.0 } }

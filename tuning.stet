@@ -17,7 +17,8 @@ const draws_per_restart = 4
 // can't tell two kernels apart, the one that came from the caller's is kept.
 const least_improvement = 1e-3
 
-// A position in the search, whose coordinates are the logs of the scales and then of the noise.
+// A position in the search, whose coordinates are the logs of the scales and then of the noise,
+// each measured in its own stride.
 type Trial { surface: Surface, is_noise_known: Bool }
 
 Trial is Position {
@@ -26,8 +27,8 @@ Trial is Position {
   fn gradient(self) -> List<F64> {
     is_fixed = @surface.kernel.scales().map(scale => scale.is_fixed) + [@is_noise_known]
     var gradient = @surface.gradient()
-    for i, edit derivative in gradient {
-      if is_fixed[i] { derivative = 0.0 }
+    for i, stride in @strides() {
+      gradient[i] = if is_fixed[i] { 0.0 } else { stride * gradient[i] }
     }
 
     gradient
@@ -35,7 +36,7 @@ Trial is Position {
 
   fn moved_by(self, step: [F64]) -> Trial? {
     var values = @values()
-    for i, edit value in values { value *= step[i].exp() }
+    for i, stride in @strides() { values[i] *= (stride * step[i]).exp() }
     @with_values(values)
   }
 
@@ -56,6 +57,8 @@ internal spec fn is_tuning_of(tuned: Surface, start: Surface, is_noise_known: Bo
 fn Trial.values(self) -> List<F64> {
   @surface.kernel.scales().map(scale => scale.value) + [@surface.noise]
 }
+
+fn Trial.strides(self) -> List<F64> { @surface.kernel.strides(@surface.sample().extent()) + [1.0] }
 
 // Anything that's fixed keeps its value. Returns none if floats can't cope with the new values,
 // which only means that the search has to look elsewhere.

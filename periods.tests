@@ -128,3 +128,13 @@ test "a period of 12 that was given exactly isn't doubled" {
   surface = fit(observations, Kernel.smooth().plus(Kernel.periodic(12.0)))
   expect periods_of(surface)[0].is_near(12.0, 0.1)
 }
+
+test "a period is found from 40 observations over 100 cycles" {
+  var rng = random.new(0)
+  observations = on_a_line(List.filled_by(40, _ => {
+    day = 700.0 * rng.float()
+    (day, (tau * day / 7.0).sin() + 0.1 * rng.normal())
+  }))
+
+  expect periods_of(fit(observations, Kernel.periodic(each(5.0, 10.0))))[0].is_near(7.0, 0.01)
+}

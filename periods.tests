@@ -94,6 +94,21 @@ test "a rough guess does as well as the true period, however small the known noi
   expect guessed.log_likelihood > told.log_likelihood - 1.0
 }
 
+test "a guess within a factor of 1.5 will do for up to 500 cycles, with few observations" {
+  var rng = random.new(each(0..4))
+  season = Season {
+    ..random_season(edit rng),
+    cycles: each(30.0, 500.0),
+    rise: 0.0,
+    is_even: false,
+  }
+
+  guess = season.period * each(1.0 / 1.49, 1.49)
+  season.expect_found(fit(season.observe(edit rng), Kernel.periodic(guess), search: Search {
+    restarts: 1,
+  }))
+}
+
 test "a tiny known noise doesn't keep a period from its peak" {
   var rng = random.new(each(0..6))
   shift = tau * rng.float()

@@ -28,8 +28,8 @@
   given kernel is more likely than the tuned one at the noise that was found, `fit` returns it.
 - The same arguments always give the same fit. A restart has to gain 0.001 in log likelihood to
   replace an earlier result, and `restarts: 0` only climbs from the given lengths and periods.
-- The scan for a period tries at most as many on each side of the guess as there are observations, so
-  with fewer than about two observations a cycle, the guess has to be closer than a factor of 1.5.
+- The scan for a period tries up to 1,000 on each side of the guess, or as many as there are
+  observations if that's more. They're a quarter of a cycle apart over the observations.
 - On exact data with the noise left unknown, the likelihood jumps where the rung changes, and a climb
   may stop there. Giving `noise: 0.0` is faster, and gets closer to the peak.
 - Improvement is measured from the best predicted mean at an observed location, or from the baseline

@@ -2,6 +2,10 @@
 
 part of kernel
 
+// However few the observations are, the scan for a period may try this many on each side of the
+// guess, which is enough for 500 cycles. Each costs a factoring, so there has to be a limit.
+const least_scan = 1000
+
 // The box that holds the observed locations, and how many there are.
 internal data Extent { lows: List<F64>, highs: List<F64>, count: Size }
 
@@ -41,7 +45,7 @@ fn Basic.guesses(self, extent: Extent, spread: F64) -> List<Guess> {
       alternatives: List<F64> = if period.is_fixed {
         []
       } else {
-        nearby_periods(period.value, diagonal(widths), extent.count)
+        nearby_periods(period.value, diagonal(widths), max(extent.count, least_scan))
       }
 
       [around(spread), Guess { ..exactly(period.value), alternatives }, around(1.0)]

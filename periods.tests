@@ -153,3 +153,14 @@ test "a period is found from 40 observations over 100 cycles" {
 
   expect periods_of(fit(observations, Kernel.periodic(each(5.0, 10.0))))[0].is_near(7.0, 0.01)
 }
+
+test "a weekly pattern is found on a trend that's 200 times its height" {
+  var rng = random.new(0)
+  observations = on_a_line(List.filled_by(50, _ => {
+    day = 200.0 * rng.float()
+    (day, day + (tau * day / 7.0).sin() + 0.05 * rng.normal())
+  }))
+
+  surface = fit(observations, Kernel.linear().plus(Kernel.periodic(each(6.0, 8.0))))
+  expect periods_of(surface)[0].is_near(7.0, 0.02)
+}

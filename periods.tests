@@ -109,6 +109,26 @@ test "a guess within a factor of 1.5 will do for up to 500 cycles, with few obse
   }))
 }
 
+test "a season is found on a straight or a winding trend, however strong" {
+  var rng = random.new(each(0..20))
+  season = Season { ..random_season(edit rng), rise: between(edit rng, 10.0, 1000.0) }
+  guess = each(season.period, season.rough_guess(edit rng))
+  season.expect_found(fit(season.observe(edit rng), season.kernel(guess)))
+}
+
+test "a season is found beside a far stronger one, whether that one's period is fixed or not" {
+  var rng = random.new(each(0..6))
+  faint = Season { ..random_season(edit rng), cycles: 14.0, count: 60, rise: 0.0, is_even: false }
+  (slow, shift) = (faint.period * 30.0 / 7.0, tau * rng.float())
+  observations = faint.observe(edit rng).map(observation => {
+    strong = 20.0 * (tau * observation.location[0] / slow + shift).sin()
+    Observation { ..observation, value: observation.value + strong }
+  })
+
+  other = each(Kernel.periodic(slow).fixing(:period), Kernel.periodic(1.2 * slow))
+  faint.expect_found(fit(observations, Kernel.periodic(faint.rough_guess(edit rng)).plus(other)))
+}
+
 test "a tiny known noise doesn't keep a period from its peak" {
   var rng = random.new(each(0..6))
   shift = tau * rng.float()

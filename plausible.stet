@@ -13,7 +13,14 @@ fn Extent.widths(self, axes: [Size]) -> List<F64> { axes.map(axis => @highs[axis
 
 // A scale could well be anywhere from `low` to `high`. Tuning is free to leave this range. A scale
 // whose likelihood has many narrow peaks has alternatives instead, which are tried one by one.
-internal data Guess { low: F64, high: F64, alternatives: List<F64> = [] }
+internal data Guess {
+  low: F64,
+  high: F64,
+  alternatives: List<F64> = [],
+
+  // Whether it's the amplitude of a season, meaning a periodic kernel whose period is free.
+  is_season: Bool = false,
+}
 
 // Returns the value that's this fraction of the way from low to high, on a log scale.
 internal fn Guess.at(self, fraction: F64) -> F64 { @low * (@high / @low).pow(fraction) }
@@ -48,7 +55,8 @@ fn Basic.guesses(self, extent: Extent, spread: F64) -> List<Guess> {
         nearby_periods(period.value, diagonal(widths), max(extent.count, least_scan))
       }
 
-      [around(spread), Guess { ..exactly(period.value), alternatives }, around(1.0)]
+      amplitude = Guess { ..around(spread), is_season: not period.is_fixed }
+      [amplitude, Guess { ..exactly(period.value), alternatives }, around(1.0)]
     }
     :linear(center) => {
       // The further the center is from the data, the further the line can be from the baseline.

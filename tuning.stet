@@ -130,13 +130,29 @@ fn resized(given: Trial, guesses: [Guess]) -> Trial? {
 fn choose_alternatives(given: Trial, take guesses: List<Guess>, max_steps: Size) -> List<Guess> {
   if guesses.all(guess => guess.alternatives.is_empty()) { return guesses }
 
-  // They're compared at the high end of every guess, where the kernel is stiffest and the noise is
-  // greatest, even if the real noise is known. Otherwise a wrong period could bend to fit the data,
-  // and beat one that's only a little off.
+  // They're compared from the high end of every guess, where the kernel is stiffest and the noise
+  // is greatest, even if the real noise is known. Otherwise a wrong period could bend to fit the
+  // data, and beat one that's only a little off.
   lenient = Trial { surface: given.surface, is_noise_known: false }
   stiffest = lenient.with_values(guesses.map(guess => guess.high)) else return guesses
 
-  chosen = scan(stiffest, guesses, max_steps).values()
+  // A trend can be most of the values' spread, and that much noise would drown a season. So the
+  // noise and the seasons shrink together, to the size of what the other parts leave unexplained.
+  var noise_and_seasons: List<Int> = [guesses.size - 1], lengths = List<List<Int>>()
+  for i, scale in given.surface.kernel.scales() {
+    if guesses[i].is_season { noise_and_seasons.push(i) }
+    if scale.kind == :length { lengths.push([i]) }
+  }
+
+  var best = scan(shrunk(stiffest, [noise_and_seasons]), guesses, max_steps)
+
+  // A trend that winds needs a shorter length. That waits until the seasons have had their chance,
+  // since a short length would explain them too. The second scan also finds a season that a
+  // stronger one hid from the first.
+  looser = shrunk(best, [noise_and_seasons] + lengths)
+  if looser.height() > best.height() { best = scan(looser, guesses, max_steps) }
+
+  chosen = best.values()
   for i, edit guess in guesses {
     if not guess.alternatives.is_empty() { guess = Guess { low: chosen[i], high: chosen[i] } }
   }
@@ -144,11 +160,27 @@ fn choose_alternatives(given: Trial, take guesses: List<Guess>, max_steps: Size)
   guesses
 }
 
+// Halves all the values in one of the groups, for as long as that gains any likelihood. The groups
+// hold places in `Trial.values`, and an earlier group comes first.
+fn shrunk(take trial: Trial, groups: [List<Int>]) -> Trial {
+  var best = trial, next = 0
+  while next < groups.size {
+    var values = best.values()
+    for i in groups[next] { values[i] /= 2.0 }
+    (before, halved) = (best.height(), best.with_values(values))
+    best = more_likely(best, halved)
+    next = if best.height() > before { 0 } else { next + 1 }
+  }
+
+  best
+}
+
 // Tries each guess that has alternatives, and all of those, taking one scale at a time.
 fn scan(take trial: Trial, guesses: [Guess], max_steps: Size) -> Trial {
   var best = trial
   for i, guess in guesses {
-    for alternative in guess.alternatives {
+    if guess.alternatives.is_empty() { continue }
+    for alternative in [guess.high] + guess.alternatives {
       var values = best.values()
       values[i] = alternative
       moved = best.with_values(values)

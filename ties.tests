@@ -276,3 +276,12 @@ test "with no observations, improvement is measured from the baseline" {
   prior = condition([], Kernel.smooth(amplitude: 2.0), 0.0, baseline: each(-7.0, 7.0))
   expect agree(prior.scores([[0.0]], each(Goal.maximize, :minimize))[0].exp(), 0.7978845608028654)
 }
+
+test "a tuned bowl that needs stabilizing noise doesn't have me repeat an exact measurement" {
+  surface = fit(bowl(), Kernel.smooth(), noise: 0.0)
+  expect surface.jitter() > 0.0
+  for goal in Goal.all {
+    expect pick(surface, [3.0, 5.0, 0.0], goal) == 3.0
+    expect pick(surface, [5.0, 0.0, 4.5], goal) == 4.5
+  }
+}

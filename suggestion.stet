@@ -36,6 +36,9 @@ pub fn Surface.suggest(self, candidates: [List<F64>], goal: Goal = :explore) -> 
   claim if succeeds { identical(result.prediction, @predict(result.location)) }
   claim if succeeds { is_first_best(@score_ranges(candidates, goal), result.index) }
 
+  // No candidate is passed over in order to repeat an exact measurement.
+  claim if succeeds and @was_measured_exactly(result.location) { result.index == 0 }
+
   // An earlier candidate is only passed over for one that has a higher score.
   claim if succeeds and @scores(candidates, goal) returns scores {
     every i in 0..result.index {
@@ -54,6 +57,13 @@ pub fn Surface.suggest(self, candidates: [List<F64>], goal: Goal = :explore) -> 
   }
 
   Suggestion { index, location: candidates[index], prediction: @predict(candidates[index]) }
+}
+
+// Whether the caller gave an observation here, with no noise and no error.
+spec fn Surface.was_measured_exactly(self, location: [F64]) -> Bool {
+  @noise == 0.0 and any i in 0..@sample.locations.size {
+    @sample.errors.get(i) is some(error) and error == 0.0 and @sample.locations[i] == location
+  }
 }
 
 // Returns each candidate's score, rounding and all, so those that `suggest` finds tied may differ.

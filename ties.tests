@@ -2,7 +2,9 @@
 
 import random { Rng }
 import ./surfaces { Goal, Kernel, Observation, Surface, condition, fit }
-import ./textbook { Formula, agree, on_a_line, random_formula, random_location, random_process }
+import ./textbook {
+  Formula, agree, crowded_process, on_a_line, random_formula, random_location, random_process,
+}
 
 fn bowl() -> List<Observation> {
   on_a_line(List.filled_by(11, x => (F64(x), F64((x - 5) * (x - 5)))))
@@ -283,5 +285,41 @@ test "a tuned bowl that needs stabilizing noise doesn't have me repeat an exact 
   for goal in Goal.all {
     expect pick(surface, [3.0, 5.0, 0.0], goal) == 3.0
     expect pick(surface, [5.0, 0.0, 4.5], goal) == 4.5
+  }
+}
+
+test "on crowded data too, a location that was measured exactly is worthless" (seed: u32) {
+  var rng = random.new(seed)
+  process = crowded_process(edit rng)
+  surface = condition(process.observations, process.formula.kernel(), noise: 0.0)
+  exact = process.observations.filter(observation => observation.error == 0.0)
+  candidates = exact.map(observation => observation.location)
+  for goal in Goal.all {
+    expect surface.scores(candidates, goal).all(score => score == -F64.infinity())
+  }
+
+  if surface.jitter() > 0.0 {
+    elsewhere = random_location(edit rng, process.dimensions)
+    expect surface.scores([elsewhere], :explore)[0].is_finite()
+  }
+}
+
+test "a location that the kernel can't tell from a measured one is tied with it" {
+  // Two weeks of exact values repeat each other, so they need stabilizing noise.
+  observations = List.filled_by(14, day => {
+    Observation { location: [F64(day), 0.0], value: F64(day % 7) }
+  })
+
+  weekly = Kernel.periodic(7.0).along([0])
+  kernel = each(weekly, weekly.plus(Kernel.periodic(3.5)), weekly.times(Kernel.smooth().along([1])))
+  surface = condition(observations, kernel, noise: 0.0)
+  day = F64(each(0..7))
+  expect surface.jitter() > 0.0
+  expect_tied(surface, [day, 0.0], [day + 70.0, 0.0])
+  expect surface.suggest([[day, 0.0], [day + 0.25, 0.0]]).index == 1
+  if kernel == weekly {
+    expect_tied(surface, [day, 0.0], [day, 1.0])
+  } else {
+    expect surface.suggest([[day, 0.0], [day, 1.0]]).index == 1
   }
 }

@@ -1,9 +1,10 @@
 # Notes
 
 ## Open questions about the spec
-- **With stabilizing noise, is a location that was measured exactly still worth nothing?** It isn't.
-  Stabilizing noise counts as noise, so such a location keeps the tiny variance that `predict`
-  reports, and is ranked by it. Calling it worthless would make `suggest` disagree with `scores`.
+- **With stabilizing noise, should locations that are only worthless by deduction tie?** They don't.
+  Three exact points settle a line, but they need stabilizing noise, so an unmeasured location keeps
+  the tiny variance that `predict` reports, and is ranked by it. The alternative is to count that
+  variance as rounding, which would tie nearly every candidate on crowded data.
 - **When the noise is tuned, at what noise is my kernel judged for rule 7?** At the one that `fit`
   reports. A kernel has no likelihood without a noise, and finding its best one would take a search.
 
@@ -35,5 +36,7 @@
 - Improvement is measured from the best predicted mean at an observed location, or from the baseline
   if there's none. Ties allow for the rounding of each candidate's own mean and variance, and not for
   that of this best mean, which they all share.
-- A candidate that was already measured can be suggested again. Leave it out if that's of no use.
+- A candidate that was measured with noise, even a tiny tuned one, can be suggested again. Leave it
+  out if that's of no use. One that was measured exactly is only suggested if it's first, and no
+  other is surely worth anything.
 - One bad location fails the whole call, and so does an empty list of candidates.

@@ -35,6 +35,18 @@ internal fn Kernel.variance(self, location: [F64]) -> F64 {
   @covariances(location, [copy location])[0]
 }
 
+// Whether the surface has to have the same value at both locations, because they only differ by
+// whole periods, or along axes that the kernel doesn't look at.
+internal fn Kernel.is_same_place(self, a: [F64], b: [F64]) -> Bool {
+  match @form {
+    :basic(basic) => basic.axes_in(a.size).all(axis => {
+      a[axis] == b[axis]
+        or (basic.shape is :periodic and phase((a[axis] - b[axis]) / basic.scales[1].value) == 0.0)
+    })
+    :sum(kernels) | :product(kernels) => kernels.all(kernel => kernel.is_same_place(a, b))
+  }
+}
+
 inline fn Basic.covariance(self, axes: [Size], a: [F64], b: [F64]) -> F64 {
   var total = 0.0
   match @shape {

@@ -145,20 +145,22 @@ spec fn is_within_allowance(range: ScoreRange, goal: Goal, estimate: Rounded, be
   (range.least == score or range.least == low) and (range.most == score or range.most == high)
 }
 
-// Whether the location was observed with no noise of any kind, which leaves it worth nothing.
+// Whether the location was observed with no noise, which leaves it worth nothing. Stabilizing noise
+// doesn't count, since it isn't in the measurement, and another one would give the same value.
 fn Surface.is_known_exactly(self, location: [F64]) -> Bool {
-  claim result
-    == (not (@jitter() > 0.0) and any i in 0..@sample.locations.size {
-      @sample.noise_variance(i, @noise) == 0.0 and @sample.locations[i] == location
-    })
-
-  if @jitter() > 0.0 { return false }
-  for i, observed in @sample.locations {
-    invariant every j in 0..i {
-      not (@sample.noise_variance(j, @noise) == 0.0 and @sample.locations[j] == location)
+  claim if @was_measured_exactly(location) { result }
+  claim if result {
+    any i, observed in @sample.locations {
+      @sample.noise_variance(i, @noise) == 0.0
+        and (observed == location or @kernel.is_same_place(observed, location))
     }
+  }
 
-    if @sample.noise_variance(i, @noise) == 0.0 and observed == location { return true }
+  for i, observed in @sample.locations {
+    if @sample.noise_variance(i, @noise) != 0.0 { continue }
+
+    // A location that's whole periods away is worth the same, so it has to be tied with this one.
+    if observed == location or @kernel.is_same_place(observed, location) { return true }
   }
 
   false

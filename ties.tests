@@ -90,7 +90,7 @@ test "the tiniest real worth beats the best location that was measured exactly" 
   expect pick(surface, [0.0, 10.0, 4.5, 5.5], :maximize) == 4.5
 }
 
-test "a location that was measured with any kind of noise is worth measuring again" {
+test "a location that was measured with noise or an error is worth measuring again" {
   (near, far) =
     (Observation { location: [0.0], value: 1.0 }, Observation { location: [9.0], value: 1.0 })
   kernel = Kernel.smooth()
@@ -98,10 +98,12 @@ test "a location that was measured with any kind of noise is worth measuring aga
     condition([near, near, far], kernel, noise: 0.1),
     condition([near, Observation { ..far, error: 0.1 }], kernel, noise: 0.0),
     condition([near, Observation { ..far, error: 3e-7 }], kernel, noise: 0.0),
-    condition([near, near, far], kernel, noise: 0.0),  // The repeat needs stabilizing noise.
   ] {
     expect pick(surface, [0.0, 9.0], :explore) == 9.0
   }
+
+  // The repeat needs stabilizing noise, which isn't noise in a measurement.
+  expect_tied(condition([near, near, far], kernel, noise: 0.0), [0.0], [9.0])
 }
 
 test "a real difference still wins on a surface that barely does without stabilizing noise" {

@@ -44,3 +44,23 @@ test "the boost is in proportion to each diagonal entry" {
   boosted = factor([[1.0], [2.0, 4.0]], 3.0) else panic("the boost makes it positive definite")
   expect agree(boosted.ln_determinant(), (4.0 * 16.0 - 2.0 * 2.0).ln())
 }
+
+// The covariances of a smooth kernel, with a little noise.
+fn smooth_triangle(locations: [List<F64>], length: F64, amplitude: F64) -> Triangle {
+  List.filled_by(locations.size, i => List.filled_by(i + 1, j => {
+    gap = List.filled_by(locations[i].size, k => (locations[i][k] - locations[j][k]) / length)
+    amplitude * amplitude * if i == j { 1.01 } else { (-0.5 * dot(gap, gap)).exp() }
+  }))
+}
+
+// Subnormal arithmetic is slow. This looks for it directly, since a time depends on the machine.
+fn Factor.has_subnormal_products(self) -> Bool {
+  @rows.any(row => row.any(entry => entry != 0.0 and entry * entry < F64.smallest_normal()))
+}
+
+test "scattered locations with a short length don't make the arithmetic subnormal" {
+  var rng = random.new(0)
+  locations = List.filled_by(200, _ => random_location(edit rng, 2))
+  factored = factor(smooth_triangle(locations, 0.05, 1.0), 0.0) else panic("there's noise")
+  expect not factored.has_subnormal_products()
+}

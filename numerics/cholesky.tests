@@ -64,3 +64,25 @@ test "scattered locations with a short length don't make the arithmetic subnorma
   factored = factor(smooth_triangle(locations, 0.05, 1.0), 0.0) else panic("there's noise")
   expect not factored.has_subnormal_products()
 }
+
+test "for any length, order and units, a factor is accurate and has no subnormal products" (
+  seed: u32,
+) {
+  var rng = random.new(seed)
+  dimensions = 1 + rng.below(3)
+  var locations = List.filled_by(1 + rng.below(50), _ => random_location(edit rng, dimensions))
+  if rng.chance(0.5) { locations.sort_by(location => location[0]) }
+  amplitude = (10.0).powi(rng.between(-30, 30))
+  matrix = smooth_triangle(locations, (10.0).pow(-3.0 * rng.float()), amplitude)
+  factored = factor(matrix, 0.0) else panic("there's noise")
+  expect not factored.has_subnormal_products()
+
+  for i, row in matrix {
+    for j, entry in row {
+      // Rounding is allowed in proportion to the terms, so that tiny entries are checked too.
+      terms = List.filled_by(j + 1, k => factored.rows[i][k] * factored.rows[j][k])
+      allowed = 1e-13 * terms.sum(term => term.abs()) + 1e-40 * amplitude * amplitude
+      expect terms.sum().is_near(entry, allowed)
+    }
+  }
+}

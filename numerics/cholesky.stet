@@ -7,6 +7,11 @@ import math
 
 pub const lane_count = 16
 
+// No entry is taken to be smaller than this, for a matrix with ones on its diagonal. That's far
+// less than rounding can show. Without it, the entries of L between distant locations dwindle until
+// their products are subnormal, and many processors take about 30 times as long over each of those.
+const least_entry = 1e-50
+
 type Lanes = [F64; lane_count]
 
 // The lower triangle of a matrix, in which row i has i + 1 entries.
@@ -17,13 +22,15 @@ pub type Factor { rows: Triangle }
 // Factors the matrix after enlarging each diagonal entry by `boost` times itself. Returns none if
 // the result isn't positive definite, as far as floats can tell.
 pub fn factor(matrix: Triangle, boost: F64) -> Factor? {
+  deviations = List.filled_by(matrix.size, i => matrix[i][i].sqrt())
   var rows = Triangle()
   for first in 0..matrix.size by lane_count {
     end = min(first + lane_count, matrix.size)
 
     // Row i of L solves an equation in the rows above it, so a batch of rows is solved together,
     // and each one is used as soon as it's complete.
-    var block = interleave(matrix[first..end], end)
+    var block =
+      interleave(List.filled_by(end - first, i => lifted(matrix[first + i], deviations)), end)
     substitute_forward(rows, edit block, 0, 0)
     for i in first..end {
       lane = i - first
@@ -37,6 +44,15 @@ pub fn factor(matrix: Triangle, boost: F64) -> Factor? {
   }
 
   Factor { rows }
+}
+
+// Returns a row of a triangle, with each negligible entry raised to the least that's allowed.
+fn lifted(row: [F64], deviations: [F64]) -> List<F64> {
+  floor = least_entry * deviations[row.size - 1]
+  List.filled_by(row.size, j => {
+    least = floor * deviations[j]
+    if row[j].abs() < least { least } else { row[j] }
+  })
 }
 
 // Returns the x for which A x = b.

@@ -7,6 +7,9 @@
   variance as rounding, which would tie nearly every candidate on crowded data.
 - **When the noise is tuned, at what noise is my kernel judged for rule 7?** At the one that `fit`
   reports. A kernel has no likelihood without a noise, and finding its best one would take a search.
+- **Should `fit` climb from several periods, and take longer?** Its restarts all use the one that the
+  scan liked best. With four bursts of observations 100 days apart, it took a weekly pattern for one of
+  7.5 days in 6 of 30 trials. Each further period would add a climb to the nine or so that it makes.
 
 ## Rules that must always hold
 1. A predicted variance is never negative, and never above its value before seeing data.

@@ -184,3 +184,33 @@ test "a weekly pattern is found on a trend that's 200 times its height" {
   surface = fit(observations, Kernel.linear().plus(Kernel.periodic(each(6.0, 8.0))))
   expect periods_of(surface)[0].is_near(7.0, 0.02)
 }
+
+// A weekly pattern on a trend, read on four visits of ten days that are 100 days apart.
+fn visits(slope: F64) -> List<Observation> {
+  on_a_line(List.filled_by(40, i => {
+    day = F64(100 * (i / 10) + i % 10)
+    (day, (tau * day / 7.0).sin() + 0.1 * (day * day).sin() + slope * day)
+  }))
+}
+
+test "a weekly pattern is found from four visits" {
+  surface = fit(visits(0.0), Kernel.periodic(F64(each(10..=20)) / 2.0))
+  expect periods_of(surface)[0].is_near(7.0, 0.01) and surface.log_likelihood > 37.0
+  expect surface.predict([51.0]).mean.is_near(0.96, 0.05)
+}
+
+test "a weekly pattern on a trend is found from four visits" {
+  surface = fit(visits(0.05), Kernel.linear().plus(Kernel.periodic(F64(each(10..=20)) / 2.0)))
+  expect periods_of(surface)[0].is_near(7.0, 0.01)
+  expect surface.predict([51.0]).mean.is_near(3.53, 0.05)
+}
+
+test "a pattern with two unequal peaks isn't taken for one of half its period" {
+  observations = on_a_line(List.filled_by(60, i => {
+    x = 0.9 * F64(i)
+    (x, (2.0 * tau * x / 7.0).sin() + 0.4 * (tau * x / 7.0).sin() + 0.1 * F64(i * i).sin())
+  }))
+
+  surface = fit(observations, Kernel.periodic(each(4.8, 5.0, 6.0)))
+  expect periods_of(surface)[0].is_near(7.0, 0.02) and surface.log_likelihood > 46.0
+}

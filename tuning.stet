@@ -17,6 +17,11 @@ const draws_per_restart = 4
 // can't tell two kernels apart, the one that came from the caller's is kept.
 const least_improvement = 1e-3
 
+// A scan only ranks periods roughly, and observations that come in bursts give a row of peaks that
+// are almost equally high. So up to this many runners-up get a climb of this many steps.
+const most_rivals = 3
+const steps_per_rival = 10
+
 // A position in the search, whose coordinates are the logs of the scales and then of the noise,
 // each measured in its own stride.
 type Trial { surface: Surface, is_noise_known: Bool }
@@ -75,6 +80,13 @@ fn Trial.with_values(self, values: [F64]) -> Trial? {
   Trial { surface, is_noise_known: @is_noise_known }
 }
 
+// Changes the value at one place in `values`.
+fn Trial.with_value(self, place: Size, value: F64) -> Trial? {
+  var values = @values()
+  values[place] = value
+  @with_values(values)
+}
+
 // Returns the most likely surface that the search finds. Unless the noise is known, it's tuned too.
 internal fn tune(start: Surface, is_noise_known: Bool, search: Search) -> Surface {
   claim not (result.log_likelihood < start.log_likelihood)
@@ -89,7 +101,7 @@ internal fn tune(start: Surface, is_noise_known: Bool, search: Search) -> Surfac
   var best = ascent.climb(more_likely(given, resized(given, guesses)), search.max_steps)
   if search.restarts == 0 { return best.surface }
 
-  guesses = choose_alternatives(given, guesses, search.max_steps)
+  guesses = choose_alternatives(given, guesses, search)
   var rng = random.new(search.seed)
   for restart in 0..search.restarts {
     // No restart loses likelihood, or changes anything that's fixed.
@@ -127,7 +139,7 @@ fn resized(given: Trial, guesses: [Guess]) -> Trial? {
 }
 
 // Settles each guess that has alternatives on the most likely of them.
-fn choose_alternatives(given: Trial, take guesses: List<Guess>, max_steps: Size) -> List<Guess> {
+fn choose_alternatives(given: Trial, take guesses: List<Guess>, search: Search) -> List<Guess> {
   if guesses.all(guess => guess.alternatives.is_empty()) { return guesses }
 
   // They're compared from the high end of every guess, where the kernel is stiffest and the noise
@@ -144,15 +156,17 @@ fn choose_alternatives(given: Trial, take guesses: List<Guess>, max_steps: Size)
     if scale.kind == :length { lengths.push([i]) }
   }
 
-  var best = scan(shrunk(stiffest, [noise_and_seasons]), guesses, max_steps)
+  var found = scan(shrunk(stiffest, [noise_and_seasons]), guesses, search)
 
   // A trend that winds needs a shorter length. That waits until the seasons have had their chance,
   // since a short length would explain them too. The second scan also finds a season that a
   // stronger one hid from the first.
-  looser = shrunk(best, [noise_and_seasons] + lengths)
-  if looser.height() > best.height() { best = scan(looser, guesses, max_steps) }
+  scanned = found.at_best_periods(guesses)
+  looser = shrunk(scanned, [noise_and_seasons] + lengths)
+  if looser.height() > scanned.height() { found = scan(looser, guesses, search) }
 
-  chosen = best.values()
+  found.climb_rivals(guesses, search.max_steps)
+  chosen = found.best.values()
   for i, edit guess in guesses {
     if not guess.alternatives.is_empty() { guess = Guess { low: chosen[i], high: chosen[i] } }
   }
@@ -175,28 +189,82 @@ fn shrunk(take trial: Trial, groups: [List<Int>]) -> Trial {
   best
 }
 
+// A scan compares periods with the other scales at `lenient`, and then climbs to the `best`.
+type Scan { lenient: Trial, best: Trial, rivals: List<Rival> }
+
+// A period that a scan ranked lower, and its place in `Trial.values`.
+type Rival { place: Size, period: F64 }
+
 // Tries each guess that has alternatives, and all of those, taking one scale at a time.
-fn scan(take trial: Trial, guesses: [Guess], max_steps: Size) -> Trial {
-  var best = trial
-  for i, guess in guesses {
+fn scan(take trial: Trial, guesses: [Guess], search: Search) -> Scan {
+  var lenient = trial, rivals = List<Rival>()
+  for place, guess in guesses {
     if guess.alternatives.is_empty() { continue }
-    for alternative in [guess.high] + guess.alternatives {
-      var values = best.values()
-      values[i] = alternative
-      moved = best.with_values(values)
-      best = more_likely(best, moved)
+    peaks = peaks_among([guess.high] + guess.alternatives, period => {
+      lenient.with_value(place, period)?.height() else -F64.infinity()
+    })
+
+    highest = peaks.first() else continue
+    moved = lenient.with_value(place, highest.period)
+    lenient = more_likely(lenient, moved)
+
+    // A caller who asks for few restarts wants a quick search.
+    for peak in peaks[1..].first_items(min(most_rivals, search.restarts)) {
+      rivals.push(Rival { place, period: peak.period })
     }
   }
 
-  // The best can still be an eighth of a cycle off, which dwarfs a small known noise. So those
-  // scales move on to the peak, and the others stay as lenient as they were.
-  peak = ascent.climb(best, max_steps).values()
-  var values = best.values()
-  for i, guess in guesses {
-    if not guess.alternatives.is_empty() { values[i] = peak[i] }
+  // The highest can still be a little off its peak, which dwarfs a small known noise.
+  Scan { best: ascent.climb(lenient, search.max_steps), lenient, rivals }
+}
+
+type Peak { period: F64, height: F64 }
+
+// Returns the peaks among periods that are evenly spaced in frequency, with the highest first.
+fn peaks_among(periods: [F64], height_at: fn(F64) -> F64) -> List<Peak> {
+  ordered = periods.sorted()
+  heights = ordered.map(period => height_at(period))
+  var peaks = List<Peak>()
+  for i, height in heights {
+    left = heights.get(i - 1) else -F64.infinity()
+    right = heights.get(i + 1) else -F64.infinity()
+    if not (left < height and height >= right) { continue }
+
+    // Falling between two of the periods can cost a peak more than being the wrong one would. So
+    // it's measured again, at the top of the parabola through these three heights.
+    var peak = Peak { period: ordered[i], height }
+    if left.is_finite() and right.is_finite() {
+      shift = 0.5 * (right - left) / (2.0 * height - left - right)
+      period = 1.0 / ((1.0 - shift) / ordered[i] + shift / ordered[i + 1])
+      top = Peak { period, height: height_at(period) }
+      if top.height > height { peak = top }
+    }
+
+    peaks.push(peak)
   }
 
-  best.with_values(values) else best
+  peaks.sorted_by(peak => -peak.height)
+}
+
+// Returns the best periods so far, with the other scales as lenient as they were.
+fn Scan.at_best_periods(self, guesses: [Guess]) -> Trial {
+  var values = @lenient.values()
+  for i, value in @best.values() {
+    if not guesses[i].alternatives.is_empty() { values[i] = value }
+  }
+
+  @lenient.with_values(values) else @lenient
+}
+
+// Gives each rival a short climb. One that passes the best climbs on, and takes its place.
+fn Scan.climb_rivals(edit self, guesses: [Guess], max_steps: Size) {
+  for rival in @rivals {
+    start = @at_best_periods(guesses).with_value(rival.place, rival.period) else continue
+    climbed = ascent.climb(start, min(steps_per_rival, max_steps))
+    if climbed.height() > @best.height() + least_improvement {
+      @best = ascent.climb(climbed, max_steps)
+    }
+  }
 }
 
 fn draw_start(given: Trial, guesses: [Guess], edit rng: Rng) -> Trial? {

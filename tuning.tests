@@ -214,3 +214,16 @@ test "a period is found from a rough guess when the noise is known to be tiny" {
   period = fit(observations, kernel, 0.001, search: Search { restarts: 1 }).kernel.scales()[1]
   expect period.value.is_near(7.0, 0.001)
 }
+
+test "a scan's peaks are ranked by their own heights, wherever they fall between its periods" {
+  // The periods' frequencies are 1 to 12. The highest peak is between two, and one is at the end.
+  hills = [(3.0, 9.9), (7.4, 10.0), (13.0, 6.0)]
+  peaks = peaks_among(List.filled_by(12, i => 1.0 / F64(i + 1)), period => {
+    hills.map(((at, top)) => top - (1.0 / period - at).powi(2)).max() else panic("there are hills")
+  })
+
+  expect peaks.size == 3
+  for i, (frequency, height) in [(7.4, 10.0), (3.0, 9.9), (12.0, 5.0)] {
+    expect agree(1.0 / peaks[i].period, frequency) and agree(peaks[i].height, height)
+  }
+}

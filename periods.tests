@@ -214,3 +214,23 @@ test "a pattern with two unequal peaks isn't taken for one of half its period" {
   surface = fit(observations, Kernel.periodic(each(4.8, 5.0, 6.0)))
   expect periods_of(surface)[0].is_near(7.0, 0.02) and surface.log_likelihood > 46.0
 }
+
+test "precise, evenly spaced readings don't pull a period to a whole number of their steps" {
+  step = each(1.15, 1.16, 1.18, 1.19)
+  observations = on_a_line(List.filled_by(40, i => {
+    x = step * F64(i)
+    (x, (2.0 * tau * x / 7.0).sin() + 0.4 * (tau * x / 7.0).sin() + 0.001 * F64(i * i).sin())
+  }))
+
+  expect periods_of(fit(observations, Kernel.periodic(6.0), 0.001))[0].is_near(7.0, 0.001)
+}
+
+test "a pattern with three unequal peaks isn't taken for one of two thirds of its period" {
+  var rng = random.new(each(0..4))
+  observations = on_a_line(List.filled_by(50, _ => {
+    x = 100.0 * rng.float()
+    (x, (3.0 * tau * x / 7.0).sin() + 0.2 * (tau * x / 7.0).sin() + 0.05 * rng.normal())
+  }))
+
+  expect periods_of(fit(observations, Kernel.periodic(5.5)))[0].is_near(7.0, 0.02)
+}

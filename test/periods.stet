@@ -13,8 +13,9 @@ type Schedule =
   | four_visits  // Daily for ten days, every 100 days.
   | any_visits   // Evenly spaced visits, of any number and length.
   | scattered
+  | precise  // Evenly spaced over a few cycles, with almost no noise.
 
-type Pattern = one_peak | two_peaks | two_spikes
+type Pattern = one_peak | two_peaks | two_spikes | three_peaks
 
 const kinds: List<(Schedule, Pattern)> = [
   (:four_visits, :one_peak),
@@ -22,6 +23,9 @@ const kinds: List<(Schedule, Pattern)> = [
   (:scattered, :two_peaks),
   (:scattered, :two_spikes),
   (:four_visits, :two_peaks),
+  (:any_visits, :two_peaks),
+  (:scattered, :three_peaks),
+  (:precise, :two_peaks),
 ]
 
 fn main() -> u8 {
@@ -43,7 +47,8 @@ fn main() -> u8 {
 fn is_missed(schedule: Schedule, pattern: Pattern, edit rng: Rng) -> Bool {
   (start, shift, imbalance) = (7.0 * rng.float(), tau * rng.float(), 0.1 + 0.6 * rng.float())
   slope = if rng.chance(0.3) { between(edit rng, 0.01, 1.0) } else { 0.0 }
-  noise = between(edit rng, 0.02, 0.3)
+  (least, most) = if schedule == :precise { (1e-5, 0.01) } else { (0.02, 0.3) }
+  noise = between(edit rng, least, most)
   observations = schedule.days(edit rng).map(day => {
     height = pattern.at(tau * (day - start) / 7.0, shift, imbalance)
     Observation { location: [day], value: height + slope * day + noise * rng.normal() }
@@ -67,6 +72,10 @@ fn Schedule.days(self, edit rng: Rng) -> List<F64> {
       (length, gap) = (between(edit rng, 6.0, 20.0), between(edit rng, 35.0, 365.0))
       List.filled_by(visits * each_visit, i => gap * F64(i / each_visit) + length * rng.float())
     }
+    :precise => {
+      step = between(edit rng, 0.7, 1.4)
+      List.filled_by(40, i => step * F64(i))
+    }
     :scattered => {
       width = between(edit rng, 28.0, 280.0)
       List.filled_by(30 + rng.below(30), _ => width * rng.float())
@@ -79,6 +88,7 @@ fn Pattern.at(self, angle: F64, shift: F64, imbalance: F64) -> F64 {
   match self {
     :one_peak => angle.sin() + 0.5 * imbalance * (2.0 * angle + shift).sin()
     :two_peaks => (2.0 * angle + shift).sin() + imbalance * angle.sin()
+    :three_peaks => (3.0 * angle + shift).sin() + imbalance * angle.sin()
     :two_spikes => {
       (sharpness, across) = (2.0 + shift, angle.cos())
       2.0 * (sharpness * (across - 1.0)).exp()

@@ -22,6 +22,10 @@ const least_improvement = 1e-3
 const most_rivals = 3
 const steps_per_rival = 10
 
+// Periods are compared at this smoothness. A much greater one only sees a sine wave, and overlooks
+// a pattern that has several peaks in each cycle. A smaller one lets a wrong period fit the data.
+const scan_smoothness = 1.5
+
 // A position in the search, whose coordinates are the logs of the scales and then of the noise,
 // each measured in its own stride.
 type Trial { surface: Surface, is_noise_known: Bool }
@@ -142,11 +146,7 @@ fn resized(given: Trial, guesses: [Guess]) -> Trial? {
 fn choose_alternatives(given: Trial, take guesses: List<Guess>, search: Search) -> List<Guess> {
   if guesses.all(guess => guess.alternatives.is_empty()) { return guesses }
 
-  // They're compared from the high end of every guess, where the kernel is stiffest and the noise
-  // is greatest, even if the real noise is known. Otherwise a wrong period could bend to fit the
-  // data, and beat one that's only a little off.
-  lenient = Trial { surface: given.surface, is_noise_known: false }
-  stiffest = lenient.with_values(guesses.map(guess => guess.high)) else return guesses
+  stiffest = stiffest_trial(given.surface, guesses) else return guesses
 
   // A trend can be most of the values' spread, and that much noise would drown a season. So the
   // noise and the seasons shrink together, to the size of what the other parts leave unexplained.
@@ -172,6 +172,21 @@ fn choose_alternatives(given: Trial, take guesses: List<Guess>, search: Search) 
   }
 
   guesses
+}
+
+// Returns where periods are first compared. That's the high end of the guesses, where the kernel is
+// stiffest and the noise is greatest, even if the real noise is known. Otherwise a wrong period
+// could bend to fit the data, and beat one that's only a little off.
+fn stiffest_trial(given: Surface, guesses: [Guess]) -> Trial? {
+  values = List.filled_by(guesses.size - 1, i => {
+    if given.kernel.scales()[i].kind == :smoothness { scan_smoothness } else { guesses[i].high }
+  })
+
+  // The smoothness stays fixed in the climbs too. If it could shrink, a period could slide to a
+  // whole number of the steps between even observations, where even a jagged shape repeats.
+  kernel = given.kernel.with_values(values).fixing(:smoothness)
+  surface = Surface.new(given.sample(), kernel, guesses[values.size].high) catch _ { return none }
+  Trial { surface, is_noise_known: false }
 }
 
 // Halves all the values in one of the groups, for as long as that gains any likelihood. The groups
@@ -220,7 +235,8 @@ fn scan(take trial: Trial, guesses: [Guess], search: Search) -> Scan {
 
 type Peak { period: F64, height: F64 }
 
-// Returns the peaks among periods that are evenly spaced in frequency, with the highest first.
+// Returns where there are or may be peaks, with the highest first, among periods that are evenly
+// spaced in frequency.
 fn peaks_among(periods: [F64], height_at: fn(F64) -> F64) -> List<Peak> {
   ordered = periods.sorted()
   heights = ordered.map(period => height_at(period))
@@ -241,6 +257,14 @@ fn peaks_among(periods: [F64], height_at: fn(F64) -> F64) -> List<Peak> {
     }
 
     peaks.push(peak)
+  }
+
+  // A pattern with two or three peaks in each cycle can be highest at a half or two thirds of its
+  // period, and the scan may step over the whole one, or stop just short of it.
+  highest = peaks.max_by(peak => peak.height)?.period else return []
+  reach = 1.1 * ordered[ordered.size - 1]
+  for period in [1.5 * highest, 2.0 * highest] {
+    if period < reach { peaks.push(Peak { period, height: height_at(period) }) }
   }
 
   peaks.sorted_by(peak => -peak.height)

@@ -1,7 +1,9 @@
 // How much a reading with an error counts, as a caller sees it.
 
-import ./surfaces { Kernel, Observation, Surface, condition, fit }
-import ./textbook { on_a_line }
+import math
+import random { Rng }
+import ./surfaces { Kernel, Observation, Search, Surface, condition, fit }
+import ./textbook { Process, agree, on_a_line, random_location, random_process }
 
 fn eight_readings() -> List<Observation> {
   values = [20.1, 20.6, 21.0, 20.7, 20.2, 19.6, 19.2, 19.4]
@@ -62,4 +64,86 @@ test "the baseline doesn't depend on the units, and a given one is kept" {
   baseline = condition(converted, Kernel.smooth(2.0, unit), noise: 0.1 * unit).baseline()
   expect (baseline / unit / untuned(observations).baseline()).is_near(1.0, 1e-9)
   expect condition(observations, Kernel.smooth(2.0), 0.1, baseline: 25.0).baseline() == 25.0
+}
+
+// Returns the observations with up to 30 worthless ones put among them. Those may be the first or
+// the majority, and their values may be ordinary or wild.
+fn Process.with_worthless(self, edit rng: Rng) -> List<Observation> {
+  var observations = copy @observations
+  for _ in 0..=rng.below(30) {
+    size = (10.0).powi(rng.below([1, 10, 130][rng.below(3)]))
+    worthless = Observation {
+      location: random_location(edit rng, @dimensions),
+      value: 10.0 + size * rng.normal(),
+      error: size * (10.0).powi(rng.between(8, 20)),
+    }
+
+    observations.insert(rng.below(observations.size + 1), worthless)
+  }
+
+  observations
+}
+
+test "readings with large enough errors make no difference to an untuned surface" (seed: u32) {
+  var rng = random.new(seed)
+  process = random_process(edit rng)
+  kernel = process.formula.kernel()
+  without = condition(process.observations, kernel, process.noise)
+  surface = condition(process.with_worthless(edit rng), kernel, process.noise)
+  expect agree(surface.baseline(), without.baseline())
+
+  location = random_location(edit rng, process.dimensions)
+  expect agree(surface.predict(location).mean, without.predict(location).mean, 1e-7)
+  expect agree(surface.predict(location).variance, without.predict(location).variance, 1e-7)
+}
+
+test "readings with large enough errors make no difference to where tuning starts" (seed: u32) {
+  var rng = random.new(seed)
+  process = random_process(edit rng)
+  baseline: F64? = if process.observations.size == 1 or rng.chance(0.5) { 7.0 } else { none }
+  [without, surface] = [process.observations, process.with_worthless(edit rng)].map(readings => {
+    fit(readings, Kernel.smooth(1.0, 1e-9), none, baseline, Search { restarts: 0, max_steps: 0 })
+  }) else panic("there are two lists")
+
+  expect agree(surface.noise, without.noise, 1e-6)
+  expect agree(surface.kernel.scales()[0].value, without.kernel.scales()[0].value, 1e-6)
+}
+
+test "exact values that don't vary leave the kernel as it was given, beside a doubtful one" {
+  flat = on_a_line(List.filled_by(each(1, 3), i => (F64(i), 0.1)))
+  doubtful = each(with_ninth(9999.0, 1e6), with_ninth(90.0, 100.0))[8]
+  surface = fit([doubtful] + flat, Kernel.smooth(2.0, 3.0))
+  expect surface.baseline() == 0.1 and surface.kernel == Kernel.smooth(2.0, 3.0)
+}
+
+fn random_values(edit rng: Rng) -> List<F64> {
+  (level, size) = (100.0 * rng.normal(), (10.0).powi(rng.between(-3, 3)))
+  List.filled_by(2 + rng.below(20), _ => level + size * rng.normal())
+}
+
+test "errors that are small beside the spread barely move the baseline" (seed: u32) {
+  var rng = random.new(seed)
+  values = random_values(edit rng)
+  count = F64(values.size)
+  mean = values.sum() / count
+  spread = (values.sum(value => (value - mean).powi(2)) / count).sqrt()
+  var errors = values.map(_ => 0.03 * spread * rng.float())
+  errors[rng.below(values.size)] = 0.0
+  expect baseline_of(values, errors).is_near(mean, 0.001 * spread)
+}
+
+test "equal errors give the plain average, to the last bit" (seed: u32) {
+  var rng = random.new(seed)
+  values = random_values(edit rng)
+  error = if rng.chance(0.3) { 0.0 } else { (10.0).powi(rng.between(-100, 100)) }
+  plain = values[0] + math.sum_of(values, value => (value - values[0]) / F64(values.size))
+  expect baseline_of(values, values.map(_ => error)) == plain
+}
+
+test "of two readings, the baseline is nearer to the one with the smaller error" (seed: u32) {
+  var rng = random.new(seed)
+  smaller = if rng.chance(0.3) { 0.0 } else { (10.0).pow(6.0 * rng.float() - 3.0) }
+  larger = 1.1 * smaller + (10.0).pow(6.0 * rng.float() - 3.0)
+  expect 1.0 <= baseline_of([1.0, 3.0], [smaller, larger]) < 2.0
+  expect 2.0 < baseline_of([1.0, 3.0], [larger, smaller]) <= 3.0
 }

@@ -3,7 +3,7 @@
 import math
 import random { Rng }
 import ./surfaces { Kernel, Observation, Search, Surface, condition, fit }
-import ./textbook { Process, agree, on_a_line, random_location, random_process }
+import ./textbook { Process, agree, dot, on_a_line, random_location, random_process }
 
 fn eight_readings() -> List<Observation> {
   values = [20.1, 20.6, 21.0, 20.7, 20.2, 19.6, 19.2, 19.4]
@@ -146,4 +146,26 @@ test "of two readings, the baseline is nearer to the one with the smaller error"
   larger = 1.1 * smaller + (10.0).pow(6.0 * rng.float() - 3.0)
   expect 1.0 <= baseline_of([1.0, 3.0], [smaller, larger]) < 2.0
   expect 2.0 < baseline_of([1.0, 3.0], [larger, smaller]) <= 3.0
+}
+
+test "the baseline is the textbook's, and the first noise is a tenth of the same spread" (
+  seed: u32,
+) {
+  var rng = random.new(seed)
+  var process = random_process(edit rng)
+  for edit observation in process.observations {
+    if rng.chance(0.7) { observation.error = (10.0).pow(4.0 * rng.float() - 2.0) }
+  }
+
+  search = Search { restarts: 0, max_steps: 0 }
+  surface = fit(process.observations, Kernel.smooth(), search: search)
+  expect agree(surface.baseline(), process.average(), 1e-10)
+
+  // Under the weights that this spread gives, the values have this spread.
+  spread = 10.0 * surface.noise
+  if spread > 0.0 {
+    weights = process.observations.map(at => 1.0 / (spread.powi(2) + at.error.powi(2)))
+    squares = process.observations.map(at => (at.value - surface.baseline()).powi(2))
+    expect agree((dot(weights, squares) / weights.sum()).sqrt(), spread, 1e-9)
+  }
 }

@@ -1,8 +1,8 @@
 // The measurements that a surface is conditioned on.
 
-import math
 import ./kernel { Extent }
 import ./problem { Problem }
+import ./weighting
 
 // A value that was measured at a location. If you know this one's measurement error, give it as a
 // standard deviation. It's added to the noise that all the observations share.
@@ -16,7 +16,7 @@ internal data Sample {
   baseline: F64,
 }
 
-// With no baseline given, it's the average of the values.
+// With no baseline given, it's the average of the values, in which a doubtful one counts for less.
 internal fn Sample.new(observations: [Observation], baseline: F64?) -> Sample fails Problem {
   for i, observation in observations {
     is_sound = is_location(observation.location, observations[0].location.size)
@@ -26,14 +26,16 @@ internal fn Sample.new(observations: [Observation], baseline: F64?) -> Sample fa
   }
 
   if baseline is some(given) and not given.is_finite() { fail :bad_baseline }
-  level = baseline else average_value(observations)
-  residuals = observations.map(observation => observation.value - level)
+  values = observations.map(observation => observation.value)
+  errors = observations.map(observation => observation.error)
+  level = baseline else weighting.average(values, weighting.weights(values, errors))
+  residuals = values.map(value => value - level)
   if residuals.any(residual => not residual.is_finite()) { fail :out_of_range }
 
   Sample {
     locations: observations.map(observation => observation.location),
     residuals,
-    errors: observations.map(observation => observation.error),
+    errors,
     baseline: level,
   }
 }
@@ -46,11 +48,16 @@ internal fn Sample.noise_variance(self, index: Size, noise: F64) -> F64 {
   noise * noise + @errors[index] * @errors[index]
 }
 
-// Returns how far the values typically are from the baseline, as a root mean square.
+// Returns how far the values typically are from the baseline, as a root mean square in which a
+// doubtful one counts for less, just as it does in the default baseline.
 internal fn Sample.spread(self) -> F64 {
-  root_count = F64(@residuals.size).sqrt()
+  weights = weighting.weights(@residuals, @errors)
+  root_total = weights.sum().sqrt()
   var spread = 0.0
-  for residual in @residuals { spread = spread.hypot(residual / root_count) }
+  for i, residual in @residuals {
+    spread = spread.hypot(weights[i].sqrt() * residual / root_total)
+  }
+
   spread
 }
 
@@ -73,10 +80,3 @@ internal fn is_location(location: [F64], dimensions: Size) -> Bool {
 }
 
 internal fn is_nonnegative(x: F64) -> Bool { x.is_finite() and x >= 0.0 }
-
-// It averages differences from the first value, so that equal values have exactly that average.
-fn average_value(observations: [Observation]) -> F64 {
-  first = observations.first() else return 0.0
-  count = F64(observations.size)
-  first.value + math.sum_of(observations, observation => (observation.value - first.value) / count)
-}

@@ -67,7 +67,8 @@ pub fn fit(
 
 // Conditions on the observations, and uses the kernel just as it's given. `noise` is the standard
 // deviation of a measurement, which is 0 if they're exact. The baseline is the value that's
-// expected before seeing any data, and by default it's the average of the observed values.
+// expected before seeing any data, and by default it's the average of the observed values, in which
+// one whose error is large beside their spread counts for less.
 pub fn condition(
   observations: [Observation],
   kernel: Kernel,

@@ -152,12 +152,26 @@ pub fn crowded_process(edit rng: Rng) -> Process {
   Process { formula, observations, noise, dimensions }
 }
 
+// Each value has a weight of 1 / (s² + error²), for the s that's their standard deviation under
+// those weights. It's found by bisection, and no drawn values are as far as 100 apart.
 pub fn Process.average(self) -> F64 {
-  @observations.sum(observation => observation.value) / F64(@observations.size)
+  var low = 0.0, high = 100.0, mean = 0.0
+  values = @observations.map(observation => observation.value)
+  for _ in 0..60 {
+    s = (low + high) / 2.0
+    weights = @observations.map(observation => 1.0 / (s.powi(2) + observation.error.powi(2)))
+    shares = weights.map(weight => weight / weights.sum())
+    mean = dot(shares, values)
+    variance = dot(shares, values.map(value => (value - mean).powi(2)))
+    if variance > s.powi(2) { low = s } else { high = s }
+  }
+
+  mean
 }
 
 fn Process.residuals(self) -> List<F64> {
-  @observations.map(observation => observation.value - @average())
+  average = @average()
+  @observations.map(observation => observation.value - average)
 }
 
 pub fn Process.inverse(self, jitter: F64 = 0.0) -> Inverse {

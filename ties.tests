@@ -325,3 +325,67 @@ test "a location that the kernel can't tell from a measured one is tied with it"
     expect surface.suggest([[day, 0.0], [day, 1.0]]).index == 1
   }
 }
+
+test "half a period from an exact measurement is the best place to explore" {
+  surface = condition(on_a_line([(0.0, 1.0), (1.0, 2.0)]), Kernel.periodic(7.0), noise: 0.0)
+  expect surface.predict([0.5]).variance.is_near(0.02705, 1e-5)
+  expect surface.predict([3.5]).variance.is_near(0.96111, 1e-5)
+  expect pick(surface, [0.5, 3.5], :explore) == 3.5
+}
+
+// Gives each scale a whole value from 2 to 7, so that offsets often are whole multiples of them.
+fn with_whole_scales(formula: Formula) -> Formula {
+  match formula {
+    :smooth(amplitude, lengths, axes) => :smooth(whole(amplitude), lengths.map(whole), axes)
+    :periodic(amplitude, period, smoothness, axes) =>
+      :periodic(whole(amplitude), whole(period), whole(smoothness), axes)
+    :linear(offset, slope, center, axes) => :linear(whole(offset), whole(slope), center, axes)
+    :plus(a, b) => :plus(with_whole_scales(a), with_whole_scales(b))
+    :times(a, b) => :times(with_whole_scales(a), with_whole_scales(b))
+  }
+}
+
+fn whole(scale: F64) -> F64 { (3.5 * scale).round() }
+
+// Locations are whole numbers of ticks, so that periods can be counted exactly.
+const ticks_per_unit = 1024 * 1024 * 1024 * 1024
+
+// Whether the locations only differ by whole periods, or along axes that are ignored.
+fn is_same_to(formula: Formula, a: [Int], b: [Int]) -> Bool {
+  match formula {
+    :smooth(_, _, axes) | :linear(_, _, _, axes) => axes.all(axis => a[axis] == b[axis])
+    :periodic(_, period, _, axes) => {
+      ticks = ticks_per_unit * (period.to_int() else panic("the scales are whole"))
+      axes.all(axis => (a[axis] - b[axis]) % ticks == 0)
+    }
+    :plus(left, right) | :times(left, right) => is_same_to(left, a, b) and is_same_to(right, a, b)
+  }
+}
+
+test "only whole periods and ignored axes make a location count as measured" (seed: u32) {
+  var rng = random.new(seed)
+  dimensions = 1 + rng.below(3)
+  formula = with_whole_scales(random_formula(edit rng, dimensions, depth: rng.below(4)))
+  measured = List.filled_by(dimensions, _ => rng.between(-8, 8) * ticks_per_unit / 4)
+
+  // Each coordinate is kept or mirrored. It may move by whole units, and then by a part of one.
+  others = List.filled_by(200, _ => measured.map(x => {
+    units = if rng.chance(0.3) { 0 } else { rng.between(-4, 4) * [1, 1, 12, 420][rng.below(4)] }
+    part = if rng.chance(0.6) { 0 } else { [-1, 1][rng.below(2)] * (2).pow(rng.below(40)) }
+    (if rng.chance(0.1) { -x } else { x }) + units * ticks_per_unit + part
+  }))
+
+  observation = Observation { location: from_ticks(measured), value: 1.0 }
+  surface = condition([observation], formula.kernel(), noise: 0.0)
+  for other in others {
+    is_same = is_same_to(formula, measured, other)
+    expect formula.kernel().is_same_place(observation.location, from_ticks(other)) == is_same
+
+    // Rounding can leave no variance at a different place that's very close, so it may score none.
+    prediction = surface.predict(from_ticks(other))
+    is_worthless = surface.scores([from_ticks(other)], :explore)[0] == -F64.infinity()
+    expect is_worthless == (is_same or prediction.variance == 0.0)
+  }
+}
+
+fn from_ticks(location: [Int]) -> List<F64> { location.map(x => F64(x) / F64(ticks_per_unit)) }

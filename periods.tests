@@ -234,3 +234,15 @@ test "a pattern with three unequal peaks isn't taken for one of two thirds of it
 
   expect periods_of(fit(observations, Kernel.periodic(5.5)))[0].is_near(7.0, 0.02)
 }
+
+test "a pattern with two narrow, unequal spikes isn't taken for one of half its period" {
+  (sharpness, lower) = (each(6.0, 12.0), each(0.7, 0.8))
+  observations = on_a_line(List.filled_by(60, i => {
+    x = 0.9 * F64(i)
+    across = (tau * x / 7.0).cos()
+    spikes = (sharpness * (across - 1.0)).exp() + lower * (sharpness * (-across - 1.0)).exp()
+    (x, spikes + 0.05 * F64(i * i).sin())
+  }))
+
+  expect periods_of(fit(observations, Kernel.periodic(5.0)))[0].is_near(7.0, 0.02)
+}

@@ -55,7 +55,10 @@ fn is_missed(schedule: Schedule, pattern: Pattern, edit rng: Rng) -> Bool {
   })
 
   known_noise: F64? = if rng.chance(0.3) { noise } else { none }
-  guess = 7.0 * between(edit rng, 1.0 / 1.5, 1.5)
+
+  // Half of the guesses are so short that half the period is within their reach too.
+  longest = if rng.chance(0.5) { 0.75 } else { 1.5 }
+  guess = 7.0 * between(edit rng, 1.0 / 1.5, longest)
   [guessed, told] = [Kernel.periodic(guess), Kernel.periodic(7.0).fixing(:period)].map(season => {
     kernel = if slope > 0.0 { Kernel.linear().plus(season) } else { season }
     surfaces.fit(observations, kernel, known_noise).log_likelihood

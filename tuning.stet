@@ -1,7 +1,7 @@
 // Searches for the scales and the noise under which the observations are most likely.
 
 import random { Rng }
-import ./kernel { Guess }
+import ./kernel { Guess, Kernel }
 import ./numerics/ascent { Position }
 import ./surface { Surface }
 
@@ -25,6 +25,10 @@ const steps_per_rival = 10
 // Periods are compared at this smoothness. A much greater one only sees a sine wave, and overlooks
 // a pattern that has several peaks in each cycle. A smaller one lets a wrong period fit the data.
 const scan_smoothness = 1.5
+
+// A multiple of a period is tried up to this many times the guess. A guess has to be within a
+// factor of about 1.5, and the period that's multiplied may be a little off.
+const longest_multiple = 1.6
 
 // A position in the search, whose coordinates are the logs of the scales and then of the noise,
 // each measured in its own stride.
@@ -121,7 +125,31 @@ internal fn tune(start: Surface, is_noise_known: Bool, search: Search) -> Surfac
     best = more_likely(best, trial.map(first => ascent.climb(first, search.max_steps)))
   }
 
-  best.surface
+  try_multiples(best, start.kernel, search.max_steps).surface
+}
+
+// A pattern with two or three unequal peaks in each cycle can pass for one with a half or two
+// thirds of its period. So this climbs from those multiples, if they're close enough to the guess.
+fn try_multiples(take tuned: Trial, given: Kernel, max_steps: Size) -> Trial {
+  claim not (result.height() < (old tuned).height())
+  claim result.shares_function_with(old tuned)
+
+  var best = tuned
+  for place, guess in given.scales() {
+    if guess.kind != :period or guess.is_fixed { continue }
+    for multiple in [2.0, 1.5] {
+      // The smoothness comes next. It's relative to the period, so this keeps the peaks' width.
+      var values = best.values()
+      values[place] *= multiple
+      values[place + 1] /= multiple
+      if values[place] > longest_multiple * guess.value { continue }
+
+      start = best.with_values(values)
+      best = challenged(best, start, max_steps)
+    }
+  }
+
+  best
 }
 
 // Returns a guess for each scale, and then for the noise.
@@ -165,7 +193,11 @@ fn choose_alternatives(given: Trial, take guesses: List<Guess>, search: Search) 
   looser = shrunk(scanned, [noise_and_seasons] + lengths)
   if looser.height() > scanned.height() { found = scan(looser, guesses, search) }
 
-  found.climb_rivals(guesses, search.max_steps)
+  for rival in found.rivals {
+    start = found.at_best_periods(guesses).with_value(rival.place, rival.period)
+    found.best = challenged(found.best, start, search.max_steps)
+  }
+
   chosen = found.best.values()
   for i, edit guess in guesses {
     if not guess.alternatives.is_empty() { guess = Guess { low: chosen[i], high: chosen[i] } }
@@ -183,7 +215,7 @@ fn stiffest_trial(given: Surface, guesses: [Guess]) -> Trial? {
   })
 
   // The smoothness stays fixed in the climbs too. If it could shrink, a period could slide to a
-  // whole number of the steps between even observations, where even a jagged shape repeats.
+  // whole number of the steps between evenly spaced observations, where any jagged shape repeats.
   kernel = given.kernel.with_values(values).fixing(:smoothness)
   surface = Surface.new(given.sample(), kernel, guesses[values.size].high) catch _ { return none }
   Trial { surface, is_noise_known: false }
@@ -235,8 +267,7 @@ fn scan(take trial: Trial, guesses: [Guess], search: Search) -> Scan {
 
 type Peak { period: F64, height: F64 }
 
-// Returns where there are or may be peaks, with the highest first, among periods that are evenly
-// spaced in frequency.
+// Returns the peaks among periods that are evenly spaced in frequency, with the highest first.
 fn peaks_among(periods: [F64], height_at: fn(F64) -> F64) -> List<Peak> {
   ordered = periods.sorted()
   heights = ordered.map(period => height_at(period))
@@ -259,14 +290,6 @@ fn peaks_among(periods: [F64], height_at: fn(F64) -> F64) -> List<Peak> {
     peaks.push(peak)
   }
 
-  // A pattern with two or three peaks in each cycle can be highest at a half or two thirds of its
-  // period, and the scan may step over the whole one, or stop just short of it.
-  highest = peaks.max_by(peak => peak.height)?.period else return []
-  reach = 1.1 * ordered[ordered.size - 1]
-  for period in [1.5 * highest, 2.0 * highest] {
-    if period < reach { peaks.push(Peak { period, height: height_at(period) }) }
-  }
-
   peaks.sorted_by(peak => -peak.height)
 }
 
@@ -280,15 +303,15 @@ fn Scan.at_best_periods(self, guesses: [Guess]) -> Trial {
   @lenient.with_values(values) else @lenient
 }
 
-// Gives each rival a short climb. One that passes the best climbs on, and takes its place.
-fn Scan.climb_rivals(edit self, guesses: [Guess], max_steps: Size) {
-  for rival in @rivals {
-    start = @at_best_periods(guesses).with_value(rival.place, rival.period) else continue
-    climbed = ascent.climb(start, min(steps_per_rival, max_steps))
-    if climbed.height() > @best.height() + least_improvement {
-      @best = ascent.climb(climbed, max_steps)
-    }
-  }
+// Gives a rival period a short climb. If it passes the leader, it climbs on and takes its place.
+fn challenged(take leader: Trial, take rival: Trial?, max_steps: Size) -> Trial {
+  claim not (result.height() < (old leader).height())
+  claim identical(result, old leader)
+    or (old rival is some(start) and result.shares_function_with(start))
+
+  climbed = ascent.climb(rival else return leader, min(steps_per_rival, max_steps))
+  if climbed.height() < leader.height() { return leader }
+  more_likely(leader, ascent.climb(climbed, max_steps))
 }
 
 fn draw_start(given: Trial, guesses: [Guess], edit rng: Rng) -> Trial? {

@@ -222,8 +222,8 @@ test "a scan's peaks are ranked by their own heights, wherever they fall between
     hills.map(((at, top)) => top - (1.0 / period - at).powi(2)).max() else panic("there are hills")
   })
 
-  // The highest one's period is also tried at twice and one and a half times its length.
-  frequencies = [7.4, 3.0, 7.4 / 2.0, 7.4 / 1.5, 12.0]
-  expect peaks.size == frequencies.size and agree(peaks[0].height, 10.0)
-  for i, frequency in frequencies { expect agree(1.0 / peaks[i].period, frequency) }
+  expect peaks.size == 3
+  for i, (frequency, height) in [(7.4, 10.0), (3.0, 9.9), (12.0, 5.0)] {
+    expect agree(1.0 / peaks[i].period, frequency) and agree(peaks[i].height, height)
+  }
 }

@@ -1,15 +1,12 @@
 # Notes
 
 ## Open questions about the spec
-- **With stabilizing noise, should locations that are only worthless by deduction tie?** They don't.
-  Three exact points settle a line, but they need stabilizing noise, so an unmeasured location keeps
-  the tiny variance that `predict` reports, and is ranked by it. The alternative is to count that
-  variance as rounding, which would tie nearly every candidate on crowded data.
-- **When the noise is tuned, at what noise is my kernel judged for rule 7?** At the one that `fit`
-  reports. A kernel has no likelihood without a noise, and finding its best one would take a search.
-- **Should `fit` climb from several periods, and take longer?** Its restarts all use the one that the
-  scan liked best. With four bursts of observations 100 days apart, it took a weekly pattern for one of
-  7.5 days in 6 of 30 trials. Each further period would add a climb to the nine or so that it makes.
+- **Should an error too large to square drop its reading?** One above about 1e154 fails as
+  `:out_of_range`, by rule 5, since the reading still has to count in the likelihood. So "large
+  enough" in rule 8 stops there.
+- **Should a worthless reading count when a rung is judged?** It does, as one more row of the matrix.
+  On crowded, exact data, that changed the rung in 8 of 1,000 trials, and none of those moved the
+  mean that was checked by 1%. There, rule 2 outranks rule 8.
 
 ## Rules that must always hold
 1. A predicted variance is never negative, and never above its value before seeing data.
@@ -21,6 +18,8 @@
    computed, I get a failure, and never a NaN or an infinity.
 6. The parts' contributions and the baseline add up to the predicted mean.
 7. Tuning never leaves me with a less likely kernel than I gave, and never moves a scale that I fixed.
+8. A reading whose error is large enough makes no noticeable difference to the baseline, or to the
+   means and variances of an untuned surface.
 
 ## Other rules
 - A rung works if the matrix, scaled to a unit diagonal, has an estimated smallest eigenvalue of at
@@ -28,12 +27,17 @@
 - The parts are the terms of the outermost sum. `(a + b) * c` is one part.
 - If every value equals the baseline, as a single observation does by default, `fit` keeps the kernel
   as given, and the noise is 0 unless it was given. With no observations, the default baseline is 0.
-- A tuned noise starts at a tenth of the values' root mean square distance from the baseline. If the
-  given kernel is more likely than the tuned one at the noise that was found, `fit` returns it.
+  A value whose weight is 0 doesn't count, but that takes an exact reading for it to lose to.
+- A tuned noise starts at a tenth of the values' root mean square distance from the baseline, which is
+  weighted as the default baseline is, even if the baseline was given.
+- With a tuned noise, the given kernel is judged for rule 7 at the noise that `fit` reports. If it's
+  more likely there than the tuned one, `fit` returns it.
 - The same arguments always give the same fit. A restart has to gain 0.001 in log likelihood to
   replace an earlier result, and `restarts: 0` only climbs from the given lengths and periods.
 - The scan for a period tries up to 1,000 on each side of the guess, or as many as there are
-  observations if that's more. They're a quarter of a cycle apart over the observations.
+  observations if that's more. They're a quarter of a cycle apart over the observations. It climbs from
+  the highest peak, and from one runner-up for each restart, up to three. After the restarts, it tries
+  2 and 1.5 times the period, if that's at most 1.6 times the guess.
 - On exact data with the noise left unknown, the likelihood jumps where the rung changes, and a climb
   may stop there. Giving `noise: 0.0` is faster, and gets closer to the peak.
 - Improvement is measured from the best predicted mean at an observed location, or from the baseline
@@ -42,4 +46,6 @@
 - A candidate that was measured with noise, even a tiny tuned one, can be suggested again. Leave it
   out if that's of no use. One that was measured exactly is only suggested if it's first, and no
   other is surely worth anything.
+- With stabilizing noise, a location that's only worthless by deduction, as on a line through three
+  exact points, is ranked by the tiny variance that `predict` reports.
 - One bad location fails the whole call, and so does an empty list of candidates.

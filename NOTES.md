@@ -27,7 +27,7 @@
 - The parts are the terms of the outermost sum. `(a + b) * c` is one part.
 - If every value equals the baseline, as a single observation does by default, `fit` keeps the kernel
   as given, and the noise is 0 unless it was given. With no observations, the default baseline is 0.
-  A value whose weight is 0 doesn't count, but that takes an exact reading for it to lose to.
+  That also holds if exact readings equal the baseline, and the others are too doubtful to count.
 - A tuned noise starts at a tenth of the values' root mean square distance from the baseline, which is
   weighted as the default baseline is, even if the baseline was given.
 - With a tuned noise, the given kernel is judged for rule 7 at the noise that `fit` reports. If it's

@@ -20,6 +20,11 @@
 7. Tuning never leaves me with a less likely kernel than I gave, and never moves a scale that I fixed.
 8. A reading whose error is large enough makes no noticeable difference to the baseline, or to the
    means and variances of an untuned surface.
+9. A blend's answers are those that its listed members give by README.md's rules, so it's never surer
+   than they are on average.
+10. Rules 1 to 6 hold for a blend too.
+11. No member of a blend changes a scale that I fixed, or a noise or a baseline that I gave. A member
+    may be less likely than the kernel that I gave.
 
 ## Other rules
 - A rung works if the matrix, scaled to a unit diagonal, has an estimated smallest eigenvalue of at
@@ -49,3 +54,11 @@
 - With stabilizing noise, a location that's only worthless by deduction, as on a line through three
   exact points, is ranked by the tiny variance that `predict` reports.
 - One bad location fails the whole call, and so does an empty list of candidates.
+- A blend has at most 100 members, whose weights are positive and add up to 1. Each is the surface that
+  `condition` gives, and one that can't be computed is left out. The same arguments give the same blend.
+- If nothing is in doubt, or `fit` keeps the kernel because the values don't vary, a blend's only
+  member is `fit`'s surface. `blend` refuses what `fit` refuses, in the same way.
+- Over drawn trials with 5, 10 and 20 observations, two of a blend's deviations cover at least 85% of
+  the surface. Its average deviation is at most 1.5 times its root mean square error, and that error
+  is at most 1.2 times `fit`'s.
+- Up to 300 observations, `blend` takes at most about ten times as long as `fit`, or a second.

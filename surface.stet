@@ -1,6 +1,6 @@
 // A Gaussian process that has been conditioned on observations.
 
-part proofs/contributions, rounding, suggestion
+part blend, proofs/contributions, rounding, suggestion
 
 import math { tau }
 import ./kernel { Kernel }
@@ -33,6 +33,10 @@ pub type Prediction {
   pub readonly mean: F64,
   pub readonly variance: F64,
   pub readonly prior_variance: F64,
+
+  // How much of both variances comes from a blend's members having different means. For a single
+  // surface, it's 0.
+  pub readonly disagreement: F64 = 0.0,
 }
   claim 0.0 <= @variance <= @prior_variance
   claim @mean.is_finite() and @prior_variance.is_finite()
@@ -101,6 +105,16 @@ internal fn Surface.gradient(self) -> List<F64> {
   }
 
   by_scale + [by_noise]
+}
+
+// What the observations say about the baseline, if any value was as likely as another beforehand.
+internal data BaselineEstimate { mean: F64, deviation: F64 }
+
+// The log likelihood is a parabola in the baseline, and this finds its peak and its width.
+internal fn Surface.estimate_baseline(self) -> BaselineEstimate {
+  precision = @stabilized.factor.solve(@weights.map(_ => 1.0)).sum()
+  shift = @weights.sum() / precision
+  BaselineEstimate { mean: @baseline() + shift, deviation: 1.0 / precision.sqrt() }
 }
 
 internal fn Surface.sample(self) -> read Sample { @sample }
@@ -209,6 +223,7 @@ spec fn Surface.predicts(
   identical(prediction.mean, baseline + relation.shifts.sum())
     and identical(prediction.prior_variance, prior)
     and identical(prediction.variance, if explained < prior { prior - explained } else { 0.0 })
+    and identical(prediction.disagreement, 0.0)
 }
 
 fn Surface.check_locations(self, locations: [List<F64>]) fails Problem {

@@ -2,6 +2,7 @@
 
 pub module
 
+import ./doubt
 import ./kernel as kernels
 import ./numerics/ladder
 import ./observations as observed { Sample }
@@ -14,6 +15,8 @@ pub type Scale = kernels.Scale
 pub type ScaleKind = kernels.ScaleKind
 pub type Observation = observed.Observation
 pub type Surface = surface.Surface
+pub type Blend = surface.Blend
+pub type Member = surface.Member
 pub type Prediction = surface.Prediction
 pub type Contribution = surface.Contribution
 pub type Goal = surface.Goal
@@ -63,6 +66,24 @@ pub fn fit(
   // A search that's cut short can end at a noise that suits the given kernel better than its own.
   untuned = Surface.new(sample, kernel, tuned.noise) catch _ { return tuned }
   if untuned.log_likelihood > tuned.log_likelihood { untuned } else { tuned }
+}
+
+// Blends several surfaces that the observations leave plausible. Where `fit` takes what it tunes as
+// known, this allows for doubt about it, which matters when the observations are few.
+pub fn blend(
+  observations: [Observation],
+  kernel: Kernel,
+  noise: F64? = none,
+  baseline: F64? = none,
+  search: Search = Search {},
+) -> Blend fails Problem {
+  tuned = fit(observations, kernel, noise, baseline, search)
+
+  // Values that don't vary have no size by which to judge the scales.
+  if tuned.sample().spread() == 0.0 { return Blend.new(kernel, [tuned]) }
+
+  plausible = doubt.plausible_surfaces(observations, tuned, baseline)
+  Blend.new(kernel, if plausible.is_empty() { [tuned] } else { plausible })
 }
 
 // Conditions on the observations, and uses the kernel just as it's given. `noise` is the standard

@@ -1,0 +1,99 @@
+// Several surfaces that answer as one.
+
+part of surface
+
+internal const most_members = 100
+
+// The members answer for this many locations at a time, since all their answers are held at once.
+const batch_size = 1024
+
+// One of a blend's surfaces. The members' weights are positive, and add up to 1.
+pub data Member { weight: F64, surface: Surface }
+
+pub type Blend {
+  // The kernel as it was given. Each member has its own values for the scales that aren't fixed.
+  pub readonly kernel: Kernel,
+  pub readonly members: List<Member>,
+}
+
+internal fn Blend.new(kernel: Kernel, take surfaces: List<Surface>) -> Blend {
+  require 1 <= surfaces.size <= most_members
+
+  weight = 1.0 / F64(surfaces.size)
+  var members = List<Member>()
+  for surface in take surfaces { members.push(Member { weight, surface }) }
+  Blend { kernel, members }
+}
+
+// Returns the average of the members' baselines.
+pub fn Blend.baseline(self) -> F64 { @center(@members.map(member => member.surface.baseline())) }
+
+// Returns the average of the members' means, and their average variance plus their disagreement.
+pub fn Blend.predict(self, location: [F64]) -> Prediction fails Problem {
+  @predict_all([copy location])[0]
+}
+
+// Gives the same answers as `predict` does for each location, and is much faster for many.
+pub fn Blend.predict_all(self, locations: [List<F64>]) -> List<Prediction> fails Problem {
+  baseline = @baseline()
+  @gather(
+    locations,
+    (surface, batch) => surface.predict_all(batch),
+    (location, answers) => @blended(answers, baseline + @shifts(location).sum()),
+  )
+}
+
+// Asks each member about the locations, and combines the members' answers for each one.
+fn Blend.gather<Answer: Plain, Result: Plain>(
+  self,
+  locations: [List<F64>],
+  ask: fn(Surface, [List<F64>]) -> List<Answer> fails Problem,
+  combine: fn([F64], [Answer]) -> Result fails Problem,
+) -> List<Result> fails Problem {
+  // They're checked together, so that a bad one's index is its place in the whole list.
+  @members[0].surface.check_locations(locations)
+
+  var results = List<Result>()
+  while results.size < locations.size {
+    batch = locations[results.size..].first_items(batch_size)
+    answers = @members.map(member => ask(member.surface, batch))
+    for i, location in batch { results.push(combine(location, answers.map(row => row[i]))) }
+  }
+
+  results
+}
+
+// Returns how far each part moves the mean. As in a surface, a mean is added up from these, so that
+// the contributions add up to it exactly.
+fn Blend.shifts(self, location: [F64]) -> List<F64> {
+  rows = @members.map(member => {
+    member.surface.relation(member.surface.kernel.parts(), location).shifts
+  })
+
+  List.filled_by(rows[0].size, part => @center(rows.map(row => row[part])))
+}
+
+// Combines a prediction from each member, given the average of their means.
+fn Blend.blended(self, answers: [Prediction], mean: F64) -> Prediction fails Problem {
+  disagreement = @disagreement(answers.map(answer => answer.mean), mean)
+  variance = @average(answers.map(answer => answer.variance)) + disagreement
+  prior_variance = @average(answers.map(answer => answer.prior_variance)) + disagreement
+  if not (mean.is_finite() and prior_variance.is_finite()) { fail :out_of_range }
+  Prediction { mean, variance, prior_variance, disagreement }
+}
+
+fn Blend.disagreement(self, means: [F64], center: F64) -> F64 {
+  @average(means.map(mean => (mean - center) * (mean - center)))
+}
+
+// Returns the weighted average of a number from each member.
+fn Blend.average(self, values: [F64]) -> F64 {
+  var total = 0.0
+  for i, member in @members { total += member.weight * values[i] }
+  total
+}
+
+// This average is taken of the differences from the first value, so equal values give exactly that.
+fn Blend.center(self, values: [F64]) -> F64 {
+  values[0] + @average(values.map(value => value - values[0]))
+}

@@ -1,0 +1,144 @@
+// What a blend holds and answers, as a caller sees it.
+
+import random { Rng }
+import ./surfaces {
+  Blend, Kernel, Observation, Prediction, ScaleKind, Search, Surface, blend, condition, fit,
+}
+import ./textbook { agree, crowded_process, on_a_line, random_location, random_process }
+
+// Returns readings at 0, 1, 2 and so on.
+fn readings(values: [F64]) -> List<Observation> {
+  on_a_line(List.filled_by(values.size, x => (F64(x), values[x])))
+}
+
+fn eight_readings() -> List<Observation> {
+  readings([20.1, 20.6, 21.0, 20.7, 20.2, 19.6, 19.2, 19.4])
+}
+
+fn fixed_kernel() -> Kernel { Kernel.smooth(2.0, 1.0).fixing(:length).fixing(:amplitude) }
+
+test "with nothing in doubt, the only member is the tuned surface" {
+  blended = blend(eight_readings(), fixed_kernel(), 0.1, 20.1)
+  [only] = blended.members else panic("there should be one member")
+  expect only.weight == 1.0
+
+  prediction = blended.predict([10.0])
+  expect prediction.mean.is_near(20.213, 5e-4) and prediction.deviation().is_near(0.872, 5e-4)
+  expect prediction.disagreement == 0.0
+  expect prediction == fit(eight_readings(), fixed_kernel(), 0.1, 20.1).predict([10.0])
+}
+
+test "doubt about the baseline alone adds its variance far from the readings" {
+  blended = blend(eight_readings(), fixed_kernel(), 0.1)
+  far = blended.predict([100.0])
+  expect blended.baseline().is_near(20.003, 5e-4) and far.mean.is_near(20.003, 5e-4)
+  expect far.disagreement.sqrt().is_near(0.647, 5e-4) and far.deviation().is_near(1.191, 5e-4)
+}
+
+test "values that don't vary give one member, with the kernel as it was given" {
+  (count, mean) = each((0, 0.0), (1, 5.0), (3, 5.0))
+  blended = blend(readings(List.filled(count, 5.0)), Kernel.smooth(amplitude: 2.0))
+  expect blended.members.size == 1 and blended.members[0].surface.kernel == blended.kernel
+  expect blended.predict([100.0]).mean == mean and blended.predict([100.0]).deviation() == 2.0
+}
+
+test "input that tuning refuses is refused in the same way" {
+  kernel = Kernel.smooth()
+  expect blend(readings([5.0]), kernel, -1.0) fails :bad_noise
+  expect blend(readings([5.0, F64.nan()]), kernel) fails :bad_observation(1)
+  expect blend(eight_readings(), kernel, baseline: F64.infinity()) fails :bad_baseline
+  expect blend(eight_readings(), Kernel.smooth(0.0)) fails :bad_scale(_)
+  expect blend(eight_readings(), kernel.along([1])) fails :no_such_axis(1)
+  expect blend(eight_readings(), Kernel.smooth(amplitude: 1e200)) fails :out_of_range
+}
+
+test "a long list of locations gets the same answers, and a bad one is named by its place in it" {
+  blended = blend(eight_readings(), fixed_kernel(), 0.1)
+  var locations: List<List<F64>> = List.filled_by(2500, i => [F64(i) / 100.0])
+  expect blended.predict_all(locations) == locations.map(location => blended.predict(location))
+  expect blended.predict_all([]).is_empty()
+
+  locations[2000].push(0.0)
+  expect blended.predict_all(locations) fails :bad_location(2000)
+}
+
+// The arguments of a call, and a place to ask about.
+type Survey {
+  observations: List<Observation>,
+  kernel: Kernel,
+  noise: F64?,
+  baseline: F64?,
+  location: List<F64>,
+}
+
+// The readings may be noisy, or crowded and exact. Anything may be given, or left in doubt.
+fn random_survey(edit rng: Rng) -> Survey {
+  process = if rng.chance(0.6) { random_process(edit rng) } else { crowded_process(edit rng) }
+  var kernel = process.formula.kernel()
+  for kind in ScaleKind.all {
+    if rng.chance(0.5) { kernel = kernel.fixing(kind) }
+  }
+
+  Survey {
+    observations: process.observations.first_items(6),
+    kernel,
+    noise: if rng.chance(0.5) { process.noise } else { none },
+    baseline: if rng.chance(0.3) { 10.0 + rng.normal() } else { none },
+    location: random_location(edit rng, process.dimensions),
+  }
+}
+
+fn Survey.blend(self) -> Blend {
+  blend(@observations, @kernel, @noise, @baseline, Search { restarts: 0, max_steps: 5 })
+}
+
+// Conditions afresh with each member's kernel, noise and baseline.
+fn conditioned_again(blended: Blend, observations: [Observation]) -> List<Surface> {
+  blended.members.map(member => {
+    condition(observations, member.surface.kernel, member.surface.noise, member.surface.baseline())
+  })
+}
+
+fn average_by_hand(blended: Blend, values: [F64]) -> F64 {
+  var total = 0.0
+  for i, value in values { total += blended.members[i].weight * value }
+  total
+}
+
+// Expects the prediction that the ticket's rules give, to one part in a billion.
+fn expect_blend_of(answers: [Prediction], blended: Blend, actual: Prediction) {
+  mean = average_by_hand(blended, answers.map(answer => answer.mean))
+  disagreement = average_by_hand(blended, answers.map(answer => (answer.mean - mean).powi(2)))
+  variance = average_by_hand(blended, answers.map(answer => answer.variance))
+  prior = average_by_hand(blended, answers.map(answer => answer.prior_variance))
+  expect agree(actual.mean, mean) and agree(actual.disagreement, disagreement)
+  expect agree(actual.variance, variance + disagreement)
+  expect agree(actual.prior_variance, prior + disagreement)
+  expect 0.0 <= variance <= actual.variance <= actual.prior_variance
+}
+
+test "the members are ordinary surfaces that keep what was given, and their answers are blended" (
+  seed: u32,
+) {
+  var rng = random.new(seed)
+  survey = random_survey(edit rng)
+  blended = survey.blend()
+  expect 1 <= blended.members.size <= 100
+  expect agree(blended.members.sum(member => member.weight), 1.0, 1e-14)
+
+  again = conditioned_again(blended, survey.observations)
+  for i, member in blended.members {
+    surface = member.surface
+    expect member.weight > 0.0 and surface.log_likelihood == again[i].log_likelihood
+    expect surface.noise == (survey.noise else surface.noise)
+    expect surface.baseline() == (survey.baseline else surface.baseline())
+    expect surface.kernel.scales().filter(scale => scale.is_fixed)
+      == survey.kernel.scales().filter(scale => scale.is_fixed)
+  }
+
+  expect agree(blended.baseline(), average_by_hand(blended, again.map(one => one.baseline())))
+  expect blended.baseline() == (survey.baseline else blended.baseline())
+
+  answers = again.map(surface => surface.predict(survey.location))
+  expect_blend_of(answers, blended, blended.predict(survey.location))
+}

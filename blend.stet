@@ -28,6 +28,16 @@ internal fn Blend.new(kernel: Kernel, take surfaces: List<Surface>) -> Blend {
 // Returns the average of the members' baselines.
 pub fn Blend.baseline(self) -> F64 { @center(@members.map(member => member.surface.baseline())) }
 
+// Returns the highest rung of stabilizing noise that any member needed. See `Surface.jitter`.
+pub fn Blend.jitter(self) -> F64 { largest(@members.map(member => member.surface.jitter())) }
+
+// Returns the most stabilizing noise that any member added, as a deviation in the values' units.
+pub fn Blend.jitter_deviation(self) -> F64 {
+  largest(@members.map(member => member.surface.jitter_deviation()))
+}
+
+fn largest(values: [F64]) -> F64 { values.max() else panic("a blend has a member") }
+
 // Returns the average of the members' means, and their average variance plus their disagreement.
 pub fn Blend.predict(self, location: [F64]) -> Prediction fails Problem {
   @predict_all([copy location])[0]
@@ -40,6 +50,23 @@ pub fn Blend.predict_all(self, locations: [List<F64>]) -> List<Prediction> fails
     locations,
     (surface, batch) => surface.predict_all(batch),
     (location, answers) => @blended(answers, baseline + @shifts(location).sum()),
+  )
+}
+
+// Blends each added part's contributions in the same way. Their means and the baseline add up to
+// the blend's mean. Each is labeled with its part of the kernel as it was given.
+pub fn Blend.contributions(self, locations: [List<F64>]) -> List<Contribution> fails Problem {
+  parts = @kernel.parts()
+  List.filled_by(parts.size, k => {
+    Contribution { part: parts[k], predictions: @predict_part(k, locations) }
+  })
+}
+
+fn Blend.predict_part(self, part: Size, locations: [List<F64>]) -> List<Prediction> fails Problem {
+  @gather(
+    locations,
+    (surface, batch) => surface.predict_with(surface.kernel.parts()[part], 0.0, batch),
+    (_, answers) => @blended(answers, @center(answers.map(answer => answer.mean))),
   )
 }
 

@@ -60,6 +60,7 @@ test "a long list of locations gets the same answers, and a bad one is named by 
 
   locations[2000].push(0.0)
   expect blended.predict_all(locations) fails :bad_location(2000)
+  expect blended.contributions(locations) fails :bad_location(2000)
 }
 
 // The arguments of a call, and a place to ask about.
@@ -141,4 +142,30 @@ test "the members are ordinary surfaces that keep what was given, and their answ
 
   answers = again.map(surface => surface.predict(survey.location))
   expect_blend_of(answers, blended, blended.predict(survey.location))
+}
+
+fn expect_contributions_blended(blended: Blend, again: [Surface], location: List<F64>) {
+  contributions = blended.contributions([location])
+  expect contributions.map(contribution => contribution.part) == blended.kernel.parts()
+
+  by_member = again.map(surface => surface.contributions([location]))
+  for k, contribution in contributions {
+    answers = by_member.map(parts => parts[k].predictions[0])
+    expect_blend_of(answers, blended, contribution.predictions[0])
+  }
+
+  expect blended.predict(location).mean
+    == blended.baseline() + contributions.sum(part => part.predictions[0].mean)
+}
+
+test "contributions are blended too and add up exactly, and the largest jitter is reported" (
+  seed: u32,
+) {
+  var rng = random.new(seed)
+  survey = random_survey(edit rng)
+  blended = survey.blend()
+  again = conditioned_again(blended, survey.observations)
+  expect_contributions_blended(blended, again, survey.location)
+  expect blended.jitter() == again.map(surface => surface.jitter()).max()
+  expect blended.jitter_deviation() == again.map(surface => surface.jitter_deviation()).max()
 }

@@ -2,7 +2,7 @@
 
 import random { Rng }
 import ./surfaces {
-  Blend, Kernel, Observation, Prediction, ScaleKind, Search, Surface, blend, condition, fit,
+  Blend, Goal, Kernel, Observation, Prediction, ScaleKind, Search, Surface, blend, condition, fit,
 }
 import ./textbook { agree, crowded_process, on_a_line, random_location, random_process }
 
@@ -61,6 +61,11 @@ test "a long list of locations gets the same answers, and a bad one is named by 
   locations[2000].push(0.0)
   expect blended.predict_all(locations) fails :bad_location(2000)
   expect blended.contributions(locations) fails :bad_location(2000)
+  for goal in Goal.all {
+    expect blended.scores(locations, goal) fails :bad_location(2000)
+    expect blended.suggest(locations, goal) fails :bad_location(2000)
+    expect blended.suggest([], goal) fails :no_candidates
+  }
 }
 
 // The arguments of a call, and a place to ask about.
@@ -168,4 +173,99 @@ test "contributions are blended too and add up exactly, and the largest jitter i
   expect_contributions_blended(blended, again, survey.location)
   expect blended.jitter() == again.map(surface => surface.jitter()).max()
   expect blended.jitter_deviation() == again.map(surface => surface.jitter_deviation()).max()
+}
+
+fn expect_worths_blended(blended: Blend, again: [Surface], location: List<F64>) {
+  expect agree(blended.scores([location], :explore)[0].exp(), blended.predict(location).variance)
+  for goal in [Goal.maximize, :minimize] {
+    worth = average_by_hand(blended, again.map(one => one.scores([location], goal)[0].exp()))
+    expect blended.scores([location], goal)[0].exp().is_near(worth, 1e-9 * worth + 1e-300)
+  }
+}
+
+test "a worth is the blend's variance, or the average of the members' improvements" (seed: u32) {
+  var rng = random.new(seed)
+  survey = random_survey(edit rng)
+  blended = survey.blend()
+  expect_worths_blended(blended, conditioned_again(blended, survey.observations), survey.location)
+}
+
+test "on noisy data, no candidate is worth noticeably more than the suggestion" (
+  seed: u32,
+  goal: Goal,
+) {
+  var rng = random.new(seed)
+  survey = Survey { ..random_survey(edit rng), noise: 0.2 + rng.float() }
+  blended = survey.blend()
+  step = (10.0).pow(-8.0 * rng.float())
+  candidates = List.filled_by(8, _ => survey.location.map(x => x + step * rng.normal()))
+  scores = blended.scores(candidates, goal)
+  suggestion = blended.suggest(candidates, goal)
+  chosen = scores[suggestion.index]
+  expect scores.all(score => score <= chosen + 1e-8 * max(1.0, chosen.abs()))
+  expect suggestion.location == candidates[suggestion.index]
+  expect suggestion.prediction == blended.predict(suggestion.location)
+}
+
+test "a blend of one member scores and suggests just as that surface does" (seed: u32, goal: Goal) {
+  var rng = random.new(seed)
+  process = crowded_process(edit rng)
+  var kernel = process.formula.kernel()
+  for kind in ScaleKind.all { kernel = kernel.fixing(kind) }
+
+  blended = blend(process.observations, kernel, process.noise, 10.0, Search { restarts: 0 })
+  surface = condition(process.observations, kernel, process.noise, 10.0)
+  candidates = process.observations.map(observation => observation.location.map(x => 0.99 * x))
+  expect blended.scores(candidates, goal) == surface.scores(candidates, goal)
+  expect blended.suggest(candidates, goal) == surface.suggest(candidates, goal)
+}
+
+fn expect_tied(blended: Blend, a: F64, b: F64) {
+  for goal in Goal.all {
+    expect blended.suggest([[a], [b]], goal).index == 0
+    expect blended.suggest([[b], [a]], goal).index == 0
+  }
+}
+
+test "exact readings are reproduced, mirror images are tied, and a repeat is worthless" {
+  level = each(0.0, 1e12)
+  blended = blend(readings([1.0, 3.0, 4.0, 3.0, 1.0].map(x => level + x)), Kernel.smooth(), 0.0)
+  middle = blended.predict([2.0])
+  expect middle.mean.is_near(level + 4.0, 0.001) and middle.deviation() < 0.001
+
+  expect_tied(blended, 0.5, 3.5)
+  expect_tied(blended, 0.0, 2.0)
+  for goal in Goal.all {
+    expect blended.suggest([[2.0], [2.5]], goal).index == 1
+    expect blended.scores([[2.0]], goal)[0] == -F64.infinity()
+  }
+
+  // Neither rounding nor a huge baseline hides a small real difference.
+  expect blended.suggest([[0.5], [3.500001]]).index == 1
+}
+
+test "mirror images are tied, for any spacing, noise and size of values" (seed: u32) {
+  var rng = random.new(seed)
+  (width, height) = ((10.0).pow(3.0 * rng.float() - 2.0), (10.0).powi(rng.between(-6, 6)))
+  is_jagged = rng.chance(0.5)
+  var pairs = List<(F64, F64)>()
+  for _ in 0..2 + rng.below(3) {
+    x = rng.float()
+    value = height * if is_jagged { rng.normal() } else { x * x }
+    pairs.append([(width * x, value), (-width * x, value)])
+  }
+
+  // A fixed length keeps the readings crowded, however unlikely that makes them.
+  rng.shuffle(edit pairs)
+  kernel = if rng.chance(0.5) { Kernel.smooth().fixing(:length) } else { Kernel.smooth() }
+  noise: F64? = if rng.chance(0.7) { 0.0 } else { none }
+  blended = blend(on_a_line(pairs), kernel, noise, search: Search { restarts: 0 })
+  for x in [width * rng.float(), 3.0 * width * rng.float()] { expect_tied(blended, x, -x) }
+}
+
+test "candidates are still told apart when every improvement is too small for a float" {
+  observations = on_a_line([(0.0, 1000.0), (10.0, 0.0), (20.0, 0.0)])
+  blended = blend(observations, fixed_kernel(), 0.0)
+  expect blended.scores([[15.0]], :maximize)[0] < -1e4
+  expect blended.suggest([[10.1], [15.0], [10.5]], :maximize).index == 1
 }

@@ -1,0 +1,113 @@
+// Chooses where to measure next, going by all the members of a blend.
+
+part of surface
+
+// Returns the candidate that's most worth measuring next. Ties are settled as they are for a
+// surface.
+pub fn Blend.suggest(self, candidates: [List<F64>], goal: Goal = :explore) -> Suggestion
+    fails Problem {
+  ranges = @score_ranges(candidates, goal)
+  index = first_best(ranges) else fail :no_candidates
+  Suggestion { index, location: candidates[index], prediction: @predict(candidates[index]) }
+}
+
+// Returns the log of each candidate's worth. For exploring, that's the blend's variance. Otherwise
+// it's the average of the members' expected improvements, each over its own best mean.
+pub fn Blend.scores(self, candidates: [List<F64>], goal: Goal) -> List<Score> fails Problem {
+  scores = if goal == :explore {
+    @gather(
+      candidates,
+      (surface, batch) => surface.predict_with(surface.kernel, 0.0, batch),
+      (_, answers) => Score(@predict_relative(answers).variance.ln()),
+    )
+  } else {
+    @gather(
+      candidates,
+      (surface, batch) => surface.scores(batch, goal),
+      (_, answers) => @average_score(answers),
+    )
+  }
+
+  List.filled_by(candidates.size, i => {
+    if @is_known_exactly(candidates[i]) { worthless } else { scores[i] }
+  })
+}
+
+fn Blend.score_ranges(self, candidates: [List<F64>], goal: Goal) -> List<ScoreRange> fails Problem {
+  scores = @scores(candidates, goal)
+  bounds = if goal == :explore {
+    @gather(
+      candidates,
+      (surface, batch) => surface.predict_rounded(batch),
+      (_, answers) => @variance_bounds(answers),
+    )
+  } else {
+    @gather(
+      candidates,
+      (surface, batch) => surface.score_ranges(batch, goal),
+      (_, answers) => @improvement_bounds(answers),
+    )
+  }
+
+  List.filled_by(candidates.size, i => {
+    if @is_known_exactly(candidates[i]) { return ScoreRange { least: worthless, most: worthless } }
+
+    // Scores that are very close can come out in either order.
+    (low, high) = bounds[i]
+    ScoreRange { least: min(low, scores[i]), most: max(scores[i], high) }
+  })
+}
+
+// Members whose periods differ have to agree that a location was measured.
+fn Blend.is_known_exactly(self, location: [F64]) -> Bool {
+  @members.all(member => member.surface.is_known_exactly(location))
+}
+
+// Blends predictions whose means are measured from the members' own baselines. The result's is
+// measured from the first member's, so that a large baseline can't round their disagreement.
+fn Blend.predict_relative(self, answers: [Prediction]) -> Prediction fails Problem {
+  moved = List.filled_by(answers.size, i => {
+    mean = answers[i].mean + @baseline_gap(i)
+    if not mean.is_finite() { fail Problem.out_of_range }
+    Prediction { ..answers[i], mean }
+  })
+
+  @blended(moved, @center(moved.map(answer => answer.mean)))
+}
+
+fn Blend.baseline_gap(self, index: Size) -> F64 {
+  @members[index].surface.baseline() - @members[0].surface.baseline()
+}
+
+// Returns the scores for exploring that rounding in the members' predictions could lead to.
+fn Blend.variance_bounds(self, estimates: [Rounded]) -> (Score, Score) fails Problem {
+  prediction = @predict_relative(estimates.map(estimate => estimate.prediction))
+
+  // Errors e in the means can move the root of the disagreement by their own standard deviation.
+  // For weights w, that's at most the root of 2 Σ w (1 - w) e², which is 0 if there's only one
+  // member.
+  squares = List.filled_by(estimates.size, i => {
+    error = estimates[i].mean_error + F64.epsilon() * @baseline_gap(i).abs()
+    2.0 * (1.0 - @members[i].weight) * error * error
+  })
+
+  drift = @average(squares).sqrt()
+  error = @average(estimates.map(estimate => estimate.variance_error))
+    + drift * (2.0 * prediction.disagreement.sqrt() + drift)
+  if not error.is_finite() { fail :out_of_range }
+  (Score(max(prediction.variance - error, 0.0).ln()), Score((prediction.variance + error).ln()))
+}
+
+fn Blend.improvement_bounds(self, ranges: [ScoreRange]) -> (Score, Score) {
+  (
+    @average_score(ranges.map(range => range.least)),
+    @average_score(ranges.map(range => range.most)),
+  )
+}
+
+// Returns the log of the average worth. The worths themselves are often too small for a float.
+fn Blend.average_score(self, scores: [Score]) -> Score {
+  top = scores.max() else panic("a blend has a member")
+  if not top.is_finite() { return top }
+  Score(top + @average(scores.map(score => (score - top).exp())).ln())
+}

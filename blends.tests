@@ -35,6 +35,33 @@ test "doubt about the baseline alone adds its variance far from the readings" {
   expect far.disagreement.sqrt().is_near(0.647, 5e-4) and far.deviation().is_near(1.191, 5e-4)
 }
 
+fn four_readings() -> List<Observation> { readings([10.1, 9.9, 10.05, 9.95]) }
+
+fn wild_reading(value: F64) -> Observation { Observation { location: [1.5], value, error: 1e6 } }
+
+fn in_units(observations: [Observation], across: F64, up: F64) -> List<Observation> {
+  observations.map(reading => Observation {
+    location: reading.location.map(x => across * x),
+    value: up * reading.value,
+    error: up * reading.error,
+  })
+}
+
+test "four noisy readings leave real doubt far from them, in any units and beside a wild one" {
+  observations = each(four_readings(), four_readings() + [wild_reading(9999.0)])
+  (across, up) = each((1.0, 1.0), (1000.0, 1e6))
+  blended = blend(in_units(observations, across, up), Kernel.smooth(), 0.5 * up)
+  far = blended.predict([100.0 * across])
+  expect (far.mean / up).is_near(10.0, 0.4) and 0.2 < far.deviation() / up < 2.0
+  expect blended.members.all(member => member.surface.noise == 0.5 * up)
+}
+
+test "equal readings with errors leave real doubt too, beside a wild one" {
+  equal = readings([5.0, 5.0, 5.0, 5.0]).map(reading => Observation { ..reading, error: 0.1 })
+  far = blend(equal + [wild_reading(99.0)], Kernel.smooth(), 0.0).predict([100.0])
+  expect far.mean.is_near(5.0, 0.1) and 0.035 < far.deviation() < 2.0
+}
+
 test "values that don't vary give one member, with the kernel as it was given" {
   (count, mean) = each((0, 0.0), (1, 5.0), (3, 5.0))
   blended = blend(readings(List.filled(count, 5.0)), Kernel.smooth(amplitude: 2.0))
@@ -268,4 +295,106 @@ test "candidates are still told apart when every improvement is too small for a 
   blended = blend(observations, fixed_kernel(), 0.0)
   expect blended.scores([[15.0]], :maximize)[0] < -1e4
   expect blended.suggest([[10.1], [15.0], [10.5]], :maximize).index == 1
+}
+
+fn sales() -> List<Observation> {
+  days = [0.0, 1.0, 3.0, 5.0, 8.0, 9.0, 11.0, 13.0]
+  values = [20.3, 22.9, 22.8, 19.5, 26.1, 26.8, 24.3, 24.2]
+  on_a_line(List.filled_by(8, i => (days[i], values[i])))
+}
+
+test "a blend of sales keeps its fixed period, matches a blend by hand, and is repeatable" {
+  kernel = Kernel.linear().plus(Kernel.periodic(7.0).fixing(:period))
+  blended = blend(sales(), kernel)
+  expect blended.members.all(member => member.surface.kernel.scales()[3].value == 7.0)
+
+  again = conditioned_again(blended, sales())
+  for day in [14.0, 17.0, 30.0] {
+    expect_blend_of(again.map(surface => surface.predict([day])), blended, blended.predict([day]))
+    expect_contributions_blended(blended, again, [day])
+    expect_worths_blended(blended, again, [day])
+  }
+
+  expect listing(blend(sales(), kernel)) == listing(blended)
+  expect listing(blend(sales(), kernel, search: Search { seed: 1 })) != listing(blended)
+}
+
+fn listing(blended: Blend) -> List<(F64, Kernel, F64, F64)> {
+  blended.members.map(member => {
+    (member.weight, member.surface.kernel, member.surface.noise, member.surface.baseline())
+  })
+}
+
+test "the members differ in every scale that's free, and a period stays near the tuned one" {
+  kernel = Kernel.linear().plus(Kernel.periodic(each(6.0, 8.0)))
+  surfaces = blend(sales(), kernel).members.map(member => member.surface)
+  expect surfaces.size == 100 and surfaces.any(surface => surface.noise != surfaces[0].noise)
+  for i, first in surfaces[0].kernel.scales() {
+    expect surfaces.any(surface => surface.kernel.scales()[i] != first)
+  }
+
+  // Over the 13 days, no member drifts a whole cycle from the tuned period.
+  cycles = 13.0 / fit(sales(), kernel).kernel.scales()[3].value
+  expect surfaces.all(surface => (13.0 / surface.kernel.scales()[3].value).is_near(cycles, 0.9))
+}
+
+test "a lone amplitude is drawn as README.md's beliefs and the likelihood say" {
+  // These are too far apart to be related. Their size is 5, and an unknown baseline uses one up.
+  observations = on_a_line([(0.0, 5.0), (100.0, -5.0), (200.0, 5.0), (300.0, -5.0)])
+  (baseline, count) = each<(F64?, F64)>((some(0.0), 4.0), (none, 3.0))
+  var total = 0.0, expected = 0.0
+  for step in -400..=400 {
+    z = F64(step) / 100.0
+    belief = if z < 0.0 { (1.0 + z * z / 3.0).powi(-2) } else { (-z * z / 2.0).exp() }
+    density = belief * (-count * z - 2.0 * (-2.0 * z).exp()).exp()
+    total += density
+    expected += density * z
+  }
+
+  var drawn = 0.0
+  for seed in 0..20 {
+    search = Search { restarts: 0, seed: u64(seed) }
+    blended = blend(observations, Kernel.smooth().fixing(:length), 0.0, baseline, search)
+    drawn += blended.members.sum(member => {
+      member.weight * (member.surface.kernel.scales()[0].value / 5.0).ln() / 20.0
+    })
+  }
+
+  expect drawn.is_near(expected / total, 0.035)
+}
+
+test "members that floats can't hold are left out" {
+  // An amplitude above 1.3e154 can't be squared, and many that are plausible here are above that.
+  blended = blend(readings([1e154, -1e154]), Kernel.smooth(amplitude: 1e154), 0.0)
+  expect blended.members.size > 1
+  expect agree(blended.members.sum(member => member.weight), 1.0, 1e-14)
+  expect blended.members.all(member => member.surface.kernel.scales()[0].value < 1.35e154)
+}
+
+test "extreme sizes give a sound answer, or a failure that tuning gives too" (
+  seed: u32,
+  goal: Goal,
+) {
+  var rng = random.new(seed)
+  reach = [2, 20, 150, 308][rng.below(4)]
+  sizes = List.filled_by(12, _ => (10.0).powi(rng.between(-reach, reach)))
+  observations = on_a_line([(sizes[0], sizes[1]), (-sizes[2], -sizes[3]), (sizes[0], sizes[4])])
+  kernel = Kernel.smooth(sizes[5], sizes[6])
+    .times(Kernel.periodic(sizes[7], sizes[8]))
+    .plus(Kernel.linear(sizes[9], sizes[10]))
+
+  search = Search { restarts: 0, max_steps: 3 }
+  blended = blend(observations, kernel, search: search) catch problem {
+    expect fit(observations, kernel, search: search) fails problem
+    return
+  }
+
+  expect blended.baseline().is_finite() and blended.jitter_deviation().is_finite()
+  suggestion = blended.suggest([[sizes[11]], observations[0].location], goal) catch problem {
+    expect problem == :out_of_range
+    return
+  }
+
+  prediction = suggestion.prediction
+  expect prediction.mean.is_finite() and 0.0 <= prediction.variance <= prediction.prior_variance
 }

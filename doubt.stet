@@ -1,15 +1,123 @@
 // Finds surfaces that the observations leave plausible, to be the members of a blend.
 
+import ./kernel { Belief, Kernel, noise_belief }
+import ./numerics/slice { Effort }
 import ./observations { Observation, Sample }
-import ./surface { Surface }
+import ./surface { Surface, most_members }
+import ./tuning { Search }
+
+// A walk takes this many sweeps, and each sweep redraws every scale that's in doubt.
+const most_sweeps = 250
 
 // Returns surfaces that are equally plausible, leaving out any that can't be computed.
 internal fn plausible_surfaces(
   observations: [Observation],
-  tuned: Surface,
+  kernel: Kernel,
+  noise: F64?,
   baseline: F64?,
+  tuned: Surface,
+  search: Search,
 ) -> List<Surface> {
-  if baseline is none { around_baseline(observations, tuned) } else { [tuned] }
+  doubt = Doubt.new(kernel, tuned, noise, baseline is not none)
+  count = if baseline is none { most_members / 2 } else { most_members }
+  var surfaces = List<Surface>()
+  for point in doubt.draw(count, search) {
+    surface = doubt.surface_at(point) else continue
+    if baseline is none {
+      surfaces.append(around_baseline(observations, surface))
+    } else {
+      surfaces.push(surface)
+    }
+  }
+
+  surfaces
+}
+
+// A scale or the noise that's in doubt, and its place in a list of the scales and then the noise.
+type Unknown { place: Size, belief: Belief }
+
+// A point has a coordinate for each unknown.
+type Doubt {
+  sample: Sample,
+  kernel: Kernel,
+  noise: F64?,
+  is_baseline_known: Bool,
+  tuned_values: List<F64>,
+  unknowns: List<Unknown>,
+}
+
+fn Doubt.new(kernel: Kernel, tuned: Surface, noise: F64?, is_baseline_known: Bool) -> Doubt {
+  sample = tuned.sample()
+  size = sample.spread().hypot(noise else 0.0).hypot(sample.errors.min() else 0.0)
+
+  // Of all that tuning found, the beliefs only go by the periods.
+  scales = kernel.scales()
+  tuned_values = tuned.kernel.scales().map(scale => scale.value) + [tuned.noise]
+  guide = kernel.with_values(List.filled_by(scales.size, i => {
+    if scales[i].kind == :period { tuned_values[i] } else { scales[i].value }
+  }))
+
+  var unknowns = List<Unknown>()
+  for place, belief in guide.beliefs(sample.extent(), size) {
+    if not scales[place].is_fixed { unknowns.push(Unknown { place, belief }) }
+  }
+
+  if noise is none {
+    unknowns.push(Unknown { place: scales.size, belief: noise_belief(size) })
+  }
+
+  Doubt { sample, kernel, noise, is_baseline_known, tuned_values, unknowns }
+}
+
+// Returns up to `count` points, which are drawn in proportion to how plausible they are.
+fn Doubt.draw(self, count: Size, search: Search) -> List<List<F64>> {
+  if @unknowns.is_empty() { return [[]] }
+
+  effort = Effort { sweeps: most_sweeps, calls: 1_000_000 }
+  points = slice.walk(@start(), effort, search.seed, point => @height_at(point))
+
+  // The first fifth of the walk still depends on where it started.
+  settled = points[points.size / 5..]
+  kept = min(count, settled.size)
+  List.filled_by(kept, i => settled[settled.size - 1 - i * settled.size / kept])
+}
+
+// Tuning can leave a scale absurdly large or small where that costs no likelihood, and a walk would
+// take long to come back. So each one starts at its belief's center, if that's more plausible.
+fn Doubt.start(self) -> List<F64> {
+  var best = @unknowns.map(unknown => unknown.belief.coordinate_of(@tuned_values[unknown.place]))
+  var height = @height_at(best)
+  for axis in 0..=@unknowns.size {
+    // Last, they're all tried there together.
+    point =
+      List.filled_by(best.size, i => if i == axis or axis == best.size { 0.0 } else { best[i] })
+    new_height = @height_at(point)
+    if new_height > height { (best, height) = (point, new_height) }
+  }
+
+  best
+}
+
+// Returns the log of how plausible a point is, which is its likelihood times the beliefs'
+// densities.
+fn Doubt.height_at(self, point: [F64]) -> F64 {
+  surface = @surface_at(point) else return -F64.infinity()
+  var height = if @is_baseline_known {
+    surface.log_likelihood
+  } else {
+    surface.estimate_baseline().log_likelihood
+  }
+
+  for i, unknown in @unknowns { height += unknown.belief.ln_density(point[i]) }
+  if height.is_finite() { height } else { -F64.infinity() }
+}
+
+// Returns none if floats can't cope with the values at this point.
+fn Doubt.surface_at(self, point: [F64]) -> Surface? {
+  var values = copy @tuned_values
+  for i, unknown in @unknowns { values[unknown.place] = unknown.belief.value_at(point[i]) }
+  last = values.size - 1
+  conditioned(@sample, @kernel.with_values(values[..last]), @noise else values[last])
 }
 
 // A mean is linear in the baseline, and a variance doesn't depend on it. So two baselines, one
@@ -18,6 +126,13 @@ fn around_baseline(observations: [Observation], surface: Surface) -> List<Surfac
   estimate = surface.estimate_baseline()
   [estimate.mean - estimate.deviation, estimate.mean + estimate.deviation].filter_map(baseline => {
     sample = Sample.new(observations, baseline) catch _ { return none }
-    Surface.new(sample, surface.kernel, surface.noise) catch _ { return none }
+    conditioned(sample, surface.kernel, surface.noise)
   })
+}
+
+fn conditioned(sample: Sample, kernel: Kernel, noise: F64) -> Surface? {
+  Surface.new(sample, kernel, noise) catch problem {
+    if problem is :bad_scale(_) | :bad_noise | :out_of_range | :unstable { return none }
+    panic("a change of scales can't cause this: {problem}")
+  }
 }

@@ -1,6 +1,6 @@
 // Kernels, which say how alike the surface's values at two locations should be.
 
-part covariance, plausible
+part beliefs, covariance, plausible
 
 import math { pi }
 import printf

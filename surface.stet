@@ -108,13 +108,23 @@ internal fn Surface.gradient(self) -> List<F64> {
 }
 
 // What the observations say about the baseline, if any value was as likely as another beforehand.
-internal data BaselineEstimate { mean: F64, deviation: F64 }
+internal data BaselineEstimate {
+  mean: F64,
+  deviation: F64,
+
+  // The log of the likelihood summed over every baseline, apart from a constant.
+  log_likelihood: F64,
+}
 
 // The log likelihood is a parabola in the baseline, and this finds its peak and its width.
 internal fn Surface.estimate_baseline(self) -> BaselineEstimate {
   precision = @stabilized.factor.solve(@weights.map(_ => 1.0)).sum()
   shift = @weights.sum() / precision
-  BaselineEstimate { mean: @baseline() + shift, deviation: 1.0 / precision.sqrt() }
+  BaselineEstimate {
+    mean: @baseline() + shift,
+    deviation: 1.0 / precision.sqrt(),
+    log_likelihood: @log_likelihood + 0.5 * (shift * @weights.sum() - precision.ln()),
+  }
 }
 
 internal fn Surface.sample(self) -> read Sample { @sample }

@@ -82,7 +82,7 @@ pub fn blend(
   // Values that don't vary have no size by which to judge the scales.
   if tuned.sample().spread() == 0.0 { return Blend.new(kernel, [tuned]) }
 
-  plausible = doubt.plausible_surfaces(observations, tuned, baseline)
+  plausible = doubt.plausible_surfaces(observations, kernel, noise, baseline, tuned, search)
   Blend.new(kernel, if plausible.is_empty() { [tuned] } else { plausible })
 }
 

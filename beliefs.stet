@@ -1,0 +1,54 @@
+// What a blend assumes about each scale, before it looks at the likelihood. README.md lists these.
+
+part of kernel
+
+// A scale is expected to be near `center`. Its coordinate is how many widths its log is from there.
+internal data Belief { center: F64, width: F64 = 1.0, tails: Tails }
+
+// A light tail is normal, and a heavy one is Student's t with 3 degrees of freedom.
+internal type Tails = light | heavy_below | heavy
+
+internal fn Belief.value_at(self, coordinate: F64) -> F64 { @center * (@width * coordinate).exp() }
+
+internal fn Belief.coordinate_of(self, value: F64) -> F64 { (value.ln() - @center.ln()) / @width }
+
+internal fn Belief.ln_density(self, coordinate: F64) -> F64 {
+  is_heavy = match @tails {
+    :light => false
+    :heavy_below => coordinate < 0.0
+    :heavy => true
+  }
+
+  if is_heavy { -2.0 * (square(coordinate) / 3.0).log1p() } else { -0.5 * square(coordinate) }
+}
+
+// Returns the belief about an unknown noise, for values that vary by about `size`.
+internal fn noise_belief(size: F64) -> Belief { Belief { center: size / 4.0, tails: :heavy_below } }
+
+// Returns a belief for each scale, if the surface is to vary by about `size` over the extent.
+internal fn Kernel.beliefs(self, extent: Extent, size: F64) -> List<Belief> {
+  match @form {
+    :basic(basic) => basic.beliefs(extent, size)
+    :sum(parts) => parts.flat_map(part => part.beliefs(extent, size))
+    :product(factors) => {
+      share = size.pow(1.0 / F64(factors.size))
+      factors.flat_map(factor => factor.beliefs(extent, share))
+    }
+  }
+}
+
+fn Basic.beliefs(self, extent: Extent, size: F64) -> List<Belief> {
+  guesses = @guesses(extent, size)
+  span = diagonal(extent.widths(@axes_in(extent.lows.size)))
+  List.filled_by(@scales.size, i => {
+    center = guesses[i].at(0.5)
+    match @scales[i].kind {
+      // A part may well be faint. But a heavy upper tail would let a rare, huge member dominate.
+      :amplitude | :offset | :slope => Belief { center, tails: :heavy_below }
+      :length | :smoothness => Belief { center, tails: :heavy }
+
+      // A period only drifts by about a quarter of a cycle over the span, so it stays on its peak.
+      :period => Belief { center, width: min(0.2, center / (4.0 * span)), tails: :light }
+    }
+  })
+}

@@ -7,7 +7,7 @@ import ./surface { Surface, most_members }
 import ./tuning { Search }
 
 // A walk takes this many sweeps, and each sweep redraws every scale that's in doubt.
-const most_sweeps = 250
+const most_sweeps = 125
 
 // Returns surfaces that are equally plausible, leaving out any that can't be computed.
 internal fn plausible_surfaces(

@@ -31,15 +31,53 @@ internal fn Kernel.beliefs(self, extent: Extent, size: F64) -> List<Belief> {
     :basic(basic) => basic.beliefs(extent, size)
     :sum(parts) => parts.flat_map(part => part.beliefs(extent, size))
     :product(factors) => {
-      share = size.pow(1.0 / F64(factors.size))
-      factors.flat_map(factor => factor.beliefs(extent, share))
+      shares = shares_of(size, factors.map(factor => factor.fixed_size(extent)))
+      List.filled_by(factors.size, i => factors[i].beliefs(extent, shares[i])).flatten()
     }
   }
 }
 
+// Splits a product's size among its factors. Those with no fixed size share what the others leave.
+// If there are none, each factor may still have a free part, which has to make it all up.
+fn shares_of(size: F64, fixed_sizes: [F64?]) -> List<F64> {
+  var left = size, free_count = 0
+  for fixed_size in fixed_sizes {
+    if fixed_size is some(own) { left /= own } else { free_count += 1 }
+  }
+
+  fixed_sizes.map(fixed_size => {
+    own = fixed_size else return left.pow(1.0 / F64(free_count))
+    if free_count == 0 { own * left } else { own }
+  })
+}
+
+// Returns about how far the fixed scales make the surface vary, or none if that's left free.
+fn Kernel.fixed_size(self, extent: Extent) -> F64? {
+  match @form {
+    :basic(basic) => basic.scales
+      .filter_map(scale => {
+        if not scale.is_fixed { return none }
+        match scale.kind {
+          :amplitude | :offset => scale.value
+          :slope => if basic.span(extent) > 0.0 { scale.value * basic.span(extent) } else { none }
+          :length | :period | :smoothness => none
+        }
+      })
+      .max()
+    :sum(parts) => parts.filter_map(part => part.fixed_size(extent)).max()
+    :product(factors) => {
+      var size = 1.0
+      for factor in factors { size *= try factor.fixed_size(extent) }
+      size
+    }
+  }
+}
+
+fn Basic.span(self, extent: Extent) -> F64 { diagonal(extent.widths(@axes_in(extent.lows.size))) }
+
 fn Basic.beliefs(self, extent: Extent, size: F64) -> List<Belief> {
   guesses = @guesses(extent, size)
-  span = diagonal(extent.widths(@axes_in(extent.lows.size)))
+  span = @span(extent)
   List.filled_by(@scales.size, i => {
     center = guesses[i].at(0.5)
     match @scales[i].kind {

@@ -56,6 +56,28 @@ test "four noisy readings leave real doubt far from them, in any units and besid
   expect blended.members.all(member => member.surface.noise == 0.5 * up)
 }
 
+// Returns a product whose first factor has a fixed scale, if it has one of this kind.
+fn product_fixing(kind: ScaleKind, value: F64) -> Kernel {
+  first = if kind == :amplitude { Kernel.smooth(1.0, value) } else { Kernel.linear(value, value) }
+  first.fixing(kind).times(Kernel.smooth())
+}
+
+test "a product's doubt doesn't depend on the units, or on how large a factor's fixed scale is" {
+  kind = each(ScaleKind.amplitude, :offset, :slope, :length)
+  usual = blend(four_readings(), product_fixing(kind, 1.0), 0.5).predict([5.0]).deviation()
+  (value, up) = each((1.0, 1e6), (1e-6, 1.0), (1e6, 1e-6))
+  blended = blend(in_units(four_readings(), 1.0, up), product_fixing(kind, value), 0.5 * up)
+  expect (blended.predict([5.0]).deviation() / up).is_near(usual, 0.2 * usual)
+}
+
+test "a free part makes up the size of a product whose factors all have a fixed scale" {
+  up = each(1e-6, 1.0, 1e6)
+  faint = Kernel.smooth(amplitude: 1e-6 * up).fixing(:amplitude)
+  kernel = faint.plus(Kernel.smooth()).times(Kernel.smooth(amplitude: 2.0).fixing(:amplitude))
+  far = blend(in_units(four_readings(), 1.0, up), kernel, 0.5 * up).predict([100.0])
+  expect 0.35 < far.deviation() / up < 0.7
+}
+
 test "equal readings with errors leave real doubt too, beside a wild one" {
   equal = readings([5.0, 5.0, 5.0, 5.0]).map(reading => Observation { ..reading, error: 0.1 })
   far = blend(equal + [wild_reading(99.0)], Kernel.smooth(), 0.0).predict([100.0])

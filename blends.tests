@@ -84,6 +84,31 @@ test "equal readings with errors leave real doubt too, beside a wild one" {
   expect far.mean.is_near(5.0, 0.1) and 0.035 < far.deviation() < 2.0
 }
 
+test "one precise reading doesn't make the surface seem flatter than the others can show" {
+  rough = readings([5.05, 4.95, 5.02]).map(reading => Observation { ..reading, error: 0.1 })
+  precise = Observation { location: [3.0], value: 5.0, error: each(1e-2, 1e-4) }
+  far = blend(rough + [precise], Kernel.smooth(), 0.0).predict([100.0])
+  expect far.mean.is_near(5.0, 0.1) and 0.035 < far.deviation() < 0.2
+}
+
+test "a worthless reading barely changes a blend, even far from the others" {
+  wild = Observation { location: [each(1.5, 1e4)], value: 9999.0, error: 1e9 }
+  noise = each<F64?>(none, some(0.1))
+  without = blend(eight_readings(), Kernel.smooth(), noise)
+  beside = blend(eight_readings() + [wild], Kernel.smooth(), noise)
+  expect beside.baseline().is_near(without.baseline(), 1e-3)
+  for x in [2.5, 9.0, 100.0] {
+    expect beside.predict([x]).mean.is_near(without.predict([x]).mean, 1e-3)
+    expect beside.predict([x]).deviation().is_near(without.predict([x]).deviation(), 1e-3)
+  }
+}
+
+test "a worthless reading doesn't move the mean beside a lone good one" {
+  good = Observation { location: [0.0], value: 5.0, error: 0.1 }
+  blended = blend([good, wild_reading(9999.0)], Kernel.smooth(), 0.0)
+  expect blended.predict([1.5]).mean.is_near(5.0, 0.01) and blended.baseline().is_near(5.0, 0.01)
+}
+
 test "values that don't vary give one member, with the kernel as it was given" {
   (count, mean) = each((0, 0.0), (1, 5.0), (3, 5.0))
   blended = blend(readings(List.filled(count, 5.0)), Kernel.smooth(amplitude: 2.0))

@@ -2,12 +2,15 @@
 
 import ./kernel { Belief, Kernel, noise_belief }
 import ./numerics/slice { Effort }
-import ./observations { Observation, Sample }
+import ./observations { Observation, Sample, extent_of }
 import ./surface { Surface, most_members }
 import ./tuning { Search }
 
 // A walk takes this many sweeps, and each sweep redraws every scale that's in doubt.
 const most_sweeps = 125
+
+// The beliefs overlook a reading whose error is this many times the size of the values.
+const worthless_error = 1000.0
 
 // Returns surfaces that are equally plausible, leaving out any that can't be computed.
 internal fn plausible_surfaces(
@@ -48,7 +51,11 @@ type Doubt {
 
 fn Doubt.new(kernel: Kernel, tuned: Surface, noise: F64?, is_baseline_known: Bool) -> Doubt {
   sample = tuned.sample()
-  size = sample.spread().hypot(noise else 0.0).hypot(sample.errors.min() else 0.0)
+  size = size_of(sample, noise else 0.0, is_baseline_known)
+  var telling = List<List<F64>>()
+  for i, location in sample.locations {
+    if sample.errors[i] <= worthless_error * size { telling.push(location) }
+  }
 
   // Of all that tuning found, the beliefs only go by the periods.
   scales = kernel.scales()
@@ -58,7 +65,7 @@ fn Doubt.new(kernel: Kernel, tuned: Surface, noise: F64?, is_baseline_known: Boo
   }))
 
   var unknowns = List<Unknown>()
-  for place, belief in guide.beliefs(sample.extent(), size) {
+  for place, belief in guide.beliefs(extent_of(telling), size) {
     if not scales[place].is_fixed { unknowns.push(Unknown { place, belief }) }
   }
 
@@ -67,6 +74,16 @@ fn Doubt.new(kernel: Kernel, tuned: Surface, noise: F64?, is_baseline_known: Boo
   }
 
   Doubt { sample, kernel, noise, is_baseline_known, tuned_values, unknowns }
+}
+
+// Returns how far the surface might vary, which is the values' spread and what noise could hide.
+fn size_of(sample: Sample, noise: F64, is_baseline_known: Bool) -> F64 {
+  errors = sample.errors.sorted()
+  size = sample.spread().hypot(noise)
+
+  // With no baseline to compare it with, the best reading shows no variation without a second.
+  error = if is_baseline_known { errors[0] } else { errors.get(1) else errors[0] }
+  size.hypot(min(error, worthless_error * size.hypot(errors[0])))
 }
 
 // Returns up to `count` points, which are drawn in proportion to how plausible they are.

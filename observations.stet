@@ -61,11 +61,13 @@ internal fn Sample.spread(self) -> F64 {
   spread
 }
 
-internal fn Sample.extent(self) -> Extent {
-  require not @locations.is_empty()
+internal fn Sample.extent(self) -> Extent { extent_of(@locations) }
 
-  var extent = Extent { lows: @locations[0], highs: @locations[0], count: @locations.size }
-  for location in @locations {
+internal fn extent_of(locations: [List<F64>]) -> Extent {
+  require not locations.is_empty()
+
+  var extent = Extent { lows: locations[0], highs: locations[0], count: locations.size }
+  for location in locations {
     for axis, x in location {
       extent.lows[axis] = min(extent.lows[axis], x)
       extent.highs[axis] = max(extent.highs[axis], x)

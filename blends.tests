@@ -410,6 +410,13 @@ test "a lone amplitude is drawn as README.md's beliefs and the likelihood say" {
   expect drawn.is_near(expected / total, 0.035)
 }
 
+test "a quick search on many observations ends the walk early, which leaves fewer members" {
+  observations = readings(List.filled_by(150, x => (F64(x) / 9.0).sin() + 0.1 * F64(x % 3)))
+  blended = blend(observations, Kernel.smooth(9.0), search: Search { restarts: 0 })
+  expect 10 <= blended.members.size < 100
+  expect blended.predict([75.5]).mean.is_near((75.5 / 9.0).sin() + 0.1, 0.05)
+}
+
 test "members that floats can't hold are left out" {
   // An amplitude above 1.3e154 can't be squared, and many that are plausible here are above that.
   blended = blend(readings([1e154, -1e154]), Kernel.smooth(amplitude: 1e154), 0.0)

@@ -90,13 +90,33 @@ fn size_of(sample: Sample, noise: F64, is_baseline_known: Bool) -> F64 {
 fn Doubt.draw(self, count: Size, search: Search) -> List<List<F64>> {
   if @unknowns.is_empty() { return [[]] }
 
-  effort = Effort { sweeps: most_sweeps, calls: 1_000_000 }
+  effort = Effort { sweeps: most_sweeps, calls: max(@quick_calls(), @tuning_calls(search)) }
   points = slice.walk(@start(), effort, search.seed, point => @height_at(point))
 
   // The first fifth of the walk still depends on where it started.
   settled = points[points.size / 5..]
   kept = min(count, settled.size)
   List.filled_by(kept, i => settled[settled.size - 1 - i * settled.size / kept])
+}
+
+// Returns how many surfaces can be conditioned in about a quarter of a second. The cost is in
+// nanoseconds. It's worked out, and not timed, so that the same arguments give the same blend.
+fn Doubt.quick_calls(self) -> Size {
+  // Beyond 300 observations, the walk is given more time, since it can't do with fewer calls.
+  count = F64(min(@sample.locations.size, 300))
+  scales = @kernel.scales()
+  pieces = scales.count(scale => scale.kind is :amplitude | :offset)
+  per_pair = 10.0 + 2.5 * F64(scales.size + pieces * @sample.locations[0].size)
+  cost = count * (500.0 + count * (per_pair + 0.05 * count))
+
+  // One call is for the start, and it takes another to begin a sweep.
+  2 + Size((3e8 / cost).floor())
+}
+
+// Returns how many can be conditioned in about four times as long as tuning's restarts take. A
+// climb needs about four steps for each unknown, and a step costs about as much as four surfaces.
+fn Doubt.tuning_calls(self, search: Search) -> Size {
+  15 * search.restarts * (2 + min(search.max_steps, 4 * @unknowns.size))
 }
 
 // Tuning can leave a scale absurdly large or small where that costs no likelihood, and a walk would

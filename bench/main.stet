@@ -12,6 +12,7 @@ fn main() -> u8 {
 
   var started = Clock.monotonic()
   tuned = surfaces.fit(measure(300), kernel)
+  tuning_ms = (Clock.monotonic() - started).ms()
   report("tuned on 300 observations", edit started)
 
   surface = surfaces.condition(measure(4000), tuned.kernel, tuned.noise)
@@ -41,7 +42,43 @@ fn main() -> u8 {
     return 1
   }
 
-  0
+  if is_blend_sound(kernel, tuning_ms) { 0 } else { 1 }
+}
+
+fn is_blend_sound(kernel: Kernel, tuning_ms: Int) -> Bool {
+  var started = Clock.monotonic()
+  blended = surfaces.blend(measure(300), kernel)
+  blending_ms = (Clock.monotonic() - started).ms()
+  report("blended 300 observations", edit started)
+  if blending_ms > max(10 * tuning_ms, 1000) {
+    Log.line("blending took over ten times as long as tuning")
+    return false
+  }
+
+  grid: List<List<F64>> = List.filled_by(400, i => [F64(i / 20) / 19.0, F64(i % 20) / 19.0])
+  predictions = blended.predict_all(grid)
+  report("predicted 400 by its {blended.members.size} members", edit started)
+
+  contributions = blended.contributions(grid)
+  report("split them into parts", edit started)
+
+  suggestion = blended.suggest(grid, :maximize)
+  report("suggested one of them", edit started)
+
+  for i, prediction in predictions {
+    total = blended.baseline() + contributions.sum(part => part.predictions[i].mean)
+    if not (prediction.mean.is_near(truth(grid[i]), 2.0 * noise) and prediction.mean == total) {
+      Log.line("the blend at point {i} is {prediction.mean}, and its parts add up to {total}")
+      return false
+    }
+  }
+
+  if grid.any(location => truth(location) > truth(suggestion.location) + noise) {
+    Log.line("the blend's suggestion {suggestion.index} is far below the peak")
+    return false
+  }
+
+  true
 }
 
 fn truth(at: [F64]) -> F64 {

@@ -15,6 +15,9 @@ pub type Blend {
   pub readonly kernel: Kernel,
   pub readonly members: List<Member>,
 }
+  claim 1 <= @members.size <= 100
+  claim every member in @members { 0.0 < member.weight <= 1.0 }
+  claim every member in @members { member.weight == 1.0 / F64(@members.size) }
 
 internal fn Blend.new(kernel: Kernel, take surfaces: List<Surface>) -> Blend {
   require 1 <= surfaces.size <= most_members
@@ -102,21 +105,37 @@ fn Blend.shifts(self, location: [F64]) -> List<F64> {
 
 // Combines a prediction from each member, given the average of their means.
 fn Blend.blended(self, answers: [Prediction], mean: F64) -> Prediction fails Problem {
+  require answers.size == @members.size
+
   disagreement = @disagreement(answers.map(answer => answer.mean), mean)
-  variance = @average(answers.map(answer => answer.variance)) + disagreement
-  prior_variance = @average(answers.map(answer => answer.prior_variance)) + disagreement
+  variances = answers.map(answer => answer.variance)
+  priors = answers.map(answer => answer.prior_variance)
+  proof totals_keep_order(@members, variances, priors, @members.size)
+  variance = @average(variances) + disagreement
+  prior_variance = @average(priors) + disagreement
   if not (mean.is_finite() and prior_variance.is_finite()) { fail :out_of_range }
   Prediction { mean, variance, prior_variance, disagreement }
 }
 
 fn Blend.disagreement(self, means: [F64], center: F64) -> F64 {
-  @average(means.map(mean => (mean - center) * (mean - center)))
+  claim not (result < 0.0)
+
+  squares = means.map(mean => (mean - center) * (mean - center))
+  proof total_is_not_negative(@members, squares, @members.size)
+  @average(squares)
 }
 
 // Returns the weighted average of a number from each member.
 fn Blend.average(self, values: [F64]) -> F64 {
+  claim identical(result, weighted_total(@members, values, @members.size))
+
   var total = 0.0
-  for i, member in @members { total += member.weight * values[i] }
+  for i, member in @members {
+    invariant identical(total, weighted_total(@members, values, i))
+
+    total += member.weight * values[i]
+  }
+
   total
 }
 

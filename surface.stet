@@ -1,6 +1,6 @@
 // A Gaussian process that has been conditioned on observations.
 
-part blend, blend_suggestion, proofs/contributions, rounding, suggestion
+part blend, blend_suggestion, proofs/averages, proofs/contributions, rounding, suggestion
 
 import math { tau }
 import ./kernel { Kernel }

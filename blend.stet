@@ -21,6 +21,8 @@ pub type Blend {
 
 internal fn Blend.new(kernel: Kernel, take surfaces: List<Surface>) -> Blend {
   require 1 <= surfaces.size <= most_members
+  claim result.members.size == (old surfaces).size
+  claim every i, member in result.members { identical(member.surface, (old surfaces)[i]) }
 
   weight = 1.0 / F64(surfaces.size)
   var members = List<Member>()

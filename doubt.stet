@@ -21,6 +21,10 @@ internal fn plausible_surfaces(
   tuned: Surface,
   search: Search,
 ) -> List<Surface> {
+  proved require keeps_given(tuned, kernel, noise, baseline), tuned.sample().is_of(observations)
+  claim every surface in result { keeps_given(surface, kernel, noise, baseline) }
+  claim every surface in result { surface.sample().is_of(observations) }
+
   doubt = Doubt.new(kernel, tuned, noise, baseline is not none)
   count = if baseline is none { most_members / 2 } else { most_members }
   var surfaces = List<Surface>()
@@ -34,6 +38,18 @@ internal fn plausible_surfaces(
   }
 
   surfaces
+}
+
+// The surface has the kernel's shape and fixed scales, and any noise and baseline that were given.
+internal spec fn keeps_given(
+  surface: Surface,
+  kernel: Kernel,
+  noise: F64?,
+  baseline: F64?,
+) -> Bool {
+  identical(surface.kernel.fixed_part(), kernel.fixed_part())
+    and (if noise is some(known) { identical(surface.noise, known) })
+    and (if baseline is some(given) { identical(surface.baseline(), given) })
 }
 
 // A scale or the noise that's in doubt, and its place in a list of the scales and then the noise.
@@ -151,6 +167,10 @@ fn Doubt.height_at(self, point: [F64]) -> F64 {
 
 // Returns none if floats can't cope with the values at this point.
 fn Doubt.surface_at(self, point: [F64]) -> Surface? {
+  claim if result is some(surface) {
+    keeps_given(surface, @kernel, @noise, none) and identical(surface.sample(), @sample)
+  }
+
   var values = copy @tuned_values
   for i, unknown in @unknowns { values[unknown.place] = unknown.belief.value_at(point[i]) }
   last = values.size - 1
@@ -160,6 +180,12 @@ fn Doubt.surface_at(self, point: [F64]) -> Surface? {
 // A mean is linear in the baseline, and a variance doesn't depend on it. So two baselines, one
 // deviation to each side of the estimate, blend to just what all the possible ones would.
 fn around_baseline(observations: [Observation], surface: Surface) -> List<Surface> {
+  claim every moved in result {
+    identical(moved.kernel, surface.kernel)
+      and identical(moved.noise, surface.noise)
+      and moved.sample().is_of(observations)
+  }
+
   estimate = surface.estimate_baseline()
   [estimate.mean - estimate.deviation, estimate.mean + estimate.deviation].filter_map(baseline => {
     sample = Sample.new(observations, baseline) catch _ { return none }

@@ -18,6 +18,9 @@ internal data Sample {
 
 // With no baseline given, it's the average of the values, in which a doubtful one counts for less.
 internal fn Sample.new(observations: [Observation], baseline: F64?) -> Sample fails Problem {
+  claim if succeeds { result.is_of(observations) }
+  claim if succeeds and baseline is some(given) { identical(result.baseline, given) }
+
   for i, observation in observations {
     is_sound = is_location(observation.location, observations[0].location.size)
       and observation.value.is_finite()
@@ -38,6 +41,13 @@ internal fn Sample.new(observations: [Observation], baseline: F64?) -> Sample fa
     errors,
     baseline: level,
   }
+}
+
+// It holds just these observations, measured from its own baseline.
+internal spec fn Sample.is_of(self, observations: [Observation]) -> Bool {
+  identical(@locations, observations.map(observation => observation.location))
+    and identical(@residuals, observations.map(observation => observation.value - @baseline))
+    and identical(@errors, observations.map(observation => observation.error))
 }
 
 // Returns how many coordinates a location has, or none if there are no observations to say.

@@ -77,6 +77,19 @@ pub fn blend(
   baseline: F64? = none,
   search: Search = Search {},
 ) -> Blend fails Problem {
+  claim succeeds == (fit(observations, kernel, noise, baseline, search) succeeds)
+  claim if fails problem and fit(observations, kernel, noise, baseline, search) fails refusal {
+    identical(problem, refusal)
+  }
+
+  claim if succeeds {
+    every member in result.members { doubt.keeps_given(member.surface, kernel, noise, baseline) }
+  }
+
+  claim if succeeds {
+    every member in result.members { member.surface.sample().is_of(observations) }
+  }
+
   tuned = fit(observations, kernel, noise, baseline, search)
 
   // Values that don't vary have no size by which to judge the scales.

@@ -18,13 +18,13 @@ pub fn Blend.scores(self, candidates: [List<F64>], goal: Goal) -> List<Score> fa
     @gather(
       candidates,
       (surface, batch) => surface.predict_with(surface.kernel, 0.0, batch),
-      (_, answers) => Score(@predict_relative(answers).variance.ln()),
+      answers => Score(@predict_relative(answers).variance.ln()),
     )
   } else {
     @gather(
       candidates,
       (surface, batch) => surface.scores(batch, goal),
-      (_, answers) => @average_score(answers),
+      answers => @average_score(answers),
     )
   }
 
@@ -39,13 +39,13 @@ fn Blend.score_ranges(self, candidates: [List<F64>], goal: Goal) -> List<ScoreRa
     @gather(
       candidates,
       (surface, batch) => surface.predict_rounded(batch),
-      (_, answers) => @variance_bounds(answers),
+      answers => @variance_bounds(answers),
     )
   } else {
     @gather(
       candidates,
       (surface, batch) => surface.score_ranges(batch, goal),
-      (_, answers) => @improvement_bounds(answers),
+      answers => @improvement_bounds(answers),
     )
   }
 
@@ -56,6 +56,24 @@ fn Blend.score_ranges(self, candidates: [List<F64>], goal: Goal) -> List<ScoreRa
     (low, high) = bounds[i]
     ScoreRange { least: min(low, scores[i]), most: max(scores[i], high) }
   })
+}
+
+// Asks each member about the candidates, and combines the members' answers for each one.
+fn Blend.gather<Answer: Plain, Result: Plain>(
+  self,
+  candidates: [List<F64>],
+  ask: fn(Surface, [List<F64>]) -> List<Answer> fails Problem,
+  combine: fn([Answer]) -> Result fails Problem,
+) -> List<Result> fails Problem {
+  @check_locations(candidates)
+  var results = List<Result>()
+  while results.size < candidates.size {
+    batch = candidates[results.size..].first_items(batch_size)
+    rows = @members.map(member => ask(member.surface, batch))
+    for i in 0..batch.size { results.push(combine(rows.map(row => row[i]))) }
+  }
+
+  results
 }
 
 // Members whose periods differ have to agree that a location was measured.

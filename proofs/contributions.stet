@@ -35,6 +35,27 @@ spec fn Surface.adds_up_at(self, location: [F64], contributions: [Contribution],
   }
 }
 
+// A blend's parts have the very shifts that its mean is made of.
+proof fn same_terms_add_up_alike(
+  baseline: F64,
+  shifts: [F64],
+  contributions: [Contribution],
+  i: Int,
+) {
+  require shifts.size == contributions.size
+  require every k, contribution in contributions {
+    0 <= i < contribution.predictions.size
+      and identical(contribution.predictions[i].mean, shifts[k])
+  }
+
+  claim if (baseline + shifts.sum()).is_finite() {
+    baseline + shifts.sum() == baseline + total_mean(contributions, i)
+  }
+
+  equal_terms_add_up_alike(shifts, contributions, i)
+  equal_sums(baseline, shifts.sum(), total_mean(contributions, i))
+}
+
 proof fn zeros_add_nothing(x: F64) {
   claim if (0.0 + (0.0 + x)).is_finite() { 0.0 + (0.0 + x) == x }
 }

@@ -34,7 +34,12 @@ internal fn Blend.new(kernel: Kernel, take surfaces: List<Surface>) -> Blend {
 pub fn Blend.baseline(self) -> F64 { @center(@members.map(member => member.surface.baseline())) }
 
 // Returns the highest rung of stabilizing noise that any member needed. See `Surface.jitter`.
-pub fn Blend.jitter(self) -> F64 { largest(@members.map(member => member.surface.jitter())) }
+pub fn Blend.jitter(self) -> F64 {
+  claim any member in @members { result == member.surface.jitter() }
+  claim every member in @members { result >= member.surface.jitter() }
+
+  largest(@members.map(member => member.surface.jitter()))
+}
 
 // Returns the most stabilizing noise that any member added, as a deviation in the values' units.
 pub fn Blend.jitter_deviation(self) -> F64 {

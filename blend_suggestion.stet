@@ -6,14 +6,46 @@ part of surface
 // surface.
 pub fn Blend.suggest(self, candidates: [List<F64>], goal: Goal = :explore) -> Suggestion
     fails Problem {
+  claim if candidates.is_empty() { fails }
+  claim if succeeds {
+    result.index < candidates.size and identical(result.location, candidates[result.index])
+  }
+
+  claim if succeeds { identical(result.prediction, @predict(result.location)) }
+  claim if succeeds { is_first_best(@score_ranges(candidates, goal), result.index) }
+
+  // No candidate is passed over in order to repeat an exact measurement.
+  claim if succeeds and @was_measured_exactly(result.location) { result.index == 0 }
+
+  // An earlier candidate is only passed over for one that has a higher score.
+  claim if succeeds and @scores(candidates, goal) returns scores {
+    every i in 0..result.index {
+      any score in scores { score > scores[i] }
+    }
+  }
+
   ranges = @score_ranges(candidates, goal)
   index = first_best(ranges) else fail :no_candidates
+  prove if @scores(candidates, goal) returns scores {
+    every i in 0..index {
+      any score in scores { score > scores[i] }
+    }
+  } by {
+    if @scores(candidates, goal) returns scores { earlier_scores_are_beaten(ranges, scores, index) }
+  }
+
   Suggestion { index, location: candidates[index], prediction: @predict(candidates[index]) }
+}
+
+spec fn Blend.was_measured_exactly(self, location: [F64]) -> Bool {
+  every member in @members { member.surface.was_measured_exactly(location) }
 }
 
 // Returns the log of each candidate's worth. For exploring, that's the blend's variance. Otherwise
 // it's the average of the members' expected improvements, each over its own best mean.
 pub fn Blend.scores(self, candidates: [List<F64>], goal: Goal) -> List<Score> fails Problem {
+  claim if succeeds { result.size == candidates.size }
+
   scores = if goal == :explore {
     @gather(
       candidates,
@@ -34,6 +66,17 @@ pub fn Blend.scores(self, candidates: [List<F64>], goal: Goal) -> List<Score> fa
 }
 
 fn Blend.score_ranges(self, candidates: [List<F64>], goal: Goal) -> List<ScoreRange> fails Problem {
+  claim if succeeds { result.size == candidates.size }
+  claim if succeeds and @scores(candidates, goal) returns scores {
+    every i, range in result { range.least <= scores[i] <= range.most }
+  }
+
+  claim if succeeds {
+    every i, range in result {
+      if @was_measured_exactly(candidates[i]) { range.most == worthless }
+    }
+  }
+
   scores = @scores(candidates, goal)
   bounds = if goal == :explore {
     @gather(
@@ -78,6 +121,8 @@ fn Blend.gather<Answer: Plain, Result: Plain>(
 
 // Members whose periods differ have to agree that a location was measured.
 fn Blend.is_known_exactly(self, location: [F64]) -> Bool {
+  claim if @was_measured_exactly(location) { result }
+
   @members.all(member => member.surface.is_known_exactly(location))
 }
 

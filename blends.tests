@@ -337,6 +337,17 @@ test "mirror images are tied, for any spacing, noise and size of values" (seed: 
   for x in [width * rng.float(), 3.0 * width * rng.float()] { expect_tied(blended, x, -x) }
 }
 
+test "a location a period from an exact reading is only worthless if the period is fixed" {
+  observations = on_a_line([(0.0, 1.0), (1.0, 3.0), (2.5, 0.0), (3.0, -1.0), (5.5, 2.0)])
+  fixed = blend(observations, Kernel.periodic(4.0).fixing(:period), 0.0)
+  free = blend(observations, Kernel.periodic(4.0), 0.0)
+  period = free.members[0].surface.kernel.scales()[1].value
+  for goal in Goal.all {
+    expect fixed.scores([[8.0]], goal)[0] == -F64.infinity()
+    expect free.scores([[2.0 * period]], goal)[0].is_finite()
+  }
+}
+
 test "candidates are still told apart when every improvement is too small for a float" {
   observations = on_a_line([(0.0, 1000.0), (10.0, 0.0), (20.0, 0.0)])
   blended = blend(observations, fixed_kernel(), 0.0)

@@ -135,7 +135,6 @@ fn Blend.predict_with(self, part: Size?, locations: [List<F64>], means: [F64]) -
 
   var predictions = List<Prediction>()
   while predictions.size < locations.size {
-    invariant predictions.size <= locations.size
     invariant every i, prediction in predictions {
       identical(prediction.mean, means[i]) and @predicts(part, locations[i], prediction)
     }
@@ -229,12 +228,7 @@ fn Blend.average(self, values: [F64]) -> F64 {
   claim identical(result, weighted_total(@members, values, @members.size))
 
   var total = 0.0
-  for i, member in @members {
-    invariant identical(total, weighted_total(@members, values, i))
-
-    total += member.weight * values[i]
-  }
-
+  for i, member in @members { total += member.weight * values[i] }
   total
 }
 

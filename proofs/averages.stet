@@ -45,7 +45,5 @@ proof fn sums_keep_order(a: F64, larger_a: F64, b: F64, larger_b: F64) {
   require 0.0 <= a <= larger_a, 0.0 <= b <= larger_b
   claim 0.0 <= a + b <= larger_a + larger_b
 
-  prove 0.0 <= a + b
   prove a + b <= larger_a + b
-  prove larger_a + b <= larger_a + larger_b
 }

@@ -53,7 +53,6 @@ proof fn same_terms_add_up_alike(
   }
 
   equal_terms_add_up_alike(shifts, contributions, i)
-  equal_sums(baseline, shifts.sum(), total_mean(contributions, i))
 }
 
 proof fn zeros_add_nothing(x: F64) {

@@ -54,8 +54,15 @@
 - With stabilizing noise, a location that's only worthless by deduction, as on a line through three
   exact points, is ranked by the tiny variance that `predict` reports.
 - One bad location fails the whole call, and so does an empty list of candidates.
-- A blend has at most 100 members, whose weights are positive and add up to 1. Each is the surface that
-  `condition` gives, and one that can't be computed is left out. The same arguments give the same blend.
+- The same arguments give the same blend. A member that can't be computed is left out, and if that
+  leaves none, the only member is `fit`'s surface.
+- With no baseline given, a blend's members come in pairs, which have the same scales and noise. Their
+  baselines are one deviation to each side of what the readings put it at.
+- A blend's beliefs overlook a reading whose error is over 1,000 times the size. The second least
+  error adds at most 1,000 times what the size would be with the least. Along axes where the locations
+  don't vary, a length or a slope is centered on the value that was given.
+- A location that's whole periods from an exact reading is only worthless to a blend if it is to every
+  member. If one member's answer is out of range, the call fails.
 - If nothing is in doubt, or `fit` keeps the kernel because the values don't vary, a blend's only
   member is `fit`'s surface. `blend` refuses what `fit` refuses, in the same way.
 - Over drawn trials with 5, 10 and 20 observations, two of a blend's deviations cover at least 85% of

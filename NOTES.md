@@ -1,6 +1,12 @@
 # Notes
 
 ## Open questions about the spec
+- **What should tuning do with a scale that's given outside its limits?** It starts from the nearest
+  limit. But if the scale is fixed, or the given kernel is more likely than what's found within the
+  limits, any answer would break rule 7 or rule 12. So there `fit` fails as `:outside_limits`, and
+  `blend` with it. That's what happens if I tighten a tuned kernel's limits past its values, unless I
+  call `moved_within_limits()` too. If rule 7 only meant a kernel within its limits, a free scale would
+  never be refused.
 - **Should an error too large to square drop its reading?** One above about 1e154 fails as
   `:out_of_range`, by rule 5, since the reading still has to count in the likelihood. So "large
   enough" in rule 8 stops there.
@@ -25,13 +31,16 @@
 10. Rules 1 to 6 hold for a blend too.
 11. No member of a blend changes a scale that I fixed, or a noise or a baseline that I gave. A member
     may be less likely than the kernel that I gave.
+12. Tuning never gives me a scale outside its limits, and no member of a blend has one.
+13. A kernel with no limits gives the same answers as it did before there were limits, and as fast.
 
 ## Other rules
 - A rung works if the matrix, scaled to a unit diagonal, has an estimated smallest eigenvalue of at
   least 1,000 times its size times the float epsilon. If no rung works, the call fails as `:unstable`.
 - The parts are the terms of the outermost sum. `(a + b) * c` is one part.
 - If every value equals the baseline, as a single observation does by default, `fit` keeps the kernel
-  as given, and the noise is 0 unless it was given. With no observations, the default baseline is 0.
+  as given, but for moving it within its limits, and the noise is 0 unless it was given. With no
+  observations, the default baseline is 0.
   That also holds if exact readings equal the baseline, and the others are too doubtful to count.
 - A tuned noise starts at a tenth of the values' root mean square distance from the baseline, which is
   weighted as the default baseline is, even if the baseline was given.
@@ -69,3 +78,14 @@
   the surface. Its average deviation is at most 1.5 times its root mean square error, and that error
   is at most 1.2 times `fit`'s.
 - Up to 300 observations, `blend` takes at most about ten times as long as `fit`, or a second.
+- Limits include their ends. Where one stops a scale, the other scales and the noise are tuned to suit
+  it. Tuned kernels and a blend's members keep their limits.
+- Limits stay with the piece that they were put on, and apply to each of its scales of that kind. New
+  ones replace both of the earlier ones, so giving neither removes them.
+- A limit has to be positive and finite, and the least can't be above the greatest. Otherwise `fit`,
+  `blend` and `condition` fail as `:bad_limits`, with the kind. Limits that were replaced, or are for a
+  kind that the piece doesn't have, aren't judged.
+- Sound limits don't change what `condition` answers, even if a scale is outside them.
+- Limits only narrow the scan for a period, so its guess still has to be within a factor of about 1.5.
+- A blend's members are spread over the plausible values within the limits, and not piled up at an
+  end. A scale whose two limits are equal isn't in doubt.

@@ -10,8 +10,15 @@ import ./problem { Problem }
 // locations', the slope is one over the other, and the smoothness has no unit.
 pub type ScaleKind = amplitude | length | period | smoothness | offset | slope
 
-// One of a kernel's positive numbers. Tuning may change it, unless it's fixed.
-pub data Scale { kind: ScaleKind, value: F64, is_fixed: Bool = false }
+// One of a kernel's positive numbers. Tuning may change it, unless it's fixed. `least` and
+// `greatest` are its limits, which include their ends.
+pub data Scale {
+  kind: ScaleKind,
+  value: F64,
+  is_fixed: Bool = false,
+  least: F64? = none,
+  greatest: F64? = none,
+}
 
 pub type Kernel { form: Form }
   claim if @form is :sum(parts) {
@@ -108,6 +115,23 @@ pub fn Kernel.fixing(take self, kind: ScaleKind) -> Kernel {
   self
 }
 
+// Returns a kernel in which tuning and blending keep each scale of this kind within these limits.
+// They replace both of its earlier ones, so one that you leave out is removed.
+pub fn Kernel.limiting(
+  take self,
+  kind: ScaleKind,
+  least: F64? = none,
+  greatest: F64? = none,
+) -> Kernel {
+  @edit_basics((edit basic) => {
+    for edit scale in basic.scales {
+      if scale.kind == kind { scale = Scale { ..scale, least, greatest } }
+    }
+  })
+
+  self
+}
+
 // Returns every scale, in the order that the kernel's text shows them.
 pub fn Kernel.scales(self) -> List<Scale> { @basics().flat_map(basic => basic.scales) }
 
@@ -158,9 +182,21 @@ spec fn Scale.fixed_part(self) -> Scale {
 
 internal fn Kernel.check_scales(self) fails Problem {
   for scale in @scales() {
-    if not (scale.value.is_finite() and scale.value > 0.0) { fail :bad_scale(scale) }
+    if not scale.has_sound_limits() { fail :bad_limits(scale.kind) }
+    if not is_positive(scale.value) { fail :bad_scale(scale) }
   }
 }
+
+fn Scale.has_sound_limits(self) -> Bool {
+  match (@least, @greatest) {
+    (some(least), some(greatest)) =>
+      is_positive(least) and is_positive(greatest) and least <= greatest
+    (some(limit), none) | (none, some(limit)) => is_positive(limit)
+    (none, none) => true
+  }
+}
+
+fn is_positive(x: F64) -> Bool { x.is_finite() and x > 0.0 }
 
 // Fails unless the kernel makes sense for locations with this many coordinates.
 internal fn Kernel.check(self, dimensions: Size) fails Problem {
@@ -221,11 +257,7 @@ Kernel is Shown {
 }
 
 fn Basic.description(self) -> Text {
-  var details: List<Text> = @scales.map(scale => {
-    prefix = if scale.is_fixed { "fixed " } else { "" }
-    "{prefix}{scale.kind.name} {printf.format_double(scale.value, 'g', 4)}"
-  })
-
+  var details: List<Text> = @scales.map(scale => scale.description())
   if @shape is :linear(center) and not center.is_empty() { details.push("center {center}") }
   if @axes is some(axes) { details.push("along {axes}") }
 
@@ -237,3 +269,17 @@ fn Basic.description(self) -> Text {
 
   "{name}({details.join(", ")})"
 }
+
+fn Scale.description(self) -> Text {
+  prefix = if @is_fixed { "fixed " } else { "" }
+  limits = match (@least, @greatest) {
+    (some(least), some(greatest)) => " ({four_digits(least)} to {four_digits(greatest)})"
+    (some(least), none) => " (at least {four_digits(least)})"
+    (none, some(greatest)) => " (at most {four_digits(greatest)})"
+    (none, none) => ""
+  }
+
+  "{prefix}{@kind.name} {four_digits(@value)}{limits}"
+}
+
+fn four_digits(x: F64) -> Text { printf.format_double(x, 'g', 4) }

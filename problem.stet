@@ -1,9 +1,10 @@
 // The ways in which a call can fail.
 
-import ./kernel { Scale }
+import ./kernel { Scale, ScaleKind }
 
 pub type Problem =
   | bad_scale(Scale)
+  | bad_limits(ScaleKind)
   | bad_lengths
   | bad_center
   | no_such_axis(Int)
@@ -20,6 +21,9 @@ Problem is Shown {
     match self {
       :bad_scale(scale) =>
         "a kernel's {scale.kind.name} must be positive and finite, but is {scale.value}"
+      :bad_limits(kind) =>
+        "a kernel's {kind.name} has bad limits: each must be positive and finite, "
+          + "and the least can't be above the greatest"
       :bad_lengths => "a smooth kernel needs one length, or one for each of its axes"
       :bad_center => "a linear kernel's center needs a finite number for each of its axes"
       :no_such_axis(axis) => "the kernel looks along axis {axis}, which the locations don't have"

@@ -2,7 +2,7 @@
 
 import random { Rng }
 import ./kernel { Guess, Kernel }
-import ./numerics/ascent { Position }
+import ./numerics/ascent { Position, Wall }
 import ./surface { Surface }
 
 // How hard to search. One climb starts from the kernel that's given, and each restart from scales
@@ -46,6 +46,8 @@ Trial is Position {
 
     gradient
   }
+
+  fn walls(self) -> List<Wall> { [] }
 
   fn moved_by(self, step: [F64]) -> Trial? {
     var values = @values()

@@ -1,4 +1,4 @@
-// Climbs to a local maximum of a smooth function, by the BFGS method.
+// Climbs to a local maximum of a smooth function, by the BFGS method. Walls may hem it in.
 
 import math
 
@@ -9,12 +9,19 @@ const least_gain = 1e-6
 // onto a distant plateau.
 const longest_step = 1.5
 
+// A wall that's this near is being touched, since rounding can leave a point just short of one.
+const touching_distance = 1e-9
+
+// One coordinate can only move this far toward `side`, which is 1 for up and -1 for down.
+pub data Wall { axis: Size, side: F64, distance: F64 }
+
 // A point on the function that's being climbed.
 pub trait Position {
   height(self) -> F64
   gradient(self) -> List<F64>
+  walls(self) -> List<Wall>
 
-  // Returns none if the function has no value there.
+  // A coordinate that meets a wall stops there. Returns none if the function has no value there.
   moved_by(self, step: [F64]) -> Self?
 
   // Whether two points are on the same function, which a climb never leaves.
@@ -25,24 +32,55 @@ pub fn climb<P: Position + Owned>(take start: P, max_steps: Size) -> P {
   claim not (result.height() < (old start).height())
   claim result.shares_function_with(old start)
 
-  var position = start, gradient = position.gradient()
+  var position = start, footing = footing_at(position)
 
-  // This estimates the inverse of the curvature, and turns a gradient into a step to the top.
-  size = gradient.size
-  var metric = List.filled_by(size, i => List.filled_by(size, j => F64(Int(i == j))))
+  // This estimates the inverse of the curvature, and turns a gradient into a step to the top. It
+  // knows nothing of the walls, so it starts afresh whenever one gets in the way or lets go.
+  size = footing.gradient.size
+  var metric = identity(size)
 
   for _ in 0..max_steps {
+    gradient = footing.gradient
     direction = times(metric, gradient)
-    (next, fraction) = step_uphill(position, direction, math.dot(gradient, direction)) else break
-    next_gradient = next.gradient()
+    (next, fraction) = step_uphill(position, direction, math.dot(gradient, direction)) else {
+      // A wall can turn the metric's step downhill, but not the gradient's own.
+      if not footing.cuts_short(direction) or metric == identity(size) { break }
+      metric = identity(size)
+      continue
+    }
+
+    next_footing = footing_at(next)
     step = scaled(direction, fraction)
-    drop = List.filled_by(size, i => gradient[i] - next_gradient[i])
-    learn(edit metric, step, damped(drop, scaled(gradient, fraction), step))
+    if footing.cuts_short(step) or next_footing.blocked != footing.blocked {
+      metric = identity(size)
+    } else {
+      drop = List.filled_by(size, i => gradient[i] - next_footing.gradient[i])
+      learn(edit metric, step, damped(drop, scaled(gradient, fraction), step))
+    }
+
     position = next
-    gradient = next_gradient
+    footing = next_footing
   }
 
   position
+}
+
+// A coordinate is blocked if its way up is through a wall, and then its gradient counts as 0.
+type Footing { gradient: List<F64>, walls: List<Wall>, blocked: List<Size> }
+
+fn footing_at<P: Position>(position: P) -> Footing {
+  var gradient = position.gradient()
+  walls = position.walls()
+  blocked = walls
+    .filter(wall => wall.distance < touching_distance and wall.side * gradient[wall.axis] > 0.0)
+    .map(wall => wall.axis)
+
+  for axis in blocked { gradient[axis] = 0.0 }
+  Footing { gradient, walls, blocked }
+}
+
+fn Footing.cuts_short(self, step: [F64]) -> Bool {
+  @walls.any(wall => wall.side * step[wall.axis] > wall.distance)
 }
 
 // Tries ever shorter steps along the direction, in which the function has this slope. Returns the
@@ -88,6 +126,10 @@ fn learn(edit metric: [List<F64>], step: [F64], drop: [F64]) {
         / bend
     }
   }
+}
+
+fn identity(size: Size) -> List<List<F64>> {
+  List.filled_by(size, i => List.filled_by(size, j => F64(Int(i == j))))
 }
 
 fn times(matrix: [List<F64>], vector: [F64]) -> List<F64> {

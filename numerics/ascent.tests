@@ -1,5 +1,7 @@
 type Terrain = curved_ridge | bell | cliff | level | broken_gradient
-type Hiker { terrain: Terrain, x: F64, y: F64 }
+
+// Walls keep x from `west` to `east`.
+type Hiker { terrain: Terrain, x: F64, y: F64, west: F64 = -1e9, east: F64 = 1e9 }
 
 Hiker is Position {
   fn height(self) -> F64 {
@@ -21,9 +23,16 @@ Hiker is Position {
     }
   }
 
+  fn walls(self) -> List<Wall> {
+    [
+      Wall { axis: 0, side: -1.0, distance: @x - @west },
+      Wall { axis: 0, side: 1.0, distance: @east - @x },
+    ]
+  }
+
   fn moved_by(self, step: [F64]) -> Hiker? {
     if @terrain == :cliff and @x + step[0] > 10.0 { return none }
-    Hiker { terrain: @terrain, x: @x + step[0], y: @y + step[1] }
+    Hiker { ..self, x: (@x + step[0]).clamp(@west, @east), y: @y + step[1] }
   }
 }
 
@@ -43,4 +52,26 @@ test "it stops at the edge of where the function has values" {
 test "it stays put if there's no way up, or no step is allowed" {
   expect climb(Hiker { terrain: each(Terrain.level, :broken_gradient), x: 2.0, y: 0.0 }, 9).x == 2.0
   expect climb(Hiker { terrain: :bell, x: 1.0, y: 0.0 }, 0).x == 1.0
+}
+
+test "where a wall crosses the ridge, it ends at the wall and on the ridge" {
+  (west, east, wall) = each((-2.0, 0.5, 0.5), (1.5, 4.0, 1.5), (0.3, 0.3, 0.3))
+  x = west + (east - west) * F64(each(0..=10)) / 10.0
+  top = climb(Hiker { terrain: :curved_ridge, x, y: F64(each(-3..=9)), west, east }, 100)
+  expect top.x == wall and top.y.is_near(wall * wall, 0.001)
+}
+
+test "it leaves a wall that's only in the way at first" {
+  (west, east) = (-1.2, 1.1)
+  top = climb(
+    Hiker { terrain: :curved_ridge, x: each(west, east), y: each(-3.0, 9.0), west, east },
+    100,
+  )
+  expect top.x.is_near(1.0, 0.01) and top.y.is_near(1.0, 0.01)
+}
+
+test "a steep wall that's a hair away doesn't stop it" {
+  x = 0.5 - (10.0).powi(-each(3..=16))
+  top = climb(Hiker { terrain: :curved_ridge, x, y: each(0.26, 3.0), east: 0.5 }, 100)
+  expect top.x.is_near(0.5, 1e-8) and top.y.is_near(0.25, 0.001)
 }

@@ -3,10 +3,10 @@
 ## Open questions about the spec
 - **What should tuning do with a scale that's given outside its limits?** It starts from the nearest
   limit. But if the scale is fixed, or the given kernel is more likely than what's found within the
-  limits, any answer would break rule 7 or rule 12. So there `fit` fails as `:outside_limits`, and
-  `blend` with it. That's what happens if I tighten a tuned kernel's limits past its values, unless I
-  call `moved_within_limits()` too. If rule 7 only meant a kernel within its limits, a free scale would
-  never be refused.
+  limits, any answer would break rule 7 or rule 12. So there `fit` and `blend` fail, as
+  `:fixed_outside_limits` or `:likelier_outside_limits`. That's what happens if I tighten a tuned
+  kernel's limits past its values, unless I call `moved_within_limits()` too. If rule 7 only meant a
+  kernel within its limits, a free scale would never be refused.
 - **Should an error too large to square drop its reading?** One above about 1e154 fails as
   `:out_of_range`, by rule 5, since the reading still has to count in the likelihood. So "large
   enough" in rule 8 stops there.

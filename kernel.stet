@@ -135,8 +135,26 @@ pub fn Kernel.limiting(
 // Returns every scale, in the order that the kernel's text shows them.
 pub fn Kernel.scales(self) -> List<Scale> { @basics().flat_map(basic => basic.scales) }
 
+// Returns a kernel in which each scale that's outside its limits is at the nearest one, unless it's
+// fixed. Use it to tune again, after you give a tuned kernel tighter limits.
+pub fn Kernel.moved_within_limits(self) -> Kernel {
+  @with_values(@scales().map(scale => scale.value))
+}
+
+// Returns the first scale that's outside its limits.
+internal fn Kernel.stray_scale(self) -> Scale? {
+  @scales().first_where(scale => scale.nearest_allowed(scale.value) != scale.value)
+}
+
+// Returns this value, or the limit that it's beyond.
+fn Scale.nearest_allowed(self, value: F64) -> F64 {
+  if @least is some(least) and not (value >= least) { return least }
+  if @greatest is some(greatest) and not (value <= greatest) { return greatest }
+  value
+}
+
 // Returns this kernel with new values for its scales, which are in the order that `scales` gives.
-// A fixed scale keeps the value that it has.
+// A fixed scale keeps the value that it has, and any other stops at its limits.
 internal fn Kernel.with_values(take self, values: [F64]) -> Kernel {
   claim identical(result.fixed_part(), (old self).fixed_part())
 
@@ -153,7 +171,7 @@ fn Kernel.set_values(edit self, values: [F64], edit next: Int) {
 
   match edit @form {
     :basic(basic) => for edit scale in basic.scales {
-      if not scale.is_fixed { scale.value = values[next] }
+      if not scale.is_fixed { scale.value = scale.nearest_allowed(values[next]) }
       next += 1
     }
     :sum(kernels) | :product(kernels) => for edit kernel in kernels {

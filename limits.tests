@@ -1,7 +1,10 @@
 // Limits on a kernel's scales, as a caller sees them.
 
-import ./surfaces { Kernel, Observation, Problem, blend, condition, fit }
-import ./textbook { on_a_line }
+import random { Rng }
+import ./surfaces {
+  Kernel, Observation, Problem, Scale, ScaleKind, Search, Surface, blend, condition, fit,
+}
+import ./textbook { crowded_process, on_a_line, random_process }
 
 fn eight_readings() -> List<Observation> {
   values = [20.1, 20.6, 21.0, 20.7, 20.2, 19.6, 19.2, 19.4]
@@ -66,4 +69,156 @@ test "sound limits don't change what conditioning answers, even if a scale is ou
   prediction = condition(eight_readings(), kernel, 0.1).predict([10.0])
   expect prediction.mean.is_near(20.21, 0.01) and prediction.deviation().is_near(0.87, 0.01)
   expect prediction == condition(eight_readings(), Kernel.smooth(2.0), 0.1).predict([10.0])
+}
+
+fn boreholes() -> List<Observation> {
+  holes = [
+    (0.0, 0.0, 12.1),
+    (100.0, 20.0, 13.0),
+    (210.0, 0.0, 14.2),
+    (300.0, 40.0, 13.6),
+    (40.0, 200.0, 12.4),
+    (260.0, 180.0, 14.0),
+  ]
+
+  holes.map(((x, y, value)) => Observation { location: [x, y], value })
+}
+
+fn site_kernel() -> Kernel {
+  Kernel.smooth_per_axis([100.0, 100.0]).limiting(:length, 50.0, 300.0)
+}
+
+fn values_of(kernel: Kernel) -> List<F64> { kernel.scales().map(scale => scale.value) }
+
+fn expect_scales(surface: Surface, expected: [F64]) {
+  values = values_of(surface.kernel)
+  expect values.size == expected.size
+  for i, value in values { expect value.is_near(expected[i], 0.01 * expected[i]) }
+}
+
+fn expect_answer(surface: Surface, location: [F64], mean: F64, deviation: F64) {
+  prediction = surface.predict(location)
+  expect prediction.mean.is_near(mean, 0.01) and prediction.deviation().is_near(deviation, 0.01)
+}
+
+test "a limit stops one length, and the other scales suit it" {
+  limited = fit(boreholes(), site_kernel(), 0.1)
+  expect_scales(limited, [0.661, 88.5, 300.0])
+  expect_answer(limited, [210.0, 600.0], 13.46, 0.60)
+
+  free = fit(boreholes(), Kernel.smooth_per_axis([100.0, 100.0]), 0.1)
+  expect_answer(free, [210.0, 600.0], 14.16, 0.09)
+}
+
+test "limits on one factor of a product don't hold back the other" {
+  north = Kernel.smooth(200.0).limiting(:length, 150.0, 300.0).fixing(:amplitude).along([1])
+  surface = fit(boreholes(), Kernel.smooth(100.0).along([0]).times(north), 0.1)
+  expect_scales(surface, [0.661, 88.5, 1.0, 300.0])
+  expect_answer(surface, [210.0, 600.0], 13.46, 0.60)
+}
+
+test "a tuned kernel keeps its limits, and can be tuned again with them or with new ones" {
+  surface = fit(eight_readings(), Kernel.smooth().limiting(:length, greatest: 1.5), 0.1)
+  expect_scales(surface, [0.537, 1.5])
+  expect_answer(surface, [10.0], 20.09, 0.53)
+  expect surface.kernel.scales()[1] == Scale { kind: :length, value: 1.5, greatest: 1.5 }
+
+  expect_scales(fit(eight_readings(), surface.kernel, 0.1), [0.537, 1.5])
+  expect_scales(fit(eight_readings(), surface.kernel.limiting(:length, 0.5), 0.1), [0.672, 2.046])
+  expect_scales(fit(eight_readings(), Kernel.smooth(), 0.1), [0.672, 2.046])
+}
+
+test "a least length raises the amplitude, and a greatest amplitude shortens the length" {
+  long = fit(eight_readings(), Kernel.smooth(4.0).limiting(:length, least: 3.0), 0.1)
+  expect_scales(long, [1.310, 3.0])
+  expect_answer(long, [10.0], 20.52, 0.79)
+
+  faint = Kernel.smooth(amplitude: 0.2).limiting(:amplitude, greatest: 0.3)
+  expect_scales(fit(eight_readings(), faint, 0.1), [0.3, 1.421])
+}
+
+test "where a limit stops a length, the noise and the amplitude are as if it were fixed there" {
+  (least, greatest, end) = each((5.0, 9.0, 5.0), (0.5, 1.2, 1.2), (4.0, 4.0, 4.0))
+  kernel = Kernel.smooth((least + greatest) / 2.0).limiting(:length, least, greatest)
+  limited = fit(eight_readings(), kernel)
+  fixed = fit(eight_readings(), Kernel.smooth(end).fixing(:length))
+  expect_scales(limited, values_of(fixed.kernel))
+  expect limited.noise.is_near(fixed.noise, 0.001)
+}
+
+test "a scale that's left out, or is outside its limits, starts from the nearest one" {
+  kernel = Kernel.smooth_per_axis([1.0, 1.0]).limiting(:length, 50.0, 300.0)
+  expect_scales(fit(boreholes(), kernel, 0.1), [0.661, 88.5, 300.0])
+
+  // Even where there's nothing to tune.
+  lone = fit(eight_readings()[..1], Kernel.smooth().limiting(:length, least: 3.0), 0.1)
+  expect values_of(lone.kernel) == [1.0, 3.0]
+}
+
+test "a kernel that's more likely than any within its limits is refused, until it's moved inside" {
+  noise = each<F64?>(some(0.1), none)
+  tuned = fit(boreholes(), Kernel.smooth_per_axis([100.0, 100.0]), noise)
+  kernel = tuned.kernel.limiting(:length, 50.0, 300.0)
+  stray = kernel.scales()[2]
+  expect fit(boreholes(), kernel, noise) fails :likelier_outside_limits(stray)
+  expect blend(boreholes(), kernel, noise) fails :likelier_outside_limits(stray)
+  expect "{Problem.likelier_outside_limits(stray)}".starts_with("a kernel's length of ")
+  expect_scales(fit(boreholes(), kernel.moved_within_limits(), 0.1), [0.661, 88.5, 300.0])
+}
+
+test "a scale that's fixed outside its limits is refused, and one that's inside stays put" {
+  kernel = Kernel.smooth(4.0).fixing(:length)
+  outside = kernel.limiting(:length, 1.0, 3.0)
+  stray = outside.scales()[1]
+  expect fit(eight_readings(), outside, 0.1) fails :fixed_outside_limits(stray)
+  expect blend(eight_readings(), outside, 0.1) fails :fixed_outside_limits(stray)
+  expect "{Problem.fixed_outside_limits(stray)}"
+    == "a kernel's length is fixed at 4, which is outside its limits"
+  expect fit(eight_readings(), kernel.limiting(:length, 1.0, 4.0), 0.1).kernel.scales()[1].value
+    == 4.0
+}
+
+test "limits don't excuse a scale that's bad in itself" {
+  kernel = Kernel.smooth(each(-1.0, F64.nan(), F64.infinity())).limiting(:length, 1.0, 3.0)
+  expect fit(eight_readings(), kernel, 0.1) fails :bad_scale(_)
+}
+
+// A drawn kernel's scales are from 0.5 to 2, so these limits leave some of them outside.
+fn randomly_limited(kernel: Kernel, edit rng: Rng) -> Kernel {
+  var limited = copy kernel
+  for kind in ScaleKind.all {
+    low = 0.2 + 1.5 * rng.float()
+    high = low * [1.0, 1.001, 1.5, 10.0][rng.below(4)]
+    least: F64? = if rng.chance(0.5) { low } else { none }
+    greatest: F64? = if rng.chance(0.5) { high } else { none }
+    limited = limited.limiting(kind, least, greatest)
+  }
+
+  limited
+}
+
+fn is_allowed(scale: Scale) -> Bool {
+  (scale.least else 0.0) <= scale.value <= (scale.greatest else F64.infinity())
+}
+
+test "tuning keeps within the limits and loses no likelihood, and only refuses a start outside" (
+  seed: u32,
+) {
+  var rng = random.new(seed)
+  process = if rng.chance(0.6) { random_process(edit rng) } else { crowded_process(edit rng) }
+  observations = process.observations.first_items(8)
+  var kernel = randomly_limited(process.formula.kernel(), edit rng)
+  if rng.chance(0.5) {
+    kernel = kernel.moved_within_limits().fixing(ScaleKind.all[rng.below(6)])
+  }
+
+  noise: F64? = if rng.chance(0.5) { process.noise } else { none }
+  search = Search { restarts: rng.below(3), max_steps: rng.below(6), seed }
+  fitted = fit(observations, kernel, noise, search: search) catch problem {
+    expect problem is :likelier_outside_limits(scale) and not is_allowed(scale)
+    return
+  }
+
+  expect fitted.kernel.scales().all(is_allowed) and limits_of(fitted.kernel) == limits_of(kernel)
+  expect fitted.log_likelihood >= condition(observations, kernel, fitted.noise).log_likelihood
 }

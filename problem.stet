@@ -5,6 +5,8 @@ import ./kernel { Scale, ScaleKind }
 pub type Problem =
   | bad_scale(Scale)
   | bad_limits(ScaleKind)
+  | fixed_outside_limits(Scale)
+  | likelier_outside_limits(Scale)
   | bad_lengths
   | bad_center
   | no_such_axis(Int)
@@ -24,6 +26,11 @@ Problem is Shown {
       :bad_limits(kind) =>
         "a kernel's {kind.name} has bad limits: each must be positive and finite, "
           + "and the least can't be above the greatest"
+      :fixed_outside_limits(scale) =>
+        "a kernel's {scale.kind.name} is fixed at {scale.value}, which is outside its limits"
+      :likelier_outside_limits(scale) =>
+        "a kernel's {scale.kind.name} of {scale.value} is outside its limits, and tuning found "
+          + "nothing as likely within them, so start it inside or call moved_within_limits"
       :bad_lengths => "a smooth kernel needs one length, or one for each of its axes"
       :bad_center => "a linear kernel's center needs a finite number for each of its axes"
       :no_such_axis(axis) => "the kernel looks along axis {axis}, which the locations don't have"

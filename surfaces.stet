@@ -28,8 +28,9 @@ pub type Problem = problem.Problem
 // The amounts of stabilizing noise that are tried, in order. See `Surface.jitter`.
 pub const jitter_ladder: List<F64> = ladder.rungs
 
-// Tunes the kernel's scales by marginal likelihood, and conditions on the observations. The noise
-// is tuned too, unless you give it. `condition` explains the noise and the baseline.
+// Tunes the kernel's scales by marginal likelihood, within any limits that they have, and
+// conditions on the observations. The noise is tuned too, unless you give it. `condition` explains
+// the noise and the baseline.
 pub fn fit(
   observations: [Observation],
   kernel: Kernel,
@@ -47,7 +48,7 @@ pub fn fit(
   claim if succeeds and noise is some(known) { identical(result.noise, known) }
 
   claim if noise is some(known) and condition(observations, kernel, known, baseline) succeeds {
-    succeeds
+    succeeds or kernel.stray_scale() is not none
   }
 
   claim if succeeds and noise is some(known) {
@@ -60,12 +61,16 @@ pub fn fit(
   }
 
   sample = Sample.new(observations, baseline)
-  start = Surface.new(sample, kernel, noise else { 0.1 * sample.spread() })
-  tuned = tuning.tune(start, noise is not none, search)
+  given = Surface.new(sample, kernel, noise else { 0.1 * sample.spread() })
+  tuned = tuning.tune(tuning.start_within_limits(given), noise is not none, search)
 
   // A search that's cut short can end at a noise that suits the given kernel better than its own.
   untuned = Surface.new(sample, kernel, tuned.noise) catch _ { return tuned }
-  if untuned.log_likelihood > tuned.log_likelihood { untuned } else { tuned }
+  if untuned.log_likelihood <= tuned.log_likelihood { return tuned }
+
+  // An answer can be neither less likely than the given kernel, nor outside the limits.
+  if kernel.stray_scale() is some(scale) { fail :likelier_outside_limits(scale) }
+  untuned
 }
 
 // Blends several surfaces that the observations leave plausible. Where `fit` takes what it tunes as

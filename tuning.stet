@@ -3,6 +3,7 @@
 import random { Rng }
 import ./kernel { Guess, Kernel }
 import ./numerics/ascent { Position, Wall }
+import ./problem { Problem }
 import ./surface { Surface }
 
 // How hard to search. One climb starts from the kernel that's given, and each restart from scales
@@ -47,7 +48,18 @@ Trial is Position {
     gradient
   }
 
-  fn walls(self) -> List<Wall> { [] }
+  fn walls(self) -> List<Wall> {
+    var walls = List<Wall>()
+    for axis, scale in @surface.kernel.scales() {
+      for (side, limit) in [(-1.0, scale.least), (1.0, scale.greatest)] {
+        end = limit else continue
+        distance = side * (end / scale.value).ln() / @strides()[axis]
+        walls.push(Wall { axis, side, distance })
+      }
+    }
+
+    walls
+  }
 
   fn moved_by(self, step: [F64]) -> Trial? {
     var values = @values()
@@ -75,8 +87,8 @@ fn Trial.values(self) -> List<F64> {
 
 fn Trial.strides(self) -> List<F64> { @surface.kernel.strides(@surface.sample().extent()) + [1.0] }
 
-// Anything that's fixed keeps its value. Returns none if floats can't cope with the new values,
-// which only means that the search has to look elsewhere.
+// Anything that's fixed keeps its value, and a scale stops at its limits. Returns none if floats
+// can't cope with the new values, which only means that the search has to look elsewhere.
 fn Trial.with_values(self, values: [F64]) -> Trial? {
   claim if result is some(trial) { trial.shares_function_with(self) }
 
@@ -95,6 +107,15 @@ fn Trial.with_value(self, place: Size, value: F64) -> Trial? {
   var values = @values()
   values[place] = value
   @with_values(values)
+}
+
+// Returns where tuning starts, which is this surface with its scales moved within their limits.
+internal fn start_within_limits(take given: Surface) -> Surface fails Problem {
+  if given.kernel.stray_scale() is none { return given }
+
+  kernel = given.kernel.moved_within_limits()
+  if kernel.stray_scale() is some(fixed) { fail :fixed_outside_limits(fixed) }
+  Surface.new(given.sample(), kernel, given.noise)
 }
 
 // Returns the most likely surface that the search finds. Unless the noise is known, it's tuned too.

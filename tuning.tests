@@ -227,3 +227,26 @@ test "a scan's peaks are ranked by their own heights, wherever they fall between
     expect agree(1.0 / peaks[i].period, frequency) and agree(peaks[i].height, height)
   }
 }
+
+test "within limits, tuning ends where no small change that they allow is more likely" {
+  var rng = random.new(each(0..60))
+  process = random_process(edit rng)
+  var kernel = process.formula.kernel()
+  for kind in ScaleKind.all { kernel = kernel.limiting(kind, 0.5, 2.0) }
+
+  fitted = fit(process.observations, kernel, process.noise, search: Search { restarts: 0 })
+  if fitted.sample().spread() == 0.0 {
+    // Values that don't vary leave nothing to tune.
+    expect fitted.kernel == kernel
+    return
+  }
+
+  for i in 0..kernel.scales().size {
+    for change in [0.99, 1.01] {
+      var values = fitted.kernel.scales().map(scale => scale.value)
+      values[i] *= change
+      nearby = condition(process.observations, kernel.with_values(values), process.noise)
+      expect nearby.log_likelihood < fitted.log_likelihood + 1e-4
+    }
+  }
+}

@@ -93,6 +93,15 @@ test "the periods that are scanned cover a factor of 1.5 each way, a quarter of 
   expect nearby_periods(10.0, 120.0, 3).size == 6
 }
 
+test "the scan for a period keeps within its limits, and tries each one that cuts it short once" {
+  extent = Extent { lows: [0.0], highs: [120.0], count: 20 }
+  (least, greatest) = each((9.1, 11.2), (10.0, 11.2), (9.99, 10.01))
+  kernel = Kernel.periodic(10.0).limiting(:period, least, greatest)
+  scanned = (kernel.guesses(extent, 1.0)[1].alternatives + [10.0]).sorted()
+  inside = (nearby_periods(10.0, 120.0, 100) + [10.0]).filter(period => least < period < greatest)
+  expect scanned == [least] + inside.sorted() + [greatest]
+}
+
 test "a kernel at the middle of its guesses varies about as much as the values do" {
   extent = Extent { lows: [1000.0], highs: [1010.0], count: 20 }
   (wave, line) = (Kernel.periodic(3.0), Kernel.linear(center: [1000.0]))

@@ -222,3 +222,13 @@ test "tuning keeps within the limits and loses no likelihood, and only refuses a
   expect fitted.kernel.scales().all(is_allowed) and limits_of(fitted.kernel) == limits_of(kernel)
   expect fitted.log_likelihood >= condition(observations, kernel, fitted.noise).log_likelihood
 }
+
+test "a period stops at its limit, or finds its peak if that's within them" {
+  week = [10.0, 12.3, 12.9, 11.3, 8.7, 7.1, 7.7]
+  observations = on_a_line(List.filled_by(21, day => (F64(day), week[day % 7])))
+  kernel = Kernel.periodic(6.5, 2.0, 2.0).fixing(:amplitude).fixing(:smoothness)
+  (greatest, period, mean) = each((6.8, 6.8, 12.39), (8.0, 7.002, 12.81))
+  surface = fit(observations, kernel.limiting(:period, 6.0, greatest), 0.5)
+  expect_scales(surface, [2.0, period, 2.0])
+  expect surface.predict([23.0]).mean.is_near(mean, 0.01)
+}

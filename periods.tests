@@ -246,3 +246,15 @@ test "a pattern with two narrow, unequal spikes isn't taken for one of half its 
 
   expect periods_of(fit(observations, Kernel.periodic(5.0)))[0].is_near(7.0, 0.02)
 }
+
+test "limits pick out the weaker of two seasons, from a guess at either end" {
+  var rng = random.new(each(0..4))
+  observations = on_a_line(List.filled_by(60, _ => {
+    x = 150.0 * rng.float()
+    (x, (tau * x / 7.0).sin() + 0.7 * (tau * x / 8.3).sin())
+  }))
+
+  kernel = Kernel.periodic(each(7.5, 10.0))
+  expect periods_of(fit(observations, kernel))[0].is_near(7.0, 0.1)
+  expect periods_of(fit(observations, kernel.limiting(:period, 7.5, 10.0)))[0].is_near(8.3, 0.1)
+}

@@ -52,7 +52,9 @@ fn Basic.guesses(self, extent: Extent, spread: F64) -> List<Guess> {
       alternatives: List<F64> = if period.is_fixed {
         []
       } else {
-        nearby_periods(period.value, diagonal(widths), max(extent.count, least_scan))
+        period.allowed_among(
+          nearby_periods(period.value, diagonal(widths), max(extent.count, least_scan))
+        )
       }
 
       amplitude = Guess { ..around(spread), is_season: not period.is_fixed }
@@ -90,6 +92,17 @@ fn nearby_periods(period: F64, width: F64, max_each_way: Size) -> List<F64> {
   }
 
   periods
+}
+
+// Leaves out the values that are beyond a limit, and has that limit stand for them all.
+fn Scale.allowed_among(self, values: [F64]) -> List<F64> {
+  var allowed = List<F64>()
+  for value in values {
+    nearest = @nearest_allowed(value)
+    if nearest == value or not (nearest == @value or allowed.has(nearest)) { allowed.push(nearest) }
+  }
+
+  allowed
 }
 
 // Returns how far a unit step of a climb should move the log of each scale. A period only drifts by

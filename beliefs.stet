@@ -79,7 +79,8 @@ fn Basic.beliefs(self, extent: Extent, size: F64) -> List<Belief> {
   guesses = @guesses(extent, size)
   span = @span(extent)
   List.filled_by(@scales.size, i => {
-    center = guesses[i].at(0.5)
+    // A tail that reached the limits from far outside would crowd the members at the nearer one.
+    center = @scales[i].nearest_allowed(guesses[i].at(0.5))
     match @scales[i].kind {
       // A part may well be faint. But a heavy upper tail would let a rare, huge member dominate.
       :amplitude | :offset | :slope => Belief { center, tails: :heavy_below }

@@ -1,7 +1,7 @@
 // Finds surfaces that the observations leave plausible, to be the members of a blend.
 
-import ./kernel { Belief, Kernel, noise_belief }
-import ./numerics/slice { Effort }
+import ./kernel { Belief, Kernel, Scale, noise_belief }
+import ./numerics/slice { Effort, Range }
 import ./observations { Observation, Sample, extent_of }
 import ./surface { Surface, most_members }
 import ./tuning { Search }
@@ -53,7 +53,18 @@ internal spec fn keeps_given(
 }
 
 // A scale or the noise that's in doubt, and its place in a list of the scales and then the noise.
-type Unknown { place: Size, belief: Belief }
+// `range` holds the coordinates that its limits allow.
+type Unknown { place: Size, belief: Belief, range: Range = Range {} }
+
+// Returns none if the scale is fixed, or its limits only leave it one value.
+fn Unknown.of(scale: Scale, place: Size, belief: Belief) -> Unknown? {
+  if scale.is_fixed or (scale.least is not none and scale.least == scale.greatest) { return none }
+
+  var range = Range {}
+  if scale.least is some(least) { range.low = belief.coordinate_of(least) }
+  if scale.greatest is some(greatest) { range.high = belief.coordinate_of(greatest) }
+  Unknown { place, belief, range }
+}
 
 // A point has a coordinate for each unknown.
 type Doubt {
@@ -82,7 +93,7 @@ fn Doubt.new(kernel: Kernel, tuned: Surface, noise: F64?, is_baseline_known: Boo
 
   var unknowns = List<Unknown>()
   for place, belief in guide.beliefs(extent_of(telling), size) {
-    if not scales[place].is_fixed { unknowns.push(Unknown { place, belief }) }
+    if Unknown.of(scales[place], place, belief) is some(unknown) { unknowns.push(unknown) }
   }
 
   if noise is none {
@@ -107,7 +118,8 @@ fn Doubt.draw(self, count: Size, search: Search) -> List<List<F64>> {
   if @unknowns.is_empty() { return [[]] }
 
   effort = Effort { sweeps: most_sweeps, calls: max(@quick_calls(), @tuning_calls(search)) }
-  points = slice.walk(@start(), effort, search.seed, point => @height_at(point))
+  ranges = @unknowns.map(unknown => unknown.range)
+  points = slice.walk(@start(), effort, search.seed, point => @height_at(point), ranges)
 
   // The first fifth of the walk still depends on where it started.
   settled = points[points.size / 5..]

@@ -2,7 +2,7 @@
 
 import random { Rng }
 import ./surfaces {
-  Kernel, Observation, Problem, Scale, ScaleKind, Search, Surface, blend, condition, fit,
+  Blend, Kernel, Observation, Problem, Scale, ScaleKind, Search, Surface, blend, condition, fit,
 }
 import ./textbook { crowded_process, on_a_line, random_process }
 
@@ -231,4 +231,82 @@ test "a period stops at its limit, or finds its peak if that's within them" {
   surface = fit(observations, kernel.limiting(:period, 6.0, greatest), 0.5)
   expect_scales(surface, [2.0, period, 2.0])
   expect surface.predict([23.0]).mean.is_near(mean, 0.01)
+}
+
+// Returns each member's value for the scale at this place in the kernel's list.
+fn drawn_values(blended: Blend, place: Size) -> List<F64> {
+  blended.members.map(member => values_of(member.surface.kernel)[place])
+}
+
+fn expect_spread_within(blended: Blend, place: Size, least: F64, greatest: F64) {
+  values = drawn_values(blended, place)
+  expect values.all(value => least <= value <= greatest)
+  expect Set.of(values.map(value => value.bits())).size >= 10
+
+  var at_an_end = 0.0
+  for i, value in values {
+    if value < 1.001 * least or value > 0.999 * greatest { at_an_end += blended.members[i].weight }
+  }
+
+  expect at_an_end <= 0.1
+}
+
+test "a blend's members are spread within the limits and keep them, and are repeatable" {
+  blended = blend(boreholes(), site_kernel(), 0.1)
+  for place in [1, 2] { expect_spread_within(blended, Size(place), 50.0, 300.0) }
+
+  kernels = blended.members.map(member => member.surface.kernel)
+  expect kernels.all(kernel => limits_of(kernel) == limits_of(site_kernel()))
+  expect blend(boreholes(), site_kernel(), 0.1).members.map(member => member.surface.kernel)
+    == kernels
+  expect_scales(fit(boreholes(), kernels[0], 0.1), [0.661, 88.5, 300.0])
+}
+
+test "a lone amplitude is drawn as the beliefs and the likelihood say, cut off at its limits" {
+  // These are too far apart to be related, and their size is 5.
+  observations = on_a_line([(0.0, 5.0), (100.0, -5.0), (200.0, 5.0), (300.0, -5.0)])
+  (least, greatest, center) = each((4.0, 6.0, 5.0), (1.0, 4.0, 4.0), (500.0, 5000.0, 500.0))
+  var total = 0.0, expected = 0.0
+  for step in 0..1000 {
+    amplitude = least * (greatest / least).pow((F64(step) + 0.5) / 1000.0)
+    z = (amplitude / center).ln()
+    belief = if z < 0.0 { (1.0 + z * z / 3.0).powi(-2) } else { (-z * z / 2.0).exp() }
+    density = belief * amplitude.powi(-4) * (-50.0 / amplitude.powi(2)).exp()
+    total += density
+    expected += density * amplitude.ln()
+  }
+
+  kernel = Kernel.smooth(1.0, least).fixing(:length).limiting(:amplitude, least, greatest)
+  var drawn = 0.0
+  for seed in 0..20 {
+    blended = blend(observations, kernel, 0.0, 0.0, Search { restarts: 0, seed: u64(seed) })
+    drawn += drawn_values(blended, 0).sum(amplitude => amplitude.ln()) / 2000.0
+  }
+
+  expect drawn.is_near(expected / total, 0.02)
+}
+
+test "a period that tuning leaves at its limit is still in doubt, on the side that's allowed" {
+  observations =
+    on_a_line([(0.0, 1.0), (1.0, 3.0), (2.5, 0.0), (3.0, -1.0), (5.0, 3.0), (7.0, -1.0)])
+  kernel = Kernel.periodic(3.5).limiting(:period, 3.0, 3.9)
+  expect values_of(fit(observations, kernel, 0.5).kernel)[1] == 3.9
+  expect_spread_within(blend(observations, kernel, 0.5), 1, 3.0, 3.9)
+}
+
+test "a scale whose limits are equal isn't in doubt" {
+  kernel = Kernel.smooth(2.0).fixing(:amplitude).limiting(:length, 2.0, 2.0)
+  expect drawn_values(blend(eight_readings(), kernel, 0.1, 20.1), 1) == [2.0]
+}
+
+test "every member of a blend is within the limits, and keeps them" (seed: u32) {
+  var rng = random.new(seed)
+  process = if rng.chance(0.6) { random_process(edit rng) } else { crowded_process(edit rng) }
+  kernel = randomly_limited(process.formula.kernel(), edit rng).moved_within_limits()
+  noise: F64? = if rng.chance(0.5) { process.noise } else { none }
+  search = Search { restarts: 0, max_steps: 3 }
+  for member in blend(process.observations.first_items(4), kernel, noise, search: search).members {
+    expect member.surface.kernel.scales().all(is_allowed)
+    expect limits_of(member.surface.kernel) == limits_of(kernel)
+  }
 }

@@ -43,3 +43,13 @@ test "walks from nearby starts meet, and another seed gives another walk" {
 
   expect first == nearby and first != reseeded
 }
+
+test "a range cuts the density off, and a narrow one costs no more calls" {
+  half = walk([3.0], long_walk, 0, point => -0.5 * (point[0] - 3.0).powi(2), [Range { low: 3.0 }])
+  expect half.all(point => point[0] > 3.0) and average(half, point => point[0]).is_near(3.8, 0.05)
+
+  effort = Effort { sweeps: 5000, calls: 5001 }
+  narrow = walk([0.0], effort, 0, _ => 0.0, [Range { low: 0.0, high: 1e-9 }])
+  expect narrow.size == 5000 and narrow.all(point => 0.0 < point[0] < 1e-9)
+  expect average(narrow, point => point[0] / 1e-9).is_near(0.5, 0.02)
+}

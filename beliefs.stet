@@ -31,7 +31,12 @@ internal fn Kernel.beliefs(self, extent: Extent, size: F64) -> List<Belief> {
     :basic(basic) => basic.beliefs(extent, size)
     :sum(parts) => parts.flat_map(part => part.beliefs(extent, size))
     :product(factors) => {
-      shares = shares_of(size, factors.map(factor => factor.fixed_size(extent)))
+      shares = shares_within_limits(
+        factors,
+        extent,
+        size,
+        factors.map(factor => factor.fixed_size(extent)),
+      )
       List.filled_by(factors.size, i => factors[i].beliefs(extent, shares[i])).flatten()
     }
   }
@@ -51,17 +56,69 @@ fn shares_of(size: F64, fixed_sizes: [F64?]) -> List<F64> {
   })
 }
 
+// Like `shares_of`, but a factor whose limits rule out its share counts as fixed at a size that
+// they allow, and the others make up for it.
+fn shares_within_limits(
+  factors: [Kernel],
+  extent: Extent,
+  size: F64,
+  take fixed_sizes: List<F64?>,
+) -> List<F64> {
+  shares = shares_of(size, fixed_sizes)
+  for i, factor in factors {
+    (least, greatest) = factor.size_limits(extent)
+    if fixed_sizes[i] is none and (shares[i] < least or shares[i] > greatest) {
+      // At the very limit, it could only stray one way, and the product would be off center.
+      margin = min((1.0).exp(), (greatest / least).sqrt())
+      fixed_sizes[i] = if shares[i] < least { least * margin } else { greatest / margin }
+      return shares_within_limits(factors, extent, size, fixed_sizes)
+    }
+  }
+
+  shares
+}
+
+// Returns about how little and how far the limits let the surface vary.
+fn Kernel.size_limits(self, extent: Extent) -> (F64, F64) {
+  var least = 0.0, greatest = 0.0
+  match @form {
+    :basic(basic) => for scale in basic.scales {
+      unit = basic.size_per_unit(scale.kind, extent) else continue
+      least = max(least, unit * (scale.least else 0.0))
+      greatest = max(greatest, unit * (scale.greatest else F64.infinity()))
+    }
+    :sum(parts) => for part in parts {
+      (low, high) = part.size_limits(extent)
+      (least, greatest) = (max(least, low), max(greatest, high))
+    }
+    :product(factors) => {
+      (least, greatest) = (1.0, 1.0)
+      for factor in factors {
+        (low, high) = factor.size_limits(extent)
+        (least, greatest) = (least * low, greatest * high)
+      }
+    }
+  }
+
+  (least, greatest)
+}
+
+// Returns how far the surface varies for each unit of a scale, or none if that kind sets no size.
+fn Basic.size_per_unit(self, kind: ScaleKind, extent: Extent) -> F64? {
+  match kind {
+    :amplitude | :offset => 1.0
+    :slope => if @span(extent) > 0.0 { @span(extent) } else { none }
+    :length | :period | :smoothness => none
+  }
+}
+
 // Returns about how far the fixed scales make the surface vary, or none if that's left free.
 fn Kernel.fixed_size(self, extent: Extent) -> F64? {
   match @form {
     :basic(basic) => basic.scales
       .filter_map(scale => {
         if not scale.is_fixed { return none }
-        match scale.kind {
-          :amplitude | :offset => scale.value
-          :slope => if basic.span(extent) > 0.0 { scale.value * basic.span(extent) } else { none }
-          :length | :period | :smoothness => none
-        }
+        basic.size_per_unit(scale.kind, extent).map(unit => scale.value * unit)
       })
       .max()
     :sum(parts) => parts.filter_map(part => part.fixed_size(extent)).max()

@@ -109,3 +109,21 @@ test "a kernel at the middle of its guesses varies about as much as the values d
   guessed = kernel.with_values(kernel.guesses(extent, 1e6).map(guess => guess.at(0.5)))
   expect agree(guessed.variance([1000.0]).sqrt(), 1e6)
 }
+
+test "a product's guesses make up for the limits on any of its factors" {
+  extent = Extent { lows: [0.0], highs: [10.0], count: 20 }
+  faint = Kernel.smooth().limiting(:amplitude, greatest: 1e-3)
+  strong = Kernel.smooth().limiting(:amplitude, least: 1e9)
+  free = Kernel.smooth()
+  kernel = each(
+    faint.times(free),
+    free.times(strong),
+    faint.times(strong),
+    strong.times(faint).times(free),
+    free.limiting(:amplitude, greatest: 500.0).times(faint).times(free),
+    free.times(faint.times(faint).plus(faint.limiting(:amplitude, greatest: 1e-9))),
+  )
+
+  guessed = kernel.with_values(kernel.guesses(extent, 1e6).map(guess => guess.at(0.5)))
+  expect agree(guessed.variance([0.0]).sqrt(), 1e6, 1e-5)
+}

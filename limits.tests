@@ -310,3 +310,37 @@ test "every member of a blend is within the limits, and keeps them" (seed: u32) 
     expect limits_of(member.surface.kernel) == limits_of(kernel)
   }
 }
+
+// Returns a factor whose scales that set its size are limited to about `value`.
+fn sized_factor(form: Int, value: F64) -> Kernel {
+  smooth = Kernel.smooth(5.0, value)
+  kernel = match form {
+    0 => smooth
+    1 => Kernel.linear(value, value)
+    else => smooth.plus(Kernel.smooth(50.0, value))
+  }
+
+  kernel
+    .limiting(:amplitude, 0.5 * value, 2.0 * value)
+    .limiting(:offset, 0.5 * value, 2.0 * value)
+    .limiting(:slope, 0.5 * value, 2.0 * value)
+}
+
+test "tuning makes up in one factor for the size that limits give another" {
+  (form, value) = (each(0..3), each(1e-6, 1e6))
+  usual = fit(eight_readings(), sized_factor(form, 1.0).times(Kernel.smooth()))
+  surface = fit(eight_readings(), sized_factor(form, value).times(Kernel.smooth()))
+  expect surface.log_likelihood.is_near(usual.log_likelihood, 0.05)
+}
+
+test "a product's doubt doesn't depend on the size that limits give one factor" {
+  observations = on_a_line([(0.0, 10.1), (1.0, 9.9), (2.0, 10.05), (3.0, 9.95)])
+  (form, is_first) = (each(0..3), each(true, false))
+  [usual, tiny, huge] = [0.5, 1e-6, 1e6].map(value => {
+    (limited, free) = (sized_factor(form, value), Kernel.smooth())
+    kernel = if is_first { limited.times(free) } else { free.times(limited) }
+    blend(observations, kernel, 0.5).predict([5.0]).deviation()
+  }) else panic("there are three sizes")
+
+  expect tiny.is_near(usual, 0.2 * usual) and huge.is_near(usual, 0.2 * usual)
+}

@@ -31,8 +31,8 @@ internal fn Kernel.guesses(self, extent: Extent, spread: F64) -> List<Guess> {
     :basic(basic) => basic.guesses(extent, spread)
     :sum(parts) => parts.flat_map(part => part.guesses(extent, spread))
     :product(factors) => {
-      share = spread.pow(1.0 / F64(factors.size))
-      factors.flat_map(factor => factor.guesses(extent, share))
+      shares = shares_within_limits(factors, extent, spread, factors.map(_ => none))
+      List.filled_by(factors.size, i => factors[i].guesses(extent, shares[i])).flatten()
     }
   }
 }

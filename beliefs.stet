@@ -64,14 +64,18 @@ fn shares_within_limits(
   size: F64,
   take fixed_sizes: List<F64?>,
 ) -> List<F64> {
-  shares = shares_of(size, fixed_sizes)
-  for i, factor in factors {
-    (least, greatest) = factor.size_limits(extent)
-    if fixed_sizes[i] is none and (shares[i] < least or shares[i] > greatest) {
-      // At the very limit, it could only stray one way, and the product would be off center.
-      margin = min((1.0).exp(), (greatest / least).sqrt())
-      fixed_sizes[i] = if shares[i] < least { least * margin } else { greatest / margin }
-      return shares_within_limits(factors, extent, size, fixed_sizes)
+  limits = factors.map(factor => factor.size_limits(extent))
+  var shares = shares_of(size, fixed_sizes)
+
+  // Holding one factor changes the others' shares, which may take another past its own limits.
+  for _ in factors {
+    for i, (least, greatest) in limits {
+      if fixed_sizes[i] is none and (shares[i] < least or shares[i] > greatest) {
+        // At the very limit, it could only stray one way, and the product would be off center.
+        margin = min((1.0).exp(), (greatest / least).sqrt())
+        fixed_sizes[i] = if shares[i] < least { least * margin } else { greatest / margin }
+        shares = shares_of(size, fixed_sizes)
+      }
     }
   }
 

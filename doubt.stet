@@ -24,6 +24,9 @@ internal fn plausible_surfaces(
   proved require keeps_given(tuned, kernel, noise, baseline), tuned.sample().is_of(observations)
   claim every surface in result { keeps_given(surface, kernel, noise, baseline) }
   claim every surface in result { surface.sample().is_of(observations) }
+  claim if tuned.kernel.is_within_limits() {
+    every surface in result { surface.kernel.is_within_limits() }
+  }
 
   doubt = Doubt.new(kernel, tuned, noise, baseline is not none)
   count = if baseline is none { most_members / 2 } else { most_members }
@@ -100,7 +103,7 @@ fn Doubt.new(kernel: Kernel, tuned: Surface, noise: F64?, is_baseline_known: Boo
     unknowns.push(Unknown { place: scales.size, belief: noise_belief(size) })
   }
 
-  Doubt { sample, kernel, noise, is_baseline_known, tuned_values, unknowns }
+  Doubt { sample, kernel: tuned.kernel, noise, is_baseline_known, tuned_values, unknowns }
 }
 
 // Returns how far the surface might vary, which is the values' spread and what noise could hide.
@@ -181,6 +184,10 @@ fn Doubt.height_at(self, point: [F64]) -> F64 {
 fn Doubt.surface_at(self, point: [F64]) -> Surface? {
   claim if result is some(surface) {
     keeps_given(surface, @kernel, @noise, none) and identical(surface.sample(), @sample)
+  }
+
+  claim if result is some(surface) and @kernel.is_within_limits() {
+    surface.kernel.is_within_limits()
   }
 
   var values = copy @tuned_values

@@ -133,7 +133,28 @@ pub fn Kernel.limiting(
 }
 
 // Returns every scale, in the order that the kernel's text shows them.
-pub fn Kernel.scales(self) -> List<Scale> { @basics().flat_map(basic => basic.scales) }
+pub fn Kernel.scales(self) -> List<Scale> {
+  claim @is_within_limits() == every scale in result { scale.is_within_limits() }
+
+  @basics().flat_map(basic => basic.scales)
+}
+
+// Every scale of every piece is within its limits.
+internal spec fn Kernel.is_within_limits(self) -> Bool {
+  match @form {
+    :basic(basic) => basic.is_within_limits()
+    :sum(kernels) | :product(kernels) => every kernel in kernels { kernel.is_within_limits() }
+  }
+}
+
+spec fn Basic.is_within_limits(self) -> Bool {
+  every scale in @scales { scale.is_within_limits() }
+}
+
+internal spec fn Scale.is_within_limits(self) -> Bool {
+  (if @least is some(least) { least <= @value })
+    and (if @greatest is some(greatest) { @value <= greatest })
+}
 
 // Returns a kernel in which each scale that's outside its limits is at the nearest one, unless it's
 // fixed. Use it to tune again, after you give a tuned kernel tighter limits.
@@ -143,10 +164,16 @@ pub fn Kernel.moved_within_limits(self) -> Kernel {
 
 // Returns the first scale that's outside its limits.
 internal fn Kernel.stray_scale(self) -> Scale? {
-  @scales().first_where(scale => scale.nearest_allowed(scale.value) != scale.value)
+  claim (result is none) == @is_within_limits()
+  claim if result is some(scale) { not scale.is_within_limits() }
+
+  @scales().first_where(scale => {
+    (scale.least is some(least) and not (scale.value >= least))
+      or (scale.greatest is some(greatest) and not (scale.value <= greatest))
+  })
 }
 
-// Returns this value, or the limit that it's beyond.
+// Returns this value, or the limit that it's beyond. A NaN counts as beyond any limit.
 fn Scale.nearest_allowed(self, value: F64) -> F64 {
   if @least is some(least) and not (value >= least) { return least }
   if @greatest is some(greatest) and not (value <= greatest) { return greatest }
@@ -157,6 +184,7 @@ fn Scale.nearest_allowed(self, value: F64) -> F64 {
 // A fixed scale keeps the value that it has, and any other stops at its limits.
 internal fn Kernel.with_values(take self, values: [F64]) -> Kernel {
   claim identical(result.fixed_part(), (old self).fixed_part())
+  claim if (old self).is_within_limits() { result.is_within_limits() }
 
   var next = 0
   @set_values(values, edit next)
@@ -168,6 +196,7 @@ fn Kernel.set_values(edit self, values: [F64], edit next: Int) {
   claim terminates
   claim (@form is :sum(_)) == (old @form is :sum(_))
   claim identical(@fixed_part(), (old self).fixed_part())
+  claim if (old self).is_within_limits() { @is_within_limits() }
 
   match edit @form {
     :basic(basic) => for edit scale in basic.scales {
@@ -242,6 +271,8 @@ fn Basic.axes_in(self, dimensions: Size) -> List<Size> {
 }
 
 fn Kernel.basics(self) -> List<Basic> {
+  claim @is_within_limits() == every basic in result { basic.is_within_limits() }
+
   match @form {
     :basic(basic) => [basic]
     :sum(kernels) | :product(kernels) => kernels.flat_map(kernel => kernel.basics())

@@ -44,11 +44,16 @@ pub fn fit(
     identical(result.sample(), Sample.new(observations, baseline))
   }
 
+  claim if succeeds { result.kernel.is_within_limits() }
   claim if succeeds and baseline is some(given) { identical(result.baseline(), given) }
   claim if succeeds and noise is some(known) { identical(result.noise, known) }
 
   claim if noise is some(known) and condition(observations, kernel, known, baseline) succeeds {
-    succeeds or kernel.stray_scale() is not none
+    succeeds or not kernel.is_within_limits()
+  }
+
+  claim if fails problem and problem is :fixed_outside_limits(_) | :likelier_outside_limits(_) {
+    not kernel.is_within_limits()
   }
 
   claim if succeeds and noise is some(known) {
@@ -93,6 +98,10 @@ pub fn blend(
 
   claim if succeeds {
     every member in result.members { member.surface.sample().is_of(observations) }
+  }
+
+  claim if succeeds {
+    every member in result.members { member.surface.kernel.is_within_limits() }
   }
 
   tuned = fit(observations, kernel, noise, baseline, search)

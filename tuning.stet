@@ -73,10 +73,12 @@ Trial is Position {
   }
 }
 
-// The two have the same observations and baseline, and only differ in what's free to be tuned.
+// The two have the same observations and baseline, and only differ in what's free to be tuned. If
+// the start is within its limits, so is the other.
 internal spec fn is_tuning_of(tuned: Surface, start: Surface, is_noise_known: Bool) -> Bool {
   identical(tuned.sample(), start.sample())
     and identical(tuned.kernel.fixed_part(), start.kernel.fixed_part())
+    and (if start.kernel.is_within_limits() { tuned.kernel.is_within_limits() })
     and if is_noise_known { identical(tuned.noise, start.noise) }
 }
 
@@ -111,6 +113,12 @@ fn Trial.with_value(self, place: Size, value: F64) -> Trial? {
 
 // Returns where tuning starts, which is this surface with its scales moved within their limits.
 internal fn start_within_limits(take given: Surface) -> Surface fails Problem {
+  claim if succeeds {
+    result.kernel.is_within_limits() and is_tuning_of(result, old given, true)
+  }
+
+  claim if (old given).kernel.is_within_limits() { succeeds and identical(result, old given) }
+
   if given.kernel.stray_scale() is none { return given }
 
   kernel = given.kernel.moved_within_limits()

@@ -344,3 +344,26 @@ test "a product's doubt doesn't depend on the size that limits give one factor" 
 
   expect tiny.is_near(usual, 0.2 * usual) and huge.is_near(usual, 0.2 * usual)
 }
+
+test "extreme limits give members that are within them, or a failure that tuning gives too" (
+  seed: u32,
+) {
+  var rng = random.new(seed)
+  reach = [2, 20, 150, 308][rng.below(4)]
+  sizes = List.filled_by(17, _ => (10.0).powi(rng.between(-reach, reach)))
+  observations = on_a_line([(sizes[0], sizes[1]), (-sizes[2], -sizes[3]), (sizes[0], sizes[4])])
+  var kernel = Kernel.smooth().times(Kernel.periodic(1.0)).plus(Kernel.linear())
+  for i, kind in ScaleKind.all {
+    ends = sizes[5 + 2 * i..7 + 2 * i].sorted()
+    kernel = kernel.limiting(kind, ends[0], ends[1]).moved_within_limits()
+  }
+
+  search = Search { restarts: 1, max_steps: 3 }
+  blended = blend(observations, kernel, search: search) catch problem {
+    expect problem is :out_of_range | :unstable
+    expect fit(observations, kernel, search: search) fails problem
+    return
+  }
+
+  expect blended.members.all(member => member.surface.kernel.scales().all(is_allowed))
+}

@@ -88,4 +88,5 @@
 - Sound limits don't change what `condition` answers, even if a scale is outside them.
 - Limits only narrow the scan for a period, so its guess still has to be within a factor of about 1.5.
 - A blend's members are spread over the plausible values within the limits, and not piled up at an
-  end. A scale whose two limits are equal isn't in doubt.
+  end, unless the data rules out all but the values near it. A scale whose two limits are equal isn't
+  in doubt.

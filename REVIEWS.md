@@ -71,3 +71,67 @@ README.md or NOTES.md names each of these, but they could hurt a user.
 bench/main.stet's check of the blend's suggestion was reported to fail on 600 observations. There, no
 candidate comes near the best mean so far, so an uncertain corner has the greatest expected improvement.
 The check asks for a candidate near the grid's highest value, which isn't the rule.
+
+## 2027-01-07, a second look, away from limits
+I read the code, and called it from programs that aren't committed. The code hasn't changed since the
+review above, and I didn't retry its bugs. Below, a *series* has its values at x = 0, 1, 2 and so on,
+and whatever isn't given is the default.
+
+I tried repeated, worthless and distant readings, timestamps, locations with no coordinates, empty and
+repeated axes, and extreme `search` settings. I also drew about 1,000 known surfaces of 17 kinds, with
+the scales left out, 8,400 blends of exact or nearly exact data, and 2,000 suggestions. Nothing
+panicked, and the contributions that I checked added up. Tuning found the peak for up to eight axes in
+different units, two lengths at once, and seasons that grow, drift or vary over space. It only missed
+on the layouts of bug 1.
+
+### Bugs
+**1. One distant reading makes `fit` and `blend` miss a site's whole signal, if the length is left out.**
+README.md says that it can be. Take a site that's 400 m wide, in degrees: for i and j from 0 to 4, the
+value at (i / 1000, j / 1000) is 10 + sin(i) + cos(j), rounded to one place. Add a reading of 10.0 at
+(3, 0), and use `Kernel.smooth()`.
+
+- At (0.001, 0), where 11.8 was read, the right answer is 11.82 ± 0.03. `fit` gives that without the
+  distant reading, and also with it, from `Kernel.smooth(0.001)`.
+- `fit` answers **10.115 ± 0.00003**, the plain average, and its log likelihood is 39 below the right
+  answer's. `blend` answers **10.12 ± 0.19**, which is 9 deviations off.
+- README.md says that tuning can miss the highest peak, but here more effort doesn't help. With 100
+  restarts, `fit` was wrong for all of 20 seeds, and `blend` for 13.
+- `fit` is as wrong if the distant reading is at (1, 0), or has an error of 1e6. With the locations
+  times 100 it's right, so the units matter. It's also right with `noise: 0.1`.
+- Two sites can do the same. With 40 readings on a line, in two clusters that were 1,000 times their
+  width apart, `fit` ended over 5 short in log likelihood in 11 of 60 draws.
+
+**2. `blend` can give absurd answers on exact data, for a product with a line in it.** Take the series
+0, 4.9, 19.6, … 592.9, which is 4.9 x² for x = 0 to 11, with `noise: 0.0` and a cubic kernel,
+`Kernel.linear().times(Kernel.linear()).times(Kernel.linear())`.
+
+- The right answers are 592.9 at x = 11, which was measured exactly, and 705.6 at x = 12, where `fit`
+  gives 705.6 ± 0.001.
+- `blend` answers **1,169 ± 580** at x = 11, and 1,484 ± 784 at x = 12. One member's log likelihood is
+  -2e47, against `fit`'s 36, though README.md says that they're drawn in proportion to the beliefs times
+  the likelihood. Of 20 seeds, 11 gave a member over a million below `fit`, and 5 a mean over 5% off.
+- With the noise left unknown, it answers 1,293 ± 762 at x = 12. It was sound with `noise: 0.01`, with
+  a baseline of 200, and with the lines centered on 5.5.
+- It's far worse if the kernel doesn't quite suit the data. Take the series 1.0, 1.1, 1.2, 1.3, 1.5,
+  1.6, 1.8, 2.0, 2.2, 2.5, 2.7 and 3.0, with `noise: 0.0` and a season that grows,
+  `Kernel.linear().times(Kernel.periodic(4.0).fixing(:period))`. At x = 12, `fit` answers 2.65 ± 0.23,
+  and `blend` answers **-2.4e71 ± 4.2e71**.
+
+### For the owner to decide
+The first two follow from the likelihood, and NOTES.md gives the third's rule. Each could hurt a user.
+- **Should one repeat that agrees make every reading exact?** Blend the series 10.2, 9.6, 10.5, 10.1,
+  9.4, 10.3, 9.9, 10.6, 9.7 and 10.0, with `Kernel.smooth()`. At x = 4 it answers 9.80 ± 0.30. Add 10.1
+  at x = 3 again, and it's **9.4 ± 0.000003**, though with 10.2 there it's 9.71 ± 0.31. A row that's
+  listed twice does this, and so do rounded readings that happen to agree. In 100 noisy surveys of ten
+  readings, listing one twice cut a blend's coverage at the measured locations from 91% to 7%. It held
+  up between them. `fit` collapses too, and README.md doesn't warn of it.
+- **Should exact readings that disagree be refused?** Fit the series 20.1, 20.6, 21.0, 20.7, 20.2, 19.6,
+  19.2 and 19.4, and also 21.1 at x = 2, with `Kernel.smooth()` and `noise: 0.0`. Tuning raises the
+  amplitude to 34,800, so that the stabilizing noise covers the difference. It answers 24.0 ± 1.0 at
+  x = 10, and **59 ± 6** at x = 15. Without the repeat, both are 20.1 ± 0.5. `blend` gives 97 ± 44 at
+  x = 15. `jitter()` is only 1e-11, though `jitter_deviation()` does show 0.11.
+- **Should a worthless reading set the best mean so far?** Fit the series 1.0, 2.1, 2.9 and 4.0, with
+  `noise: 0.1` and `Kernel.linear().plus(Kernel.smooth(1.0, 0.5))`. To maximize among 4, 5 and -30, it
+  suggests 5. Add a reading of 0 at x = 10 with an error of 1e9, and the predictions barely move, but it
+  suggests **-30**, where it predicts -27 ± 3. The line's forecast at 10 now counts as achieved. Rule 8
+  only covers the baseline, means and variances.

@@ -127,3 +127,33 @@ test "a product's guesses make up for the limits on any of its factors" {
   guessed = kernel.with_values(kernel.guesses(extent, 1e6).map(guess => guess.at(0.5)))
   expect agree(guessed.variance([0.0]).sqrt(), 1e6, 1e-5)
 }
+
+// Returns a piece, or a sum of two, with a scale that sets its size fixed at `value`. A line keeps
+// its other one free.
+fn fixed_factor(form: Int, value: F64) -> Kernel {
+  match form {
+    0 => Kernel.smooth(amplitude: value).fixing(:amplitude)
+    1 => Kernel.linear(offset: value).fixing(:offset)
+    2 => Kernel.linear(slope: value).fixing(:slope)
+    else => Kernel.smooth(amplitude: value).fixing(:amplitude).plus(Kernel.periodic(3.0))
+  }
+}
+
+test "whatever is fixed in a product, what's free is guessed so as to make up the values' size" {
+  (form, value) = (each(0..4), each(1e-6, 1.0))
+  (other, spread) = each(
+    (Kernel.smooth(), 1e-9),
+    (Kernel.smooth(), 1e9),
+    (Kernel.linear(), 1e9),
+    (fixed_factor(1, 1e-3), 1e9),
+    (fixed_factor(3, 1.0), 1e9),
+    (fixed_factor(0, 1e3).times(fixed_factor(2, 1.0)), 1e9),
+    (Kernel.linear().along([1]), 1e9),
+  )
+
+  // The locations don't vary along the second axis.
+  extent = Extent { lows: [0.0, 0.0], highs: [10.0, 0.0], count: 20 }
+  kernel = fixed_factor(form, value).times(other)
+  guessed = kernel.with_values(kernel.guesses(extent, spread).map(guess => guess.at(0.5)))
+  expect 0.5 < guessed.variance([10.0, 0.0]).sqrt() / spread < 3.0
+}

@@ -4,6 +4,7 @@
 import math { tau }
 import random { Rng }
 import surfaces { Kernel, Observation }
+import ./drawing { between }
 
 const trial_count = 100
 const most_misses = trial_count / 20
@@ -99,6 +100,3 @@ fn Pattern.at(self, angle: F64, shift: F64, imbalance: F64) -> F64 {
     }
   }
 }
-
-// Draws evenly on a log scale.
-fn between(edit rng: Rng, low: F64, high: F64) -> F64 { low * (high / low).pow(rng.float()) }

@@ -1,0 +1,6 @@
+#!/bin/sh
+# Counts how often a change of units spoils a fit. It's built here so that it's optimized.
+set -e
+mkdir -p tmp
+stet build bench/units.stet -o tmp/units
+tmp/units

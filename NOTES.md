@@ -32,7 +32,6 @@
 11. No member of a blend changes a scale that I fixed, or a noise or a baseline that I gave. A member
     may be less likely than the kernel that I gave.
 12. Tuning never gives me a scale outside its limits, and no member of a blend has one.
-13. A kernel with no limits gives the same answers as it did before there were limits, and as fast.
 
 ## Other rules
 - A rung works if the matrix, scaled to a unit diagonal, has an estimated smallest eigenvalue of at
@@ -44,6 +43,9 @@
   That also holds if exact readings equal the baseline, and the others are too doubtful to count.
 - A tuned noise starts at a tenth of the values' root mean square distance from the baseline, which is
   weighted as the default baseline is, even if the baseline was given.
+- The values' units change nothing else, so long as each product has a factor that's free to make up
+  the size. In drawn trials with units from 1e-9 to 1e9, at most 1 fit in 20 ends more than 3 in log
+  likelihood below the same fit in plain units.
 - With a tuned noise, the given kernel is judged for rule 7 at the noise that `fit` reports. If it's
   more likely there than the tuned one, `fit` returns it.
 - The same arguments always give the same fit. A restart has to gain 0.001 in log likelihood to

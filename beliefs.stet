@@ -31,50 +31,28 @@ internal fn Kernel.beliefs(self, extent: Extent, size: F64) -> List<Belief> {
     :basic(basic) => basic.beliefs(extent, size)
     :sum(parts) => parts.flat_map(part => part.beliefs(extent, size))
     :product(factors) => {
-      shares = shares_within_limits(
-        factors,
-        extent,
-        size,
-        factors.map(factor => factor.fixed_size(extent)),
-      )
+      shares = shares_of(factors, extent, size)
       List.filled_by(factors.size, i => factors[i].beliefs(extent, shares[i])).flatten()
     }
   }
 }
 
-// Splits a product's size among its factors. Those with no fixed size share what the others leave.
-// If there are none, each factor may still have a free part, which has to make it all up.
-fn shares_of(size: F64, fixed_sizes: [F64?]) -> List<F64> {
-  var left = size, free_count = 0
-  for fixed_size in fixed_sizes {
-    if fixed_size is some(own) { left /= own } else { free_count += 1 }
-  }
-
-  fixed_sizes.map(fixed_size => {
-    own = fixed_size else return left.pow(1.0 / F64(free_count))
-    if free_count == 0 { own * left } else { own }
-  })
-}
-
-// Like `shares_of`, but a factor whose limits rule out its share counts as fixed at a size that
-// they allow, and the others make up for it.
-fn shares_within_limits(
-  factors: [Kernel],
-  extent: Extent,
-  size: F64,
-  take fixed_sizes: List<F64?>,
-) -> List<F64> {
+// Splits a product's size among its factors. One that has a fixed scale keeps the size that this
+// gives it. One whose limits rule out its share is held at a size that they allow.
+fn shares_of(factors: [Kernel], extent: Extent, size: F64) -> List<F64> {
   limits = factors.map(factor => factor.size_limits(extent))
-  var shares = shares_of(size, fixed_sizes)
+  growing_count = factors.count(factor => factor.can_grow(extent))
+  var held_sizes = factors.map(factor => factor.fixed_size(extent))
+  var shares = shares_beside(held_sizes, growing_count, size)
 
   // Holding one factor changes the others' shares, which may take another past its own limits.
   for _ in factors {
     for i, (least, greatest) in limits {
-      if fixed_sizes[i] is none and (shares[i] < least or shares[i] > greatest) {
+      if held_sizes[i] is none and (shares[i] < least or shares[i] > greatest) {
         // At the very limit, it could only stray one way, and the product would be off center.
         margin = min((1.0).exp(), (greatest / least).sqrt())
-        fixed_sizes[i] = if shares[i] < least { least * margin } else { greatest / margin }
-        shares = shares_of(size, fixed_sizes)
+        held_sizes[i] = if shares[i] < least { least * margin } else { greatest / margin }
+        shares = shares_beside(held_sizes, growing_count, size)
       }
     }
   }
@@ -82,29 +60,55 @@ fn shares_within_limits(
   shares
 }
 
-// Returns about how little and how far the limits let the surface vary.
+// The factors that aren't held share what the others leave. If all are held, those that still have
+// a part that can grow have to make it up.
+fn shares_beside(held_sizes: [F64?], growing_count: Size, size: F64) -> List<F64> {
+  var left = size, free_count = 0
+  for held_size in held_sizes {
+    if held_size is some(own) { left /= own } else { free_count += 1 }
+  }
+
+  held_sizes.map(held_size => {
+    own = held_size else return left.pow(1.0 / F64(free_count))
+    if free_count == 0 { own * left.pow(1.0 / F64(max(growing_count, 1))) } else { own }
+  })
+}
+
+// Whether some scale that sets the surface's size may be as large as it needs to be.
+fn Kernel.can_grow(self, extent: Extent) -> Bool {
+  @basics().any(basic => basic.scales.any(scale => {
+    basic.size_per_unit(scale.kind, extent) is not none
+      and not scale.is_fixed
+      and scale.greatest is none
+  }))
+}
+
+// Returns about how little and how far the limited scales let the surface vary. A free scale beside
+// them doesn't count, since it would have to drown them out to go further.
 fn Kernel.size_limits(self, extent: Extent) -> (F64, F64) {
-  var least = 0.0, greatest = 0.0
   match @form {
-    :basic(basic) => for scale in basic.scales {
-      unit = basic.size_per_unit(scale.kind, extent) else continue
-      least = max(least, unit * (scale.least else 0.0))
-      greatest = max(greatest, unit * (scale.greatest else F64.infinity()))
-    }
-    :sum(parts) => for part in parts {
-      (low, high) = part.size_limits(extent)
-      (least, greatest) = (max(least, low), max(greatest, high))
-    }
+    :basic(basic) => largest_limits(basic.scales.filter_map(scale => {
+      unit = try basic.size_per_unit(scale.kind, extent)
+      (unit * (scale.least else 0.0), unit * (scale.greatest else F64.infinity()))
+    }))
+    :sum(parts) => largest_limits(parts.map(part => part.size_limits(extent)))
     :product(factors) => {
-      (least, greatest) = (1.0, 1.0)
+      var least = 1.0, greatest = 1.0
       for factor in factors {
         (low, high) = factor.size_limits(extent)
         (least, greatest) = (least * low, greatest * high)
       }
+
+      (least, greatest)
     }
   }
+}
 
-  (least, greatest)
+// Returns the limits on a sum's size, given those on its terms.
+fn largest_limits(terms: [(F64, F64)]) -> (F64, F64) {
+  least = terms.map(term => term.0).max() else 0.0
+  greatest = terms.map(term => term.1).filter(limit => limit.is_finite()).max() else F64.infinity()
+  (least, max(least, greatest))
 }
 
 // Returns how far the surface varies for each unit of a scale, or none if that kind sets no size.

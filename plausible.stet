@@ -31,7 +31,7 @@ internal fn Kernel.guesses(self, extent: Extent, spread: F64) -> List<Guess> {
     :basic(basic) => basic.guesses(extent, spread)
     :sum(parts) => parts.flat_map(part => part.guesses(extent, spread))
     :product(factors) => {
-      shares = shares_within_limits(factors, extent, spread, factors.map(_ => none))
+      shares = shares_of(factors, extent, spread)
       List.filled_by(factors.size, i => factors[i].guesses(extent, shares[i])).flatten()
     }
   }
@@ -67,7 +67,8 @@ fn Basic.guesses(self, extent: Extent, spread: F64) -> List<Guess> {
       })
 
       slope = spread / diagonal(widths)
-      [around(spread + slope * diagonal(distances)), around(slope)]
+      rise = if slope.is_finite() { slope * diagonal(distances) } else { 0.0 }
+      [around(spread + rise), around(slope)]
     }
   }
 

@@ -1,0 +1,6 @@
+#!/bin/sh
+# Counts how often distant readings hide a site. It's built here so that it's optimized.
+set -e
+mkdir -p tmp
+stet build bench/sites.stet -o tmp/sites
+tmp/sites

@@ -46,6 +46,10 @@
 - The values' units change nothing else, so long as each product has a factor that's free to make up
   the size. In drawn trials with units from 1e-9 to 1e9, at most 1 fit in 20 ends more than 3 in log
   likelihood below the same fit in plain units.
+- Distant readings don't hide a site from a length that I left out. In drawn trials with one or two
+  readings 10 to 10,000 widths from a site, or with two sites that far apart, in any units, at most 1
+  fit in 20 ends more than 3 below the fit from a good rough length. Where there are sites, a search
+  with restarts makes one more climb, from lengths that suit them.
 - With a tuned noise, the given kernel is judged for rule 7 at the noise that `fit` reports. If it's
   more likely there than the tuned one, `fit` returns it.
 - The same arguments always give the same fit. A restart has to gain 0.001 in log likelihood to

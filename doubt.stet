@@ -95,7 +95,9 @@ fn Doubt.new(kernel: Kernel, tuned: Surface, noise: F64?, is_baseline_known: Boo
   }))
 
   var unknowns = List<Unknown>()
-  for place, belief in guide.beliefs(extent_of(telling), size) {
+  sites = guide.site_guesses(telling)
+  for place, overall in guide.beliefs(extent_of(telling), size) {
+    belief = overall.allowing_for(sites[place], scales[place])
     if Unknown.of(scales[place], place, belief) is some(unknown) { unknowns.push(unknown) }
   }
 

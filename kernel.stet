@@ -5,6 +5,7 @@ part beliefs, covariance, plausible
 import math { pi }
 import printf
 import ./problem { Problem }
+import ./sites
 
 // The amplitude and the offset are in the values' units, the length and the period are in the
 // locations', the slope is one over the other, and the smoothness has no unit.

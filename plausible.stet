@@ -42,10 +42,8 @@ fn Basic.guesses(self, extent: Extent, spread: F64) -> List<Guess> {
   widths = extent.widths(axes)
   var guesses: List<Guess> = match @shape {
     :smooth => {
-      // A length is likely to be between the gap from one observation to the next and the width.
-      per_axis = F64(extent.count).pow(1.0 / F64(axes.size))
       spans: List<F64> = if @scales.size == 2 { [diagonal(widths)] } else { widths }
-      [around(spread)] + spans.map(span => Guess { low: span / per_axis, high: span })
+      [around(spread)] + spans.map(span => length_guess(span, extent.count, axes.size))
     }
     :periodic => {
       period = @scales[1]
@@ -78,6 +76,30 @@ fn Basic.guesses(self, extent: Extent, spread: F64) -> List<Guess> {
   }
 
   guesses
+}
+
+// A length is likely to be between the gap from one observation to the next and their whole span.
+fn length_guess(span: F64, count: Size, dimensions: Size) -> Guess {
+  Guess { low: span / F64(count).pow(1.0 / F64(dimensions)), high: span }
+}
+
+// The guess at a length that one site would give by itself. `share` is how much it counts, and the
+// guess from the whole extent has what the sites leave of 1.
+internal data SiteGuess { guess: Guess, share: F64 }
+
+// Returns a list for each scale, which is empty unless it's a free length and there are sites.
+internal fn Kernel.site_guesses(self, locations: [List<F64>]) -> List<List<SiteGuess>> {
+  @basics().flat_map(basic => {
+    axes = basic.axes_in(locations[0].size)
+    List.filled_by(basic.scales.size, i => {
+      if basic.scales[i].kind != :length or basic.scales[i].is_fixed { return List<SiteGuess>() }
+
+      own_axes = if basic.scales.size == 2 { axes[..] } else { axes[i - 1..i] }
+      sites.find(locations, own_axes).map(site => {
+        SiteGuess { guess: length_guess(site.span, site.count, axes.size), share: site.share }
+      })
+    })
+  })
 }
 
 // Returns periods within a factor of 1.5 of this one, which stops short of its half and its double.

@@ -1,7 +1,7 @@
 // Searches for the scales and the noise under which the observations are most likely.
 
 import random { Rng }
-import ./kernel { Guess, Kernel }
+import ./kernel { Guess, Kernel, SiteGuess }
 import ./numerics/ascent { Position, Wall }
 import ./problem { Problem }
 import ./surface { Surface }
@@ -141,6 +141,10 @@ internal fn tune(start: Surface, is_noise_known: Bool, search: Search) -> Surfac
   if search.restarts == 0 { return best.surface }
 
   guesses = choose_alternatives(given, guesses, search)
+  sites = start.kernel.site_guesses(start.sample().locations) + [List<SiteGuess>()]
+  within_sites = start_within_sites(given, guesses, sites)
+  best = more_likely(best, within_sites.map(first => ascent.climb(first, search.max_steps)))
+
   var rng = random.new(search.seed)
   for restart in 0..search.restarts {
     // No restart loses likelihood, or changes anything that's fixed.
@@ -150,7 +154,7 @@ internal fn tune(start: Surface, is_noise_known: Bool, search: Search) -> Surfac
     trial = if restart == 0 {
       given.with_values(guesses.map(guess => guess.at(0.5)))
     } else {
-      draw_start(given, guesses, edit rng)
+      draw_start(given, guesses, sites, edit rng)
     }
 
     best = more_likely(best, trial.map(first => ascent.climb(first, search.max_steps)))
@@ -345,12 +349,43 @@ fn challenged(take leader: Trial, take rival: Trial?, max_steps: Size) -> Trial 
   more_likely(leader, ascent.climb(climbed, max_steps))
 }
 
-fn draw_start(given: Trial, guesses: [Guess], edit rng: Rng) -> Trial? {
+// Returns a start whose lengths suit the sites, or none if there are no sites. From a length that
+// suits the distances between them, a climb would take all that varies within one for noise.
+fn start_within_sites(given: Trial, guesses: [Guess], sites: [List<SiteGuess>]) -> Trial? {
+  claim if result is some(trial) { trial.shares_function_with(given) }
+
+  if sites.all(own => own.is_empty()) { return none }
+
+  var values = guesses.map(guess => guess.at(0.5))
+  for place, own in sites {
+    if own.max_by(site => site.share) is some(main) { values[place] = main.guess.at(0.5) }
+  }
+
+  given.with_values(values)
+}
+
+// Draws a length's guess from among its sites' and the one that it has, by their shares.
+fn draw_guess(whole: Guess, sites: [SiteGuess], edit rng: Rng) -> Guess {
+  if sites.is_empty() { return whole }
+
+  var left = rng.float()
+  for site in sites {
+    left -= site.share
+    if left < 0.0 { return site.guess }
+  }
+
+  whole
+}
+
+fn draw_start(given: Trial, guesses: [Guess], sites: [List<SiteGuess>], edit rng: Rng) -> Trial? {
   claim if result is some(trial) { trial.shares_function_with(given) }
 
   var best: Trial? = none
   for _ in 0..draws_per_restart {
-    drawn = given.with_values(guesses.map(guess => guess.at(rng.float())))
+    drawn = given.with_values(List.filled_by(guesses.size, i => {
+      draw_guess(guesses[i], sites[i], edit rng).at(rng.float())
+    }))
+
     best = if best is some(leader) { more_likely(leader, drawn) } else { drawn }
   }
 

@@ -1,6 +1,8 @@
 // What a blend makes of values that don't vary, as a caller sees it.
 
-import ./surfaces { Kernel, Observation, blend, fit }
+import random
+import ./surfaces { Kernel, Observation, Search, blend, fit }
+import ./textbook { random_formula, random_location }
 
 // Returns this many readings of one value, at 0, 1, 2 and so on.
 fn repeated(count: Size, value: F64, error: F64 = 0.0) -> List<Observation> {
@@ -38,4 +40,37 @@ test "with no size, or only one reading, the uncertainty is just my kernel's" {
   far = blended.predict([100.0])
   expect blended.members.size == 1
   expect far.mean == observations[0].value and far.deviation() == amplitude
+}
+
+test "a blend treats equal values as it treats nearly equal ones, in any units" (seed: u32) {
+  var rng = random.new(seed)
+  unit = (10.0).powi(rng.between(-9, 9))
+  noise: F64? = [none, some(0.0), some(unit)][rng.below(3)]
+  has_errors = noise != unit or rng.chance(0.5)
+  equal = List.filled_by(2 + rng.below(4), _ => Observation {
+    location: random_location(edit rng, 1),
+    value: 50.0 * unit,
+    error: if has_errors { unit * (0.5 + rng.float()) } else { 0.0 },
+  })
+
+  var nearly = copy equal
+  nearly[0].value += 1e-6 * unit
+
+  // A free period is left where tuning puts it, and tuning keeps the kernel on equal values.
+  kernel = random_formula(edit rng, 1, depth: 1).kernel().fixing(:period)
+  baseline: F64? = if rng.chance(0.3) { 50.0 * unit } else { none }
+  [actual, expected] = [equal, nearly].map(observations => {
+    blend(observations, kernel, noise, baseline, Search { restarts: 0, max_steps: 0 })
+      .predict([3.0])
+  }) else panic("there are two lists")
+
+  expect actual.mean.is_near(expected.mean, 0.01 * unit)
+  expect (actual.deviation() / expected.deviation()).is_near(1.0, 0.2)
+}
+
+test "readings that are too doubtful to count change none of that" {
+  worthless = Observation { location: [1.5], value: each(5.0, 9999.0), error: 1e9 }
+  (count, noise) = each<(Size, F64?)>((1, some(0.1)), (1, none), (3, some(0.0)), (3, none))
+  blended = blend(repeated(count, 5.0) + [worthless], Kernel.smooth(), noise)
+  expect blended.members.size == 1 and blended.members[0].surface.kernel == Kernel.smooth()
 }

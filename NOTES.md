@@ -78,8 +78,11 @@
   don't vary, a length or a slope is centered on the value that was given.
 - A location that's whole periods from an exact reading is only worthless to a blend if it is to every
   member. If one member's answer is out of range, the call fails.
-- If nothing is in doubt, or `fit` keeps the kernel because the values don't vary, a blend's only
-  member is `fit`'s surface. `blend` refuses what `fit` refuses, in the same way.
+- A blend treats equal values as it treats nearly equal ones, if a given noise or their errors give them
+  a size, and two or more readings count. That size is the root of the summed squares of the noise and
+  the least error, and a reading counts if its error is at most 1,000 times that. On other values that
+  don't vary, or if nothing is in doubt, a blend's only member is `fit`'s surface.
+- `blend` refuses what `fit` refuses, in the same way.
 - Over drawn trials with 5, 10 and 20 observations, two of a blend's deviations cover at least 85% of
   the surface. Its average deviation is at most 1.5 times its root mean square error, and that error
   is at most 1.2 times `fit`'s.

@@ -12,6 +12,16 @@ const most_sweeps = 125
 // The beliefs overlook a reading whose error is this many times the size of the values.
 const worthless_error = 1000.0
 
+// Whether the readings have a size by which to judge the scales. If their values don't vary, that
+// takes a noise or errors, and a second reading that's good enough to compare with the best.
+internal fn can_judge_scales(sample: Sample, noise: F64) -> Bool {
+  if sample.spread() > 0.0 { return true }
+
+  [least, second, ..] = sample.errors.sorted() else return false
+  size = noise.hypot(least)
+  size > 0.0 and second <= worthless_error * size
+}
+
 // Returns surfaces that are equally plausible, leaving out any that can't be computed.
 internal fn plausible_surfaces(
   observations: [Observation],

@@ -106,8 +106,9 @@ pub fn blend(
 
   tuned = fit(observations, kernel, noise, baseline, search)
 
-  // Values that don't vary have no size by which to judge the scales.
-  if tuned.sample().spread() == 0.0 { return Blend.new(kernel, [tuned]) }
+  if not doubt.can_judge_scales(tuned.sample(), noise else 0.0) {
+    return Blend.new(kernel, [tuned])
+  }
 
   plausible = doubt.plausible_surfaces(observations, kernel, noise, baseline, tuned, search)
   Blend.new(kernel, if plausible.is_empty() { [tuned] } else { plausible })

@@ -38,7 +38,7 @@ internal fn plausible_surfaces(
     every surface in result { surface.kernel.is_within_limits() }
   }
 
-  doubt = Doubt.new(kernel, tuned, noise, baseline is not none)
+  doubt = Doubt.new(observations, kernel, tuned, noise, baseline is not none)
   count = if baseline is none { most_members / 2 } else { most_members }
   var surfaces = List<Surface>()
   for point in doubt.draw(count, search) {
@@ -82,6 +82,7 @@ fn Unknown.of(scale: Scale, place: Size, belief: Belief) -> Unknown? {
 // A point has a coordinate for each unknown.
 type Doubt {
   sample: Sample,
+  readings: List<F64>,
   kernel: Kernel,
   noise: F64?,
   is_baseline_known: Bool,
@@ -89,7 +90,13 @@ type Doubt {
   unknowns: List<Unknown>,
 }
 
-fn Doubt.new(kernel: Kernel, tuned: Surface, noise: F64?, is_baseline_known: Bool) -> Doubt {
+fn Doubt.new(
+  observations: [Observation],
+  kernel: Kernel,
+  tuned: Surface,
+  noise: F64?,
+  is_baseline_known: Bool,
+) -> Doubt {
   sample = tuned.sample()
   size = size_of(sample, noise else 0.0, is_baseline_known)
   var telling = List<List<F64>>()
@@ -115,7 +122,8 @@ fn Doubt.new(kernel: Kernel, tuned: Surface, noise: F64?, is_baseline_known: Boo
     unknowns.push(Unknown { place: scales.size, belief: noise_belief(size) })
   }
 
-  Doubt { sample, kernel: tuned.kernel, noise, is_baseline_known, tuned_values, unknowns }
+  readings = observations.map(observation => observation.value)
+  Doubt { sample, readings, kernel: tuned.kernel, noise, is_baseline_known, tuned_values, unknowns }
 }
 
 // Returns how far the surface might vary, which is the values' spread and what noise could hide.
@@ -185,7 +193,9 @@ fn Doubt.height_at(self, point: [F64]) -> F64 {
   var height = if @is_baseline_known {
     surface.log_likelihood
   } else {
-    surface.estimate_baseline().log_likelihood
+    // This sums the likelihood over every baseline, apart from a constant.
+    estimate = surface.estimate_baseline(@readings)
+    estimate.log_likelihood + estimate.deviation.ln()
   }
 
   for i, unknown in @unknowns { height += unknown.belief.ln_density(point[i]) }
@@ -217,7 +227,7 @@ fn around_baseline(observations: [Observation], surface: Surface) -> List<Surfac
       and moved.sample().is_of(observations)
   }
 
-  estimate = surface.estimate_baseline()
+  estimate = surface.estimate_baseline(observations.map(observation => observation.value))
   [estimate.mean - estimate.deviation, estimate.mean + estimate.deviation].filter_map(baseline => {
     sample = Sample.new(observations, baseline) catch _ { return none }
     conditioned(sample, surface.kernel, surface.noise)

@@ -69,11 +69,14 @@ internal fn Surface.new(sample: Sample, kernel: Kernel, noise: F64) -> Surface f
 
   weights = stabilized.factor.solve(sample.residuals)
   misfit = math.dot(sample.residuals, weights)
-  complexity = stabilized.factor.ln_determinant()
-  log_likelihood = -0.5 * (misfit + complexity + F64(weights.size) * tau.ln())
+  log_likelihood = log_likelihood_of(misfit, stabilized.factor.ln_determinant(), weights.size)
   if not log_likelihood.is_finite() { fail :out_of_range }
 
   Surface { kernel, noise, log_likelihood, sample, stabilized, weights }
+}
+
+fn log_likelihood_of(misfit: F64, ln_determinant: F64, count: Size) -> F64 {
+  -0.5 * (misfit + ln_determinant + F64(count) * tau.ln())
 }
 
 fn covariance_matrix(sample: Sample, kernel: Kernel, noise: F64) -> Triangle {
@@ -112,18 +115,24 @@ internal data BaselineEstimate {
   mean: F64,
   deviation: F64,
 
-  // The log of the likelihood summed over every baseline, apart from a constant.
+  // The log likelihood with the baseline at that mean.
   log_likelihood: F64,
 }
 
 // The log likelihood is a parabola in the baseline, and this finds its peak and its width.
-internal fn Surface.estimate_baseline(self) -> BaselineEstimate {
-  precision = @stabilized.factor.solve(@weights.map(_ => 1.0)).sum()
-  shift = @weights.sum() / precision
+internal fn Surface.estimate_baseline(self, values: [F64]) -> BaselineEstimate {
+  factor = @stabilized.factor
+  precision = factor.solve(values.map(_ => 1.0)).sum()
+  mean = @baseline() + @weights.sum() / precision
+
+  // The peak's height is worked out afresh. This surface's own baseline can be so far from the peak
+  // that adding the difference to its log likelihood would leave nothing but rounding.
+  residuals = values.map(value => value - mean)
+  misfit = math.dot(residuals, factor.solve(residuals))
   BaselineEstimate {
-    mean: @baseline() + shift,
+    mean,
     deviation: 1.0 / precision.sqrt(),
-    log_likelihood: @log_likelihood + 0.5 * (shift * @weights.sum() - precision.ln()),
+    log_likelihood: log_likelihood_of(misfit, factor.ln_determinant(), values.size),
   }
 }
 

@@ -118,3 +118,13 @@ test "the gradient allows for jitter that grows with the amplitude" {
   repeated = exact_surface([(0.0, 1.0), (0.0, 1.0)])
   expect repeated.jitter() > 0.0 and agree(repeated.gradient()[0], -2.0, 1e-3)
 }
+
+test "a baseline's estimate is as likely as conditioning there is, however far off the first was" {
+  // The reading at the line's center settles the baseline, to within the offset.
+  observations = on_a_line([(0.0, 0.1), (1.0, 4.9), (2.0, 19.6)])
+  kernel = Kernel.linear(offset: each(1.0, 1e-8, 1e-15, 1e-40)).times(Kernel.smooth())
+  surface = Surface.new(Sample.new(observations, each(0.0, 8.2, 1e6)), kernel, 0.0)
+  estimate = surface.estimate_baseline(observations.map(observation => observation.value))
+  there = Surface.new(Sample.new(observations, estimate.mean), kernel, 0.0)
+  expect agree(estimate.log_likelihood, there.log_likelihood)
+}

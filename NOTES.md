@@ -71,6 +71,10 @@
 - One bad location fails the whole call, and so does an empty list of candidates.
 - The same arguments give the same blend. A member that can't be computed is left out, and if that
   leaves none, the only member is `fit`'s surface.
+- A blend only holds surfaces that my observations leave plausible, even if they're exact. In drawn
+  trials, no member is more than 100 below tuning's log likelihood. The exception is an exact reading at
+  a line's center that equals the baseline. Tuning can then gain hundreds by shrinking the offset to
+  almost nothing, and a blend needn't follow it.
 - With no baseline given, a blend's members come in pairs, which have the same scales and noise. Their
   baselines are one deviation to each side of what the readings put it at.
 - A blend's beliefs overlook a reading whose error is over 1,000 times the size. The second least

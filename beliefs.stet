@@ -142,6 +142,51 @@ fn largest_limits(terms: [(F64, F64)]) -> (F64, F64) {
   (least, max(least, greatest))
 }
 
+// Two factors of a product, each given by the places in `scales()` of the free scales that set its
+// size. If one grows just as the other shrinks, the product stays the same.
+internal data Trade { first: List<Int>, second: List<Int> }
+
+// Returns every pair of factors. This kernel's own scales begin at the place `start`.
+internal fn Kernel.trades(self, start: Int = 0) -> List<Trade> {
+  var trades = List<Trade>(), earlier = List<List<Int>>(), next = start
+  for inner in @inner_kernels() {
+    trades.append(inner.trades(next))
+    if @form is :product(_) {
+      second = inner.size_places(next)
+      for first in earlier { trades.push(Trade { first, second }) }
+      earlier.push(second)
+    }
+
+    next += inner.scales().size
+  }
+
+  trades
+}
+
+// Returns the places of free scales that make the surface twice as large if they're all doubled.
+fn Kernel.size_places(self, start: Int) -> List<Int> {
+  var places = List<Int>(), next = start
+  if @form is :basic(basic) {
+    for i, scale in basic.scales {
+      if not scale.is_fixed and scale.kind is :amplitude | :offset | :slope {
+        places.push(start + i)
+      }
+    }
+  }
+
+  for inner in @inner_kernels() {
+    // That takes every part of a sum, but only one factor of a product.
+    if @form is :sum(_) or places.is_empty() { places.append(inner.size_places(next)) }
+    next += inner.scales().size
+  }
+
+  places
+}
+
+fn Kernel.inner_kernels(self) -> [Kernel] {
+  if @form is :sum(kernels) | :product(kernels) { kernels } else { [] }
+}
+
 // Returns how far the surface varies for each unit of a scale, or none if that kind sets no size.
 fn Basic.size_per_unit(self, kind: ScaleKind, extent: Extent) -> F64? {
   match kind {

@@ -35,3 +35,16 @@ test "a blend of a line times a season stays near exact values that it doesn't q
   expect 2.0 < next.mean < 4.0 and next.deviation() < 1.5
   expect_plausible(blended, fit(observations, kernel, 0.0, search: search))
 }
+
+test "a blend doesn't depend on how the kernel that I gave splits a product's size" {
+  observations = series([1.0, 1.1, 1.2, 1.3, 1.5, 1.6, 1.8, 2.0])
+  [even, lopsided] = [1.0, each(1e-100, 1e100)].map(split => {
+    kernel = Kernel.linear(0.02 * split, 0.1 * split).times(Kernel.smooth(20.0, 10.0 / split))
+    blend(observations, kernel, 0.02, search: Search { restarts: 0 })
+  }) else panic("there are two splits")
+
+  expect lopsided.predict([8.0]).mean.is_near(even.predict([8.0]).mean, 0.01)
+  expect lopsided.members.all(
+    member => member.surface.kernel.scales().all(scale => scale.value < 1e6)
+  )
+}

@@ -157,3 +157,26 @@ test "whatever is fixed in a product, what's free is guessed so as to make up th
   guessed = kernel.with_values(kernel.guesses(extent, spread).map(guess => guess.at(0.5)))
   expect 0.5 < guessed.variance([10.0, 0.0]).sqrt() / spread < 3.0
 }
+
+test "doubling one factor of a trade and halving the other leaves the covariances as they were" (
+  seed: u32,
+) {
+  var rng = random.new(seed)
+  kernel = random_formula(edit rng, 2, depth: 3).kernel()
+  locations = List.filled_by(3, _ => random_location(edit rng, 2))
+  for trade in kernel.trades() {
+    var values = kernel.scales().map(scale => scale.value)
+    for place in trade.first { values[place] *= 2.0 }
+    for place in trade.second { values[place] /= 2.0 }
+    expect kernel.with_values(values) != kernel
+    expect kernel.with_values(values).covariances(locations[0], locations)
+      == kernel.covariances(locations[0], locations)
+  }
+}
+
+test "each pair of a product's factors is a trade, which leaves out what's fixed" {
+  (line, smooth) = (Kernel.linear().fixing(:offset), Kernel.smooth())
+  trades = smooth.plus(line.times(smooth).times(smooth.plus(smooth))).trades()
+  expect trades.map(trade => (trade.first, trade.second))
+    == [([3], [4]), ([3], [6, 8]), ([4], [6, 8])]
+}

@@ -1,7 +1,7 @@
 // Which candidates are tied, and which aren't, as a caller sees it.
 
 import random { Rng }
-import ./surfaces { Goal, Kernel, Observation, Surface, condition, fit }
+import ./surfaces { Goal, Kernel, Observation, Surface, blend, condition, fit }
 import ./textbook {
   Formula, agree, crowded_process, on_a_line, random_formula, random_location, random_process,
 }
@@ -389,3 +389,15 @@ test "only whole periods and ignored axes make a location count as measured" (se
 }
 
 fn from_ticks(location: [Int]) -> List<F64> { location.map(x => F64(x) / F64(ticks_per_unit)) }
+
+test "a tiny smoothness doesn't tie a measured location with one that's unknown" {
+  (smoothness, noise) = (each(1e-15, 1e-20, 1e-100), each(0.1, 0.0))
+  observations = on_a_line([(0.0, 1.0), (1.0, 2.0)])
+  kernel = Kernel.periodic(7.0, smoothness)
+  surface = condition(observations, kernel, noise)
+  blended = blend(observations, kernel.fixing(:period).fixing(:smoothness), noise)
+  for goal in Goal.all {
+    expect pick(surface, [0.0, 3.0, 4.0], goal) == 3.0
+    expect blended.suggest([[0.0], [3.0], [4.0]], goal).location == [3.0]
+  }
+}

@@ -86,3 +86,25 @@ test "a period's allowance goes by the furthest observation, wherever that's lis
   // A million cycles are allowed 4 epsilons each.
   expect agree(surface.magnitude([0.0], 0.0).error / F64.epsilon(), 4e6, 1e-5)
 }
+
+test "the allowance holds the truth for a sharp pattern too, where a phase's rounding matters" (
+  seed: u32,
+) {
+  var rng = random.new(seed)
+  (period, smoothness) = (0.1 + rng.float(), (10.0).pow(-1.0 - 6.0 * rng.float()))
+  reach = (10).pow(rng.below(6))
+
+  // Each is within a peak's width or so of a whole number of periods.
+  positions = List.filled_by(2 + rng.below(4), _ => {
+    period * (F64(rng.between(-reach, reach)) + 0.5 * smoothness * rng.normal())
+  })
+
+  formula = Formula.periodic(1.0, period, smoothness, [0])
+  observations = on_a_line(positions[1..].map(x => (x, rng.normal())))
+  process = Process { formula, observations, noise: 0.05 + rng.float(), dimensions: 1 }
+  surface = surface_of(process)
+  posterior = Truth.new(process, surface.baseline(), surface.jitter()).at(formula, [positions[0]])
+  rounded = surface.predict_rounded([[positions[0]]])[0]
+  expect rounded.prediction.mean.is_near(posterior.mean, rounded.mean_error)
+  expect rounded.prediction.variance.is_near(posterior.variance, rounded.variance_error)
+}

@@ -401,3 +401,26 @@ test "a tiny smoothness doesn't tie a measured location with one that's unknown"
     expect blended.suggest([[0.0], [3.0], [4.0]], goal).location == [3.0]
   }
 }
+
+test "however sharp a pattern is, no candidate is worth noticeably more than the suggestion" (
+  seed: u32,
+) {
+  var rng = random.new(seed)
+  season = Kernel.periodic(7.0, magnitude(edit rng, [-3.0, -20.0, -150.0][rng.below(3)], 0.0))
+  kernel = [season, season.plus(Kernel.smooth()), season.times(Kernel.smooth(30.0))][rng.below(3)]
+
+  // Whole days are often whole periods apart, and other times never come close to that.
+  dimensions = 1 + rng.below(2)
+  is_daily = rng.chance(0.5)
+  locations = List.filled_by(12, _ => List.filled_by(dimensions, _ => {
+    if is_daily { F64(rng.below(30)) } else { 30.0 * rng.float() }
+  }))
+
+  observations = locations[..6].map(location => Observation { location, value: rng.normal() })
+  surface = condition(observations, kernel, 0.1 + rng.float())
+  for goal in Goal.all {
+    scores = surface.scores(locations, goal)
+    chosen = scores[surface.suggest(locations, goal).index]
+    expect scores.all(score => score <= chosen + 1e-8 * max(1.0, chosen.abs()))
+  }
+}

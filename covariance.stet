@@ -111,12 +111,36 @@ fn Basic.phase_error(self, location: [F64], others: [List<F64>]) -> F64 {
   axes = @axes_in(location.size)
   var cycles = 0.0
   for other in others {
-    cycles = max(cycles, axes.sum(axis => (location[axis] - other[axis]).abs()) / period)
+    spanned = axes.sum(axis => (location[axis] - other[axis]).abs()) / period
+    if spanned > cycles and @feels_rounding(axes, location, other) { cycles = spanned }
   }
 
   // The covariance changes by less than 8 / (s + s²) of its peak per cycle, for a smoothness s,
   // and can't be off by more than the whole peak.
   min(8.0 * F64.epsilon() * cycles / (smoothness + square(smoothness)), 1.0)
+}
+
+// Whether a periodic covariance depends on how its phases were rounded. It doesn't if they're
+// exact, or if it's nil either way. A sharp pattern would magnify an allowance for those without
+// limit.
+fn Basic.feels_rounding(self, axes: [Size], a: [F64], b: [F64]) -> Bool {
+  (period, smoothness) = (@scales[1].value, @scales[2].value)
+  is_nil = axes.any(axis => {
+    cycles = (a[axis] - b[axis]) / period
+
+    // This far from a peak, the covariance is under 1e-22 of it.
+    phase(cycles).abs() - pi * F64.epsilon() * cycles.abs() > 8.0 * smoothness
+  })
+
+  not is_nil and not axes.all(axis => are_cycles_exact(a[axis], b[axis], period))
+}
+
+// Whether (a - b) / period involves no rounding.
+fn are_cycles_exact(a: F64, b: F64, period: F64) -> Bool {
+  distance = a - b
+
+  // Taking the larger of the two back out is always exact, and so is a fused remainder.
+  a - distance == b and distance + b == a and (distance / period).mul_add(period, -distance) == 0.0
 }
 
 // Takes the weighted sum of `covariances`, and returns its derivative by the log of each scale.

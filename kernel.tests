@@ -79,10 +79,21 @@ test "each piece of a kernel is allowed one epsilon of rounding" {
 
 test "a period is allowed more for each cycle to the furthest location, up to its whole peak" {
   // With a smoothness of 3, each cycle adds 8 / (3 + 9) epsilons.
-  kernel = Kernel.periodic(2.0, smoothness: 3.0, amplitude: 5.0).along([0, 1])
-  others: List<List<F64>> = [[1.0, 0.0, 0.0], [-4.0, 8.0, 99.0], [0.0, 2.0, 0.0]]
+  kernel = Kernel.periodic(0.2, smoothness: 3.0, amplitude: 5.0).along([0, 1])
+  others: List<List<F64>> = [[0.1, 0.0, 0.0], [-0.5, 0.7, 99.0], [0.0, 0.2, 0.0]]
   expect agree(epsilons_allowed(kernel, [0.0, 0.0, 0.0], others), 5.0 * (1.0 + 6.0 * 8.0 / 12.0))
   expect agree(kernel.rounding_error([1e30, 0.0, 0.0], others), 5.0)
+}
+
+test "a period is allowed nothing more if its phases are exact, or its covariances nil" {
+  sharp = Kernel.periodic(7.0, smoothness: 1e-20)
+  expect epsilons_allowed(sharp, [0.5], [[0.5], [7.5], [7e9 + 0.5], [1.0], [3.3]]) == 1.0
+  expect epsilons_allowed(sharp, [0.1, 0.0], [[7.1, 3.0]]) == 1.0
+
+  // These only seem to be whole periods apart, after the difference or the quotient is rounded.
+  expect agree(sharp.rounding_error([0.1], [[7.1]]), 1.0)
+  expect agree(sharp.rounding_error([7.1], [[0.1]]), 1.0)
+  expect agree(Kernel.periodic(0.1, smoothness: 1e-20).rounding_error([0.0], [[1.0]]), 1.0)
 }
 
 test "the periods that are scanned cover a factor of 1.5 each way, a quarter of a cycle apart" {

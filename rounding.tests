@@ -84,7 +84,7 @@ test "a period's allowance goes by the furthest observation, wherever that's lis
   surface = Surface.new(Sample.new(observations, none), Kernel.periodic(1.0), 0.1)
 
   // A million cycles are allowed 4 epsilons each.
-  expect agree(surface.magnitude([0.0], 0.0).error / F64.epsilon(), 4e6, 1e-5)
+  expect agree(surface.magnitude([0.1], 0.0).error / F64.epsilon(), 4e6, 1e-5)
 }
 
 test "the allowance holds the truth for a sharp pattern too, where a phase's rounding matters" (

@@ -120,7 +120,7 @@ test "a mean or an allowance for rounding that overflows is refused" {
   expect rising.predict([10.0]) fails :out_of_range
 
   // After this many cycles, rounding could move a covariance by its whole peak of 1e308.
-  huge = condition(on_a_line([(0.0, 1.0)]), Kernel.periodic(1.0, amplitude: 1e154), 0.0)
+  huge = condition(on_a_line([(0.25, 1.0)]), Kernel.periodic(1.0, amplitude: 1e154), 0.0)
   expect huge.suggest([[0.5]]) succeeds
   expect huge.suggest([[1e30]]) fails :out_of_range
 }

@@ -185,6 +185,14 @@ test "mirror images are tied, for any kernel, spacing, noise and size of values"
 }
 
 test "locations that are whole periods apart are tied, however many" (seed: u32) {
+  expect_whole_periods_tied(seed)
+}
+
+test "they're tied even where the phases' roundings all move the variance the same way" {
+  expect_whole_periods_tied(1910785529)
+}
+
+fn expect_whole_periods_tied(seed: u32) {
   var rng = random.new(seed)
   width = magnitude(edit rng, 0.0, 4.0)
   observations =

@@ -38,9 +38,15 @@ fn Surface.predict_rounded(self, locations: [List<F64>]) -> List<Rounded> fails 
       prediction = Prediction.new(mean, @kernel.variance(location), solutions[i].inverse_form)
 
       (own, others) = (@magnitude(location, 0.0), weighted(observed, solutions[i].x))
-      error = own.error + others.error
-      mean_error = error * residual_size
-      variance_error = error * (own.deviation + others.deviation)
+      mean_error = (own.error + others.error) * residual_size
+
+      // The variance has each covariance with this location in it twice, and only the location's
+      // own error allows for the cycles that those span.
+      between = own.error * others.deviation
+      variance_error = own.error * own.deviation
+        + others.error * others.deviation
+        + between
+        + max(between, others.error * own.deviation)
       if not (mean_error.is_finite() and variance_error.is_finite()) { fail :out_of_range }
       all.push(Rounded { prediction, mean_error, variance_error })
     }

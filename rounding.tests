@@ -74,9 +74,12 @@ test "an observation's noise counts in its deviation" {
   observations = [Observation { location: [0.0], value: 2.0, error }]
   surface = Surface.new(Sample.new(observations, 0.0), Kernel.smooth(amplitude: 3.0), noise)
   rounded = surface.predict_rounded([[0.0]])[0]
-  epsilons = (1.5 * 3.0 + 3.0) + 0.36 * (1.5 * 5.0 + 3.0)
-  expect agree(rounded.mean_error / F64.epsilon(), epsilons * 0.08 * 5.0)
-  expect agree(rounded.variance_error / F64.epsilon(), epsilons * (3.0 + 0.36 * 5.0))
+  (own, others) = (1.5 * 3.0 + 3.0, 0.36 * (1.5 * 5.0 + 3.0))
+  expect agree(rounded.mean_error / F64.epsilon(), (own + others) * 0.08 * 5.0)
+  expect agree(
+    rounded.variance_error / F64.epsilon(),
+    own * 3.0 + (2.0 * own + others) * 0.36 * 5.0,
+  )
 }
 
 test "a period's allowance goes by the furthest observation, wherever that's listed" {

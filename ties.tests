@@ -192,6 +192,10 @@ test "they're tied even where the phases' roundings all move the variance the sa
   expect_whole_periods_tied(1910785529)
 }
 
+test "they're tied even where the phases' roundings happen to cancel the observations' weights" {
+  expect_whole_periods_tied(1962388551)
+}
+
 fn expect_whole_periods_tied(seed: u32) {
   var rng = random.new(seed)
   width = magnitude(edit rng, 0.0, 4.0)

@@ -4,6 +4,8 @@
 // locations' deviations multiplied together, which stands for the rounding in the solve as well.
 // To first order, that moves a prediction by each error times the weights that it's multiplied by.
 // Those weights are huge where observations are crowded, so no fixed tolerance could do this job.
+// A variance is also allowed the square of its errors, as the solve magnifies it. That only matters
+// after very many cycles of a period, where the errors are large enough to change the weights.
 
 part of surface
 
@@ -24,6 +26,7 @@ fn Surface.predict_rounded(self, locations: [List<F64>]) -> List<Rounded> fails 
   })
 
   residual_size = weighted(observed, @weights).deviation
+  magnification = ladder.inverse_norm(observed.map(it => it.deviation), @stabilized.factor)
   parts = @kernel.parts()
   var all = List<Rounded>()
   while all.size < locations.size {
@@ -47,6 +50,7 @@ fn Surface.predict_rounded(self, locations: [List<F64>]) -> List<Rounded> fails 
         + others.error * others.deviation
         + between
         + max(between, others.error * own.deviation)
+        + own.error * (own.error * magnification)
       if not (mean_error.is_finite() and variance_error.is_finite()) { fail :out_of_range }
       all.push(Rounded { prediction, mean_error, variance_error })
     }

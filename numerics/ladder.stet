@@ -40,13 +40,13 @@ pub spec fn is_least_that_works(matrix: Triangle, stabilized: Stabilized) -> Boo
 fn try_rung(matrix: Triangle, jitter: F64) -> Factor? {
   factor = try cholesky.factor(matrix, jitter)
   rounding = F64(matrix.size) * F64.epsilon()
-  if inverse_norm(matrix, factor) * rounding * safety_margin <= 1.0 { factor } else { none }
+  deviations = List.filled_by(matrix.size, i => matrix[i][i].sqrt())
+  if inverse_norm(deviations, factor) * rounding * safety_margin <= 1.0 { factor } else { none }
 }
 
-// Estimates 1 over the smallest eigenvalue of the matrix, once that's scaled to have ones on its
+// Estimates 1 over the smallest eigenvalue of a matrix, once that's scaled by the roots of its
 // diagonal. This is inverse iteration, from a fixed start that shares no symmetry with any data.
-fn inverse_norm(matrix: Triangle, factor: Factor) -> F64 {
-  deviations = List.filled_by(matrix.size, i => matrix[i][i].sqrt())
+pub fn inverse_norm(deviations: [F64], factor: Factor) -> F64 {
   var rng = random.new(0)
   var vector = deviations.map(_ => rng.float() - 0.5)
   for _ in 0..3 {

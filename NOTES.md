@@ -1,18 +1,9 @@
 # Notes
 
 ## Open questions about the spec
-- **What should tuning do with a scale that's given outside its limits?** It starts from the nearest
-  limit. But if the scale is fixed, or the given kernel is more likely than what's found within the
-  limits, any answer would break rule 7 or rule 12. So there `fit` and `blend` fail, as
-  `:fixed_outside_limits` or `:likelier_outside_limits`. That's what happens if I tighten a tuned
-  kernel's limits past its values, unless I call `moved_within_limits()` too. If rule 7 only meant a
-  kernel within its limits, a free scale would never be refused.
-- **Should an error too large to square drop its reading?** One above about 1e154 fails as
-  `:out_of_range`, by rule 5, since the reading still has to count in the likelihood. So "large
-  enough" in rule 8 stops there.
-- **Should a worthless reading count when a rung is judged?** It does, as one more row of the matrix.
-  On crowded, exact data, that changed the rung in 8 of 1,000 trials, and none of those moved the
-  mean that was checked by 1%. There, rule 2 outranks rule 8.
+- **Should errors give equal readings a size if one reading is exact, and no noise is given?** They
+  don't, so 5000 exactly and twice 5000 ± 100 keep my kernel's uncertainty, as nearly equal values do.
+  Beside an exact reading, nothing but the units tells an error of 100 from a worthless one.
 
 ## Rules that must always hold
 1. A predicted variance is never negative, and never above its value before seeing data.
@@ -36,11 +27,14 @@
 ## Other rules
 - A rung works if the matrix, scaled to a unit diagonal, has an estimated smallest eigenvalue of at
   least 1,000 times its size times the float epsilon. If no rung works, the call fails as `:unstable`.
+- A worthless reading counts as one more row of the matrix when a rung is judged, so on crowded, exact
+  data it can change the rung. There, rule 2 outranks rule 8.
+- An error above about 1e154 fails as `:out_of_range`, so "large enough" in rule 8 stops there.
 - The parts are the terms of the outermost sum. `(a + b) * c` is one part.
 - If every value equals the baseline, as a single observation does by default, `fit` keeps the kernel
-  as given, but for moving it within its limits, and the noise is 0 unless it was given. With no
+  as given, but for moving it within its limits, and the noise is 0 unless it was given. That also
+  holds if exact readings equal the baseline, and the others are too doubtful to count. With no
   observations, the default baseline is 0.
-  That also holds if exact readings equal the baseline, and the others are too doubtful to count.
 - A tuned noise starts at a tenth of the values' root mean square distance from the baseline, which is
   weighted as the default baseline is, even if the baseline was given.
 - The values' units change nothing else, so long as each product has a factor that's free to make up
@@ -90,7 +84,8 @@
 - Over drawn trials with 5, 10 and 20 observations, two of a blend's deviations cover at least 85% of
   the surface. Its average deviation is at most 1.5 times its root mean square error, and that error
   is at most 1.2 times `fit`'s.
-- Up to 300 observations, `blend` takes at most about ten times as long as `fit`, or a second.
+- Up to 300 observations, and for a kernel with no limits, `blend` takes at most about ten times as long
+  as `fit`, or a second.
 - Limits include their ends. Where one stops a scale, the other scales and the noise are tuned to suit
   it. Tuned kernels and a blend's members keep their limits.
 - Limits stay with the piece that they were put on, and apply to each of its scales of that kind. New
@@ -98,8 +93,12 @@
 - A limit has to be positive and finite, and the least can't be above the greatest. Otherwise `fit`,
   `blend` and `condition` fail as `:bad_limits`, with the kind. Limits that were replaced, or are for a
   kind that the piece doesn't have, aren't judged.
+- A scale outside its limits is tuned from the nearest one. If it's fixed, or my kernel is more likely
+  than what's found within the limits, any answer would break rule 7 or rule 12, so `fit` and `blend`
+  fail. They do so even for a scale that I left out, or for one reading.
 - Sound limits don't change what `condition` answers, even if a scale is outside them.
 - Limits only narrow the scan for a period, so its guess still has to be within a factor of about 1.5.
+  Limits give no warning, even if the data contradicts them.
 - A blend's members are spread over the plausible values within the limits, and not piled up at an
   end, unless the data rules out all but the values near it. A scale whose two limits are equal isn't
   in doubt.

@@ -1,10 +1,5 @@
 # Notes
 
-## Open questions about the spec
-- **Should errors give equal readings a size if one reading is exact, and no noise is given?** They
-  don't, so 5000 exactly and twice 5000 ± 100 keep my kernel's uncertainty, as nearly equal values do.
-  Beside an exact reading, nothing but the units tells an error of 100 from a worthless one.
-
 ## Rules that must always hold
 1. A predicted variance is never negative, and never above its value before seeing data.
 2. Any stabilizing noise is the smallest on the fixed ladder that works, and I'm told what it was.
@@ -80,6 +75,7 @@
   a size, and two or more readings count. That size is the root of the summed squares of the noise and
   the least error, and a reading counts if its error is at most 1,000 times that. On other values that
   don't vary, or if nothing is in doubt, a blend's only member is `fit`'s surface.
+- Beside an exact reading, and with no noise given, errors don't give equal readings a size.
 - `blend` refuses what `fit` refuses, in the same way.
 - Over drawn trials with 5, 10 and 20 observations, two of a blend's deviations cover at least 85% of
   the surface. Its average deviation is at most 1.5 times its root mean square error, and that error

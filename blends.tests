@@ -1,18 +1,12 @@
 // What a blend holds and answers, as a caller sees it.
 
 import random { Rng }
+import ./fixtures {
+  agree, eight_readings, four_readings, in_units, on_a_line, sales, series, wild_reading,
+}
+import ./generators { crowded_process, random_location, random_process }
 import ./surfaces {
   Blend, Goal, Kernel, Observation, Prediction, ScaleKind, Search, Surface, blend, condition, fit,
-}
-import ./textbook { agree, crowded_process, on_a_line, random_location, random_process }
-
-// Returns readings at 0, 1, 2 and so on.
-fn readings(values: [F64]) -> List<Observation> {
-  on_a_line(List.filled_by(values.size, x => (F64(x), values[x])))
-}
-
-fn eight_readings() -> List<Observation> {
-  readings([20.1, 20.6, 21.0, 20.7, 20.2, 19.6, 19.2, 19.4])
 }
 
 fn fixed_kernel() -> Kernel { Kernel.smooth(2.0, 1.0).fixing(:length).fixing(:amplitude) }
@@ -33,18 +27,6 @@ test "doubt about the baseline alone adds its variance far from the readings" {
   far = blended.predict([100.0])
   expect blended.baseline().is_near(20.003, 5e-4) and far.mean.is_near(20.003, 5e-4)
   expect far.disagreement.sqrt().is_near(0.647, 5e-4) and far.deviation().is_near(1.191, 5e-4)
-}
-
-fn four_readings() -> List<Observation> { readings([10.1, 9.9, 10.05, 9.95]) }
-
-fn wild_reading(value: F64) -> Observation { Observation { location: [1.5], value, error: 1e6 } }
-
-fn in_units(observations: [Observation], across: F64, up: F64) -> List<Observation> {
-  observations.map(reading => Observation {
-    location: reading.location.map(x => across * x),
-    value: up * reading.value,
-    error: up * reading.error,
-  })
 }
 
 test "four noisy readings leave real doubt far from them, in any units and beside a wild one" {
@@ -79,13 +61,13 @@ test "a free part makes up the size of a product whose factors all have a fixed 
 }
 
 test "equal readings with errors leave real doubt too, beside a wild one" {
-  equal = readings([5.0, 5.0, 5.0, 5.0]).map(reading => Observation { ..reading, error: 0.1 })
+  equal = series([5.0, 5.0, 5.0, 5.0], error: 0.1)
   far = blend(equal + [wild_reading(99.0)], Kernel.smooth(), 0.0).predict([100.0])
   expect far.mean.is_near(5.0, 0.1) and 0.035 < far.deviation() < 2.0
 }
 
 test "one precise reading doesn't make the surface seem flatter than the others can show" {
-  rough = readings([5.05, 4.95, 5.02]).map(reading => Observation { ..reading, error: 0.1 })
+  rough = series([5.05, 4.95, 5.02], error: 0.1)
   precise = Observation { location: [3.0], value: 5.0, error: each(1e-2, 1e-4) }
   far = blend(rough + [precise], Kernel.smooth(), 0.0).predict([100.0])
   expect far.mean.is_near(5.0, 0.1) and 0.035 < far.deviation() < 0.2
@@ -111,15 +93,15 @@ test "a worthless reading doesn't move the mean beside a lone good one" {
 
 test "values that don't vary give one member, with the kernel as it was given" {
   (count, mean) = each((0, 0.0), (1, 5.0), (3, 5.0))
-  blended = blend(readings(List.filled(count, 5.0)), Kernel.smooth(amplitude: 2.0))
+  blended = blend(series(List.filled(count, 5.0)), Kernel.smooth(amplitude: 2.0))
   expect blended.members.size == 1 and blended.members[0].surface.kernel == blended.kernel
   expect blended.predict([100.0]).mean == mean and blended.predict([100.0]).deviation() == 2.0
 }
 
 test "input that tuning refuses is refused in the same way" {
   kernel = Kernel.smooth()
-  expect blend(readings([5.0]), kernel, -1.0) fails :bad_noise
-  expect blend(readings([5.0, F64.nan()]), kernel) fails :bad_observation(1)
+  expect blend(series([5.0]), kernel, -1.0) fails :bad_noise
+  expect blend(series([5.0, F64.nan()]), kernel) fails :bad_observation(1)
   expect blend(eight_readings(), kernel, baseline: F64.infinity()) fails :bad_baseline
   expect blend(eight_readings(), Kernel.smooth(0.0)) fails :bad_scale(_)
   expect blend(eight_readings(), kernel.along([1])) fails :no_such_axis(1)
@@ -303,7 +285,7 @@ fn expect_tied(blended: Blend, a: F64, b: F64) {
 
 test "exact readings are reproduced, mirror images are tied, and a repeat is worthless" {
   level = each(0.0, 1e12)
-  blended = blend(readings([1.0, 3.0, 4.0, 3.0, 1.0].map(x => level + x)), Kernel.smooth(), 0.0)
+  blended = blend(series([1.0, 3.0, 4.0, 3.0, 1.0].map(x => level + x)), Kernel.smooth(), 0.0)
   middle = blended.predict([2.0])
   expect middle.mean.is_near(level + 4.0, 0.001) and middle.deviation() < 0.001
 
@@ -353,12 +335,6 @@ test "candidates are still told apart when every improvement is too small for a 
   blended = blend(observations, fixed_kernel(), 0.0)
   expect blended.scores([[15.0]], :maximize)[0] < -1e4
   expect blended.suggest([[10.1], [15.0], [10.5]], :maximize).index == 1
-}
-
-fn sales() -> List<Observation> {
-  days = [0.0, 1.0, 3.0, 5.0, 8.0, 9.0, 11.0, 13.0]
-  values = [20.3, 22.9, 22.8, 19.5, 26.1, 26.8, 24.3, 24.2]
-  on_a_line(List.filled_by(8, i => (days[i], values[i])))
 }
 
 test "a blend of sales keeps its fixed period, matches a blend by hand, and is repeatable" {
@@ -422,7 +398,7 @@ test "a lone amplitude is drawn as README.md's beliefs and the likelihood say" {
 }
 
 test "a quick search on many observations ends the walk early, which leaves fewer members" {
-  observations = readings(List.filled_by(150, x => (F64(x) / 9.0).sin() + 0.1 * F64(x % 3)))
+  observations = series(List.filled_by(150, x => (F64(x) / 9.0).sin() + 0.1 * F64(x % 3)))
   blended = blend(observations, Kernel.smooth(9.0), search: Search { restarts: 0 })
   expect 10 <= blended.members.size < 100
   expect blended.predict([75.5]).mean.is_near((75.5 / 9.0).sin() + 0.1, 0.05)
@@ -430,7 +406,7 @@ test "a quick search on many observations ends the walk early, which leaves fewe
 
 test "members that floats can't hold are left out" {
   // An amplitude above 1.3e154 can't be squared, and many that are plausible here are above that.
-  blended = blend(readings([1e154, -1e154]), Kernel.smooth(amplitude: 1e154), 0.0)
+  blended = blend(series([1e154, -1e154]), Kernel.smooth(amplitude: 1e154), 0.0)
   expect blended.members.size > 1
   expect agree(blended.members.sum(member => member.weight), 1.0, 1e-14)
   expect blended.members.all(member => member.surface.kernel.scales()[0].value < 1.35e154)

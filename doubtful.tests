@@ -2,13 +2,10 @@
 
 import math
 import random { Rng }
+import ./fixtures { agree, eight_readings, series }
+import ./generators { random_location, random_process }
 import ./surfaces { Kernel, Observation, Search, Surface, condition, fit }
-import ./textbook { Process, agree, dot, on_a_line, random_location, random_process }
-
-fn eight_readings() -> List<Observation> {
-  values = [20.1, 20.6, 21.0, 20.7, 20.2, 19.6, 19.2, 19.4]
-  on_a_line(List.filled_by(8, x => (F64(x), values[x])))
-}
+import ./textbook { Process, dot }
 
 fn with_ninth(value: F64, error: F64) -> List<Observation> {
   eight_readings() + [Observation { location: [3.5], value, error }]
@@ -110,7 +107,7 @@ test "readings with large enough errors make no difference to where tuning start
 }
 
 test "exact values that don't vary leave the kernel as it was given, beside a doubtful one" {
-  flat = on_a_line(List.filled_by(each(1, 3), i => (F64(i), 0.1)))
+  flat = series(List.filled(each(1, 3), 0.1))
   doubtful = each(with_ninth(9999.0, 1e6), with_ninth(90.0, 100.0))[8]
   surface = fit([doubtful] + flat, Kernel.smooth(2.0, 3.0))
   expect surface.baseline() == 0.1 and surface.kernel == Kernel.smooth(2.0, 3.0)

@@ -1,11 +1,7 @@
 // A blend of exact values only holds surfaces that they leave plausible, as a caller sees it.
 
+import ./fixtures { series }
 import ./surfaces { Blend, Kernel, Observation, Search, Surface, blend, fit }
-
-// Returns readings at 0, 1, 2 and so on.
-fn series(values: [F64]) -> List<Observation> {
-  List.filled_by(values.size, x => Observation { location: [F64(x)], value: values[x] })
-}
 
 fn expect_plausible(blended: Blend, tuned: Surface) {
   for member in blended.members {

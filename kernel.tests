@@ -1,5 +1,6 @@
 import random
-import ./textbook { agree, random_formula, random_location }
+import ./fixtures { agree, values_of }
+import ./generators { random_formula, random_location }
 
 test "a sum's parts are the kernels that were added, however they were grouped" {
   (a, b, c) = (Kernel.smooth(), Kernel.periodic(7.0), Kernel.linear())
@@ -176,7 +177,7 @@ test "doubling one factor of a trade and halving the other leaves the covariance
   kernel = random_formula(edit rng, 2, depth: 3).kernel()
   locations = List.filled_by(3, _ => random_location(edit rng, 2))
   for trade in kernel.trades() {
-    var values = kernel.scales().map(scale => scale.value)
+    var values = values_of(kernel)
     for place in trade.first { values[place] *= 2.0 }
     for place in trade.second { values[place] /= 2.0 }
     expect kernel.with_values(values) != kernel

@@ -1,14 +1,10 @@
 // Limits on a kernel's scales, as a caller sees them.
 
 import random { Rng }
+import ./fixtures { boreholes, eight_readings, four_readings, on_a_line, three_weeks, values_of }
+import ./generators { crowded_process, random_process }
 import ./surfaces {
   Blend, Kernel, Observation, Problem, Scale, ScaleKind, Search, Surface, blend, condition, fit,
-}
-import ./textbook { crowded_process, on_a_line, random_process }
-
-fn eight_readings() -> List<Observation> {
-  values = [20.1, 20.6, 21.0, 20.7, 20.2, 19.6, 19.2, 19.4]
-  on_a_line(List.filled_by(8, x => (F64(x), values[x])))
 }
 
 fn limits_of(kernel: Kernel) -> List<(F64?, F64?)> {
@@ -71,24 +67,9 @@ test "sound limits don't change what conditioning answers, even if a scale is ou
   expect prediction == condition(eight_readings(), Kernel.smooth(2.0), 0.1).predict([10.0])
 }
 
-fn boreholes() -> List<Observation> {
-  holes = [
-    (0.0, 0.0, 12.1),
-    (100.0, 20.0, 13.0),
-    (210.0, 0.0, 14.2),
-    (300.0, 40.0, 13.6),
-    (40.0, 200.0, 12.4),
-    (260.0, 180.0, 14.0),
-  ]
-
-  holes.map(((x, y, value)) => Observation { location: [x, y], value })
-}
-
 fn site_kernel() -> Kernel {
   Kernel.smooth_per_axis([100.0, 100.0]).limiting(:length, 50.0, 300.0)
 }
-
-fn values_of(kernel: Kernel) -> List<F64> { kernel.scales().map(scale => scale.value) }
 
 fn expect_scales(surface: Surface, expected: [F64]) {
   values = values_of(surface.kernel)
@@ -224,11 +205,9 @@ test "tuning keeps within the limits and loses no likelihood, and only refuses a
 }
 
 test "a period stops at its limit, or finds its peak if that's within them" {
-  week = [10.0, 12.3, 12.9, 11.3, 8.7, 7.1, 7.7]
-  observations = on_a_line(List.filled_by(21, day => (F64(day), week[day % 7])))
   kernel = Kernel.periodic(6.5, 2.0, 2.0).fixing(:amplitude).fixing(:smoothness)
   (greatest, period, mean) = each((6.8, 6.8, 12.39), (8.0, 7.002, 12.81))
-  surface = fit(observations, kernel.limiting(:period, 6.0, greatest), 0.5)
+  surface = fit(three_weeks(), kernel.limiting(:period, 6.0, greatest), 0.5)
   expect_scales(surface, [2.0, period, 2.0])
   expect surface.predict([23.0]).mean.is_near(mean, 0.01)
 }
@@ -334,12 +313,11 @@ test "tuning makes up in one factor for the size that limits give another" {
 }
 
 test "a product's doubt doesn't depend on the size that limits give one factor" {
-  observations = on_a_line([(0.0, 10.1), (1.0, 9.9), (2.0, 10.05), (3.0, 9.95)])
   (form, is_first) = (each(0..3), each(true, false))
   [usual, tiny, huge] = [0.5, 1e-6, 1e6].map(value => {
     (limited, free) = (sized_factor(form, value), Kernel.smooth())
     kernel = if is_first { limited.times(free) } else { free.times(limited) }
-    blend(observations, kernel, 0.5).predict([5.0]).deviation()
+    blend(four_readings(), kernel, 0.5).predict([5.0]).deviation()
   }) else panic("there are three sizes")
 
   expect tiny.is_near(usual, 0.2 * usual) and huge.is_near(usual, 0.2 * usual)

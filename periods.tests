@@ -2,8 +2,8 @@
 
 import math { tau }
 import random { Rng }
+import ./fixtures { on_a_line }
 import ./surfaces { Kernel, Observation, Search, Surface, fit }
-import ./textbook { on_a_line }
 
 fn periods_of(surface: Surface) -> List<F64> {
   surface.kernel.scales().filter(scale => scale.kind == :period).map(scale => scale.value)

@@ -1,7 +1,8 @@
 // The textbook's formulas in about 30-digit arithmetic. On nearly singular data, plain floats keep
 // only a few digits, so it takes this to say what the true answer is.
 
-import ./textbook { Formula, Process, agree, on_a_line }
+import ./fixtures { agree, on_a_line }
+import ./textbook { Formula, Process }
 
 // A number that's the exact sum of two floats, the second of which holds what the first rounds off.
 pub data Wide { high: F64, low: F64 = 0.0 }

@@ -2,11 +2,11 @@
 // to be no wider than README.md says, or real differences are hidden.
 
 import random
+import ./fixtures { agree, on_a_line }
+import ./generators { crowded_process, random_location, random_process }
 import ./observations { Observation }
 import ./precise { Truth }
-import ./textbook {
-  Formula, Process, agree, crowded_process, on_a_line, random_location, random_process,
-}
+import ./textbook { Formula, Process }
 
 fn surface_of(process: Process) -> Surface {
   Surface.new(Sample.new(process.observations, none), process.formula.kernel(), process.noise)

@@ -1,5 +1,6 @@
 import random
-import ./textbook { agree, on_a_line, random_location, random_process }
+import ./fixtures { agree, on_a_line, values_of }
+import ./generators { random_location, random_process }
 
 fn exact_surface(pairs: [(F64, F64)], length: F64 = 1.0) -> Surface {
   Surface.new(Sample.new(on_a_line(pairs), none), Kernel.smooth(length), 0.0)
@@ -98,7 +99,7 @@ test "the gradient is the slope of the likelihood" (seed: u32) {
   process = random_process(edit rng)
   sample = Sample.new(process.observations, none)
   kernel = process.formula.kernel()
-  values = kernel.scales().map(scale => scale.value) + [process.noise]
+  values = values_of(kernel) + [process.noise]
   gradient = Surface.new(sample, kernel, process.noise).gradient()
   expect gradient.size == values.size
 

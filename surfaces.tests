@@ -1,9 +1,9 @@
 import math { tau }
 import random
+import ./fixtures { agree, on_a_line }
+import ./generators { crowded_process, random_formula, random_location, random_process }
 import ./precise { Posterior, Truth }
-import ./textbook {
-  Process, agree, crowded_process, on_a_line, random_formula, random_location, random_process,
-}
+import ./textbook { Process }
 
 test "one observation gives the answer that's worked out by hand" {
   fitted = condition(on_a_line([(0.0, 10.0)]), Kernel.smooth(1.0, 2.0), noise: 1.0, baseline: 0.0)

@@ -1,10 +1,10 @@
 // Which candidates are tied, and which aren't, as a caller sees it.
 
 import random { Rng }
+import ./fixtures { agree, on_a_line, series }
+import ./generators { crowded_process, random_formula, random_location, random_process }
 import ./surfaces { Goal, Kernel, Observation, Surface, blend, condition, fit }
-import ./textbook {
-  Formula, agree, crowded_process, on_a_line, random_formula, random_location, random_process,
-}
+import ./textbook { Formula }
 
 fn bowl() -> List<Observation> {
   on_a_line(List.filled_by(11, x => (F64(x), F64((x - 5) * (x - 5)))))
@@ -35,7 +35,7 @@ test "mirror images are tied after tuning on any number of values of a symmetric
   end = F64(count - 1)
   offsets = List.filled_by(count, x => F64(x) - end / 2.0)
   for values in [offsets.map(x => x * x), offsets.map(x => x.abs()), offsets.map(x => x.cos())] {
-    observations = on_a_line(List.filled_by(count, x => (F64(x), values[x])))
+    observations = series(values)
     surface = fit(observations, Kernel.smooth(), noise: 0.0)
     for x in [-2.0, 0.5, 1.0, 1.25] { expect_tied(surface, [x], [end - x]) }
   }

@@ -1,9 +1,10 @@
 import math { tau }
 import random
+import ./fixtures { agree, on_a_line, series, values_of }
+import ./generators { crowded_process, random_process }
 import ./kernel { Kernel, Scale, ScaleKind }
 import ./observations { Observation }
 import ./surfaces { condition, fit }
-import ./textbook { agree, crowded_process, on_a_line, random_process }
 
 // Noisy samples of a wave with a period of 2 pi, at scattered places between 0 and 10.
 fn noisy_wave(count: Size, noise: F64) -> List<Observation> {
@@ -26,7 +27,7 @@ test "tuning finds the noise, and ends where no small change is more likely" {
   fitted = fit(observations, Kernel.smooth())
   expect 0.07 < fitted.noise < 0.13
 
-  [amplitude, length] = fitted.kernel.scales().map(scale => scale.value) else panic("two scales")
+  [amplitude, length] = values_of(fitted.kernel) else panic("two scales")
   for change in [0.98, 1.02] {
     for nearby in [
       condition(observations, Kernel.smooth(length * change, amplitude), fitted.noise),
@@ -58,7 +59,7 @@ test "tuning only gains likelihood, and leaves what's fixed alone" (seed: u32, k
 
 test "values that don't vary leave the kernel as it was given" {
   count = each(0, 1, 3)
-  observations = on_a_line(List.filled_by(count, i => (F64(i), 0.1)))
+  observations = series(List.filled(count, 0.1))
   fitted = fit(observations, Kernel.smooth(2.0, 3.0))
   expect fitted.kernel == Kernel.smooth(2.0, 3.0) and fitted.predict([100.0]).variance == 9.0
 }
@@ -176,7 +177,7 @@ test "with the noise or a length fixed far from its best, the other scales still
 
   fitted = fit(observations, kernel, noise, search: Search { restarts: 0 })
   for change in [0.98, 1.02] {
-    var values = fitted.kernel.scales().map(scale => scale.value)
+    var values = values_of(fitted.kernel)
     values[free] *= change
     nearby = condition(observations, kernel.with_values(values), fitted.noise)
     expect nearby.log_likelihood < fitted.log_likelihood
@@ -243,7 +244,7 @@ test "within limits, tuning ends where no small change that they allow is more l
 
   for i in 0..kernel.scales().size {
     for change in [0.99, 1.01] {
-      var values = fitted.kernel.scales().map(scale => scale.value)
+      var values = values_of(fitted.kernel)
       values[i] *= change
       nearby = condition(process.observations, kernel.with_values(values), process.noise)
       expect nearby.log_likelihood < fitted.log_likelihood + 1e-4

@@ -1,5 +1,7 @@
 import random { Rng }
-import ../textbook { agree, dot, invert, random_location }
+import ../fixtures { agree }
+import ../generators { random_location }
+import ../textbook { dot, invert }
 
 fn random_matrix(edit rng: Rng, size: Size) -> List<List<F64>> {
   vectors = List.filled_by(size, _ => random_location(edit rng, size + 4))

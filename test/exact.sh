@@ -2,5 +2,5 @@
 # Looks for absurd blends of exact values. It's built here so that it's optimized.
 set -e
 mkdir -p tmp
-stet build bench/exact.stet -o tmp/exact
+stet build test/drawn/exact.stet -o tmp/exact
 tmp/exact

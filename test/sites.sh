@@ -2,5 +2,5 @@
 # Counts how often distant readings hide a site. It's built here so that it's optimized.
 set -e
 mkdir -p tmp
-stet build bench/sites.stet -o tmp/sites
+stet build test/drawn/sites.stet -o tmp/sites
 tmp/sites

@@ -4,9 +4,9 @@
 import random { Rng }
 import surfaces { Kernel, Observation }
 import ./drawing { between }
+import ./misses { Outcome }
 
 const trial_count = 100
-const most_misses = trial_count / 20
 
 // How the size of a factor is given. In every product, one factor is left free to make it up.
 type Sizing = free | fixed | limited
@@ -17,20 +17,20 @@ fn main() -> u8 {
   var is_passing = true
   for seed, sizings in kinds {
     for (least, greatest) in [(1e-9, 1e-3), (1e3, 1e9)] {
-      var rng = random.new(seed), misses = 0
-      for _ in 0..trial_count {
-        if is_missed(sizings, between(edit rng, least, greatest), edit rng) { misses += 1 }
-      }
-
-      Console.print("{sizings}, from {least} to {greatest}: missed {misses} of {trial_count}")
-      if misses > most_misses { is_passing = false }
+      var rng = random.new(seed)
+      missed = misses.among(
+        trial_count,
+        () => draw_and_fit(sizings, between(edit rng, least, greatest), edit rng),
+      )
+      Console.print("{sizings}, from {least} to {greatest}: {missed}")
+      if missed.are_too_many() { is_passing = false }
     }
   }
 
   if is_passing { 0 } else { 1 }
 }
 
-fn is_missed(sizings: [Sizing], unit: F64, edit rng: Rng) -> Bool {
+fn draw_and_fit(sizings: [Sizing], unit: F64, edit rng: Rng) -> Outcome {
   product = draw_product(sizings, edit rng)
   kernel = if rng.chance(0.3) { product.plus(draw_piece(edit rng)) } else { product }
   locations: List<List<F64>> = List.filled_by(15 + rng.below(15), _ => [28.0 * rng.float()])
@@ -40,7 +40,8 @@ fn is_missed(sizings: [Sizing], unit: F64, edit rng: Rng) -> Bool {
 
   known: F64? = if rng.chance(0.5) { noise } else { none }
   expected = surfaces.fit(plain, kernel, known).log_likelihood - F64(plain.size) * unit.ln()
-  surfaces.fit(converted, kernel, known.map(it => unit * it)).log_likelihood < expected - 3.0
+  actual = surfaces.fit(converted, kernel, known.map(it => unit * it)).log_likelihood
+  Outcome { actual, expected }
 }
 
 fn draw_product(sizings: [Sizing], edit rng: Rng) -> Kernel {

@@ -5,9 +5,9 @@
 import random { Rng }
 import surfaces { Kernel, Observation }
 import ./drawing { between }
+import ./misses { Outcome }
 
 const trial_count = 100
-const most_misses = trial_count / 20
 const probe_count = 10
 
 // What else was read, 10 to 10,000 widths from the first site.
@@ -17,13 +17,11 @@ fn main() -> u8 {
   var is_passing = true
   for layout in Layout.all {
     for is_per_axis in [false, true] {
-      var rng = random.stream(Int(layout), Int(is_per_axis)), misses = 0
-      for _ in 0..trial_count {
-        if draw_survey(layout, is_per_axis, 12 + rng.below(14), edit rng).is_missed() {
-          misses += 1
-        }
-      }
-
+      var rng = random.stream(Int(layout), Int(is_per_axis))
+      missed = misses.among(
+        trial_count,
+        () => draw_survey(layout, is_per_axis, 12 + rng.below(14), edit rng).outcome(),
+      )
       var covered = 0
       for _ in 0..trial_count / 2 {
         covered += draw_survey(layout, is_per_axis, 8, edit rng).covered_count()
@@ -32,10 +30,10 @@ fn main() -> u8 {
       percent = 100 * covered / (probe_count * trial_count / 2)
       Console.print(
         "{layout.name}, {if is_per_axis { "a length for each axis" } else { "one length" }}: "
-          + "missed {misses} of {trial_count}, and a blend covered {percent}%"
+          + "{missed}, and a blend covered {percent}%"
       )
 
-      if misses > most_misses or percent < 85 { is_passing = false }
+      if missed.are_too_many() or percent < 85 { is_passing = false }
     }
   }
 
@@ -56,9 +54,10 @@ fn Survey.given_noise(self) -> F64? {
   if @is_noise_given { @noise } else { none }
 }
 
-fn Survey.is_missed(self) -> Bool {
+fn Survey.outcome(self) -> Outcome {
   expected = surfaces.fit(@observations, @rough, @given_noise()).log_likelihood
-  surfaces.fit(@observations, @left_out, @given_noise()).log_likelihood < expected - 3.0
+  actual = surfaces.fit(@observations, @left_out, @given_noise()).log_likelihood
+  Outcome { actual, expected }
 }
 
 fn Survey.covered_count(self) -> Int {

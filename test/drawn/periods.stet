@@ -5,9 +5,9 @@ import math { tau }
 import random { Rng }
 import surfaces { Kernel, Observation }
 import ./drawing { between }
+import ./misses { Outcome }
 
 const trial_count = 100
-const most_misses = trial_count / 20
 
 // When the readings are taken.
 type Schedule =
@@ -32,20 +32,17 @@ const kinds: List<(Schedule, Pattern)> = [
 fn main() -> u8 {
   var is_passing = true
   for (schedule, pattern) in kinds {
-    var rng = random.new(0), misses = 0
-    for _ in 0..trial_count {
-      if is_missed(schedule, pattern, edit rng) { misses += 1 }
-    }
-
-    Console.print("{schedule.name}, {pattern.name}: missed {misses} of {trial_count}")
-    if misses > most_misses { is_passing = false }
+    var rng = random.new(0)
+    missed = misses.among(trial_count, () => draw_and_fit(schedule, pattern, edit rng))
+    Console.print("{schedule.name}, {pattern.name}: {missed}")
+    if missed.are_too_many() { is_passing = false }
   }
 
   if is_passing { 0 } else { 1 }
 }
 
 // Draws a weekly pattern, which may be on a trend and may have a known noise, and a rough guess.
-fn is_missed(schedule: Schedule, pattern: Pattern, edit rng: Rng) -> Bool {
+fn draw_and_fit(schedule: Schedule, pattern: Pattern, edit rng: Rng) -> Outcome {
   (start, shift, imbalance) = (7.0 * rng.float(), tau * rng.float(), 0.1 + 0.6 * rng.float())
   slope = if rng.chance(0.3) { between(edit rng, 0.01, 1.0) } else { 0.0 }
   (least, most) = if schedule == :precise { (1e-5, 0.01) } else { (0.02, 0.3) }
@@ -65,7 +62,7 @@ fn is_missed(schedule: Schedule, pattern: Pattern, edit rng: Rng) -> Bool {
     surfaces.fit(observations, kernel, known_noise).log_likelihood
   }) else panic("there are two kernels")
 
-  guessed < told - 3.0
+  Outcome { actual: guessed, expected: told }
 }
 
 fn Schedule.days(self, edit rng: Rng) -> List<F64> {

@@ -4,6 +4,7 @@ import math { tau }
 import random { Rng }
 import ./fixtures { on_a_line }
 import ./surfaces { Kernel, Observation, Search, Surface, fit }
+import ./test/drawn/drawing { between }
 
 fn periods_of(surface: Surface) -> List<F64> {
   surface.kernel.scales().filter(scale => scale.kind == :period).map(scale => scale.value)
@@ -32,9 +33,6 @@ fn random_season(edit rng: Rng) -> Season {
     is_even: rng.chance(0.5),
   }
 }
-
-// Draws evenly on a log scale.
-fn between(edit rng: Rng, low: F64, high: F64) -> F64 { low * (high / low).pow(rng.float()) }
 
 fn Season.observe(self, edit rng: Rng) -> List<Observation> {
   (shift, overtone) = (tau * rng.float(), 0.4 * rng.float())

@@ -4,6 +4,7 @@ import random { Rng }
 import ./fixtures { agree, on_a_line, series }
 import ./generators { crowded_process, random_formula, random_location, random_process }
 import ./surfaces { Goal, Kernel, Observation, Surface, blend, condition, fit }
+import ./test/drawn/drawing { between }
 import ./textbook { Formula }
 
 fn bowl() -> List<Observation> {
@@ -131,13 +132,8 @@ test "neither a huge baseline nor a faint, fast pattern hides a real difference"
   expect pick(condition(on_a_line([(0.0, 0.0)]), kernel, 0.0), [1.0, 1.000001], goal) == 1.000001
 }
 
-// Draws from 10 to the power of `low` up to 10 to the power of `high`, evenly on a log scale.
-fn magnitude(edit rng: Rng, low: F64, high: F64) -> F64 {
-  (10.0).pow(low + (high - low) * rng.float())
-}
-
 fn random_noise(edit rng: Rng) -> F64 {
-  if rng.chance(0.5) { 0.0 } else { magnitude(edit rng, -7.0, 0.0) }
+  if rng.chance(0.5) { 0.0 } else { between(edit rng, 1e-7, 1.0) }
 }
 
 // Moves each line's center to the origin, so that the kernel is its own mirror image.
@@ -162,7 +158,7 @@ fn expect_tied(surface: Surface, a: List<F64>, b: List<F64>) {
 test "mirror images are tied, for any kernel, spacing, noise and size of values" (seed: u32) {
   var rng = random.new(seed)
   dimensions = 1 + rng.below(3)
-  (width, height) = (magnitude(edit rng, -2.0, 2.0), magnitude(edit rng, -6.0, 6.0))
+  (width, height) = (between(edit rng, 0.01, 100.0), between(edit rng, 1e-6, 1e6))
   is_jagged = rng.chance(0.5)
   var observations = List<Observation>()
   for _ in 0..=rng.below(20) {
@@ -198,15 +194,15 @@ test "they're tied even where the phases' roundings happen to cancel the observa
 
 fn expect_whole_periods_tied(seed: u32) {
   var rng = random.new(seed)
-  width = magnitude(edit rng, 0.0, 4.0)
+  width = between(edit rng, 1.0, 1e4)
   observations =
     on_a_line(List.filled_by(1 + rng.below(30), _ => { (width * rng.float(), rng.normal()) }))
 
-  weekly = Kernel.periodic(7.0, magnitude(edit rng, -1.0, 1.0), magnitude(edit rng, -3.0, 3.0))
-  daily = Kernel.periodic(1.0, magnitude(edit rng, -1.0, 1.0), magnitude(edit rng, -3.0, 3.0))
+  weekly = Kernel.periodic(7.0, between(edit rng, 0.1, 10.0), between(edit rng, 1e-3, 1e3))
+  daily = Kernel.periodic(1.0, between(edit rng, 0.1, 10.0), between(edit rng, 1e-3, 1e3))
   noise = random_noise(edit rng)
   day = F64(rng.below(7 * 64)) / 64.0
-  weeks = magnitude(edit rng, 0.0, 7.0).round()
+  weeks = between(edit rng, 1.0, 1e7).round()
   for kernel in [weekly, weekly.plus(daily), weekly.times(daily)] {
     expect_tied(condition(observations, kernel, noise), [day], [day + 7.0 * weeks])
   }
@@ -217,7 +213,7 @@ test "locations that are worth nothing are tied, whether or not they were measur
   var rng = random.new(seed)
   (left, right) = (-0.1 - rng.float(), 0.1 + rng.float())
   observations = on_a_line([(left, rng.normal()), (right, rng.normal())])
-  kernel = Kernel.linear(magnitude(edit rng, -2.0, 2.0), magnitude(edit rng, -2.0, 2.0))
+  kernel = Kernel.linear(between(edit rng, 0.01, 100.0), between(edit rng, 0.01, 100.0))
   surface = condition(observations, kernel, noise: 0.0)
   expect surface.jitter() == 0.0
 
@@ -232,7 +228,7 @@ test "on noisy data, no candidate is worth noticeably more than the suggestion" 
   process = random_process(edit rng)
   surface = condition(process.observations, process.formula.kernel(), process.noise)
   start = random_location(edit rng, process.dimensions)
-  step = magnitude(edit rng, -8.0, 0.0)
+  step = between(edit rng, 1e-8, 1.0)
   candidates = List.filled_by(20, _ => start.map(x => x + step * rng.normal()))
   for goal in Goal.all {
     scores = surface.scores(candidates, goal)
@@ -245,7 +241,7 @@ test "on crowded, exact data, a clearly greater variance wins" (seed: u32) {
   var rng = random.new(seed)
   count = 4 + rng.below(18)
   observations = on_a_line(List.filled_by(count, x => (F64(x), rng.normal())))
-  surface = condition(observations, Kernel.smooth(magnitude(edit rng, 0.0, 2.0)), noise: 0.0)
+  surface = condition(observations, Kernel.smooth(between(edit rng, 1.0, 100.0)), noise: 0.0)
   candidates: List<List<F64>> = List.filled_by(12, _ => [F64(count + 1) * rng.float() - 1.0])
   for a in candidates {
     for b in candidates {
@@ -418,7 +414,7 @@ test "however sharp a pattern is, no candidate is worth noticeably more than the
   seed: u32,
 ) {
   var rng = random.new(seed)
-  season = Kernel.periodic(7.0, magnitude(edit rng, [-3.0, -20.0, -150.0][rng.below(3)], 0.0))
+  season = Kernel.periodic(7.0, between(edit rng, [1e-3, 1e-20, 1e-150][rng.below(3)], 1.0))
   kernel = [season, season.plus(Kernel.smooth()), season.times(Kernel.smooth(30.0))][rng.below(3)]
 
   // Whole days are often whole periods apart, and other times never come close to that.

@@ -3,8 +3,11 @@
 import random { Rng }
 import surfaces { Kernel, Observation }
 
-// Draws evenly on a log scale.
-pub fn between(edit rng: Rng, low: F64, high: F64) -> F64 { low * (high / low).pow(rng.float()) }
+// Draws evenly on a log scale. Two seeds in ties.tests only reach their rare roundings if these
+// draws stay the same to the last bit.
+pub fn between(edit rng: Rng, low: F64, high: F64) -> F64 {
+  (10.0).pow(low.log10() + (high.log10() - low.log10()) * rng.float())
+}
 
 // Draws noisy readings of a surface that the kernel describes, each one given those before it.
 pub fn readings(

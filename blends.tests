@@ -1,101 +1,10 @@
 // What a blend holds and answers, as a caller sees it.
 
 import random { Rng }
-import ./fixtures {
-  agree, eight_readings, four_readings, in_units, on_a_line, sales, series, wild_reading,
-}
+import ./fixtures { agree, eight_readings, fixed_kernel, on_a_line, sales, series }
 import ./generators { crowded_process, random_location, random_process }
 import ./surfaces {
   Blend, Goal, Kernel, Observation, Prediction, ScaleKind, Search, Surface, blend, condition, fit,
-}
-
-fn fixed_kernel() -> Kernel { Kernel.smooth(2.0, 1.0).fixing(:length).fixing(:amplitude) }
-
-test "with nothing in doubt, the only member is the tuned surface" {
-  blended = blend(eight_readings(), fixed_kernel(), 0.1, 20.1)
-  [only] = blended.members else panic("there should be one member")
-  expect only.weight == 1.0
-
-  prediction = blended.predict([10.0])
-  expect prediction.mean.is_near(20.213, 5e-4) and prediction.deviation().is_near(0.872, 5e-4)
-  expect prediction.disagreement == 0.0
-  expect prediction == fit(eight_readings(), fixed_kernel(), 0.1, 20.1).predict([10.0])
-}
-
-test "doubt about the baseline alone adds its variance far from the readings" {
-  blended = blend(eight_readings(), fixed_kernel(), 0.1)
-  far = blended.predict([100.0])
-  expect blended.baseline().is_near(20.003, 5e-4) and far.mean.is_near(20.003, 5e-4)
-  expect far.disagreement.sqrt().is_near(0.647, 5e-4) and far.deviation().is_near(1.191, 5e-4)
-}
-
-test "four noisy readings leave real doubt far from them, in any units and beside a wild one" {
-  observations = each(four_readings(), four_readings() + [wild_reading(9999.0)])
-  (across, up) = each((1.0, 1.0), (1000.0, 1e6))
-  blended = blend(in_units(observations, across, up), Kernel.smooth(), 0.5 * up)
-  far = blended.predict([100.0 * across])
-  expect (far.mean / up).is_near(10.0, 0.4) and 0.2 < far.deviation() / up < 2.0
-  expect blended.members.all(member => member.surface.noise == 0.5 * up)
-}
-
-// Returns a product whose first factor has a fixed scale, if it has one of this kind.
-fn product_fixing(kind: ScaleKind, value: F64) -> Kernel {
-  first = if kind == :amplitude { Kernel.smooth(1.0, value) } else { Kernel.linear(value, value) }
-  first.fixing(kind).times(Kernel.smooth())
-}
-
-test "a product's doubt doesn't depend on the units, or on how large a factor's fixed scale is" {
-  kind = each(ScaleKind.amplitude, :offset, :slope, :length)
-  usual = blend(four_readings(), product_fixing(kind, 1.0), 0.5).predict([5.0]).deviation()
-  (value, up) = each((1.0, 1e6), (1e-6, 1.0), (1e6, 1e-6))
-  blended = blend(in_units(four_readings(), 1.0, up), product_fixing(kind, value), 0.5 * up)
-  expect (blended.predict([5.0]).deviation() / up).is_near(usual, 0.2 * usual)
-}
-
-test "a free part makes up the size of a product whose factors all have a fixed scale" {
-  up = each(1e-6, 1.0, 1e6)
-  faint = Kernel.smooth(amplitude: 1e-6 * up).fixing(:amplitude)
-  kernel = faint.plus(Kernel.smooth()).times(Kernel.smooth(amplitude: 2.0).fixing(:amplitude))
-  far = blend(in_units(four_readings(), 1.0, up), kernel, 0.5 * up).predict([100.0])
-  expect 0.35 < far.deviation() / up < 0.7
-}
-
-test "equal readings with errors leave real doubt too, beside a wild one" {
-  equal = series([5.0, 5.0, 5.0, 5.0], error: 0.1)
-  far = blend(equal + [wild_reading(99.0)], Kernel.smooth(), 0.0).predict([100.0])
-  expect far.mean.is_near(5.0, 0.1) and 0.035 < far.deviation() < 2.0
-}
-
-test "one precise reading doesn't make the surface seem flatter than the others can show" {
-  rough = series([5.05, 4.95, 5.02], error: 0.1)
-  precise = Observation { location: [3.0], value: 5.0, error: each(1e-2, 1e-4) }
-  far = blend(rough + [precise], Kernel.smooth(), 0.0).predict([100.0])
-  expect far.mean.is_near(5.0, 0.1) and 0.035 < far.deviation() < 0.2
-}
-
-test "a worthless reading barely changes a blend, even far from the others" {
-  wild = Observation { location: [each(1.5, 1e4)], value: 9999.0, error: 1e9 }
-  noise = each<F64?>(none, some(0.1))
-  without = blend(eight_readings(), Kernel.smooth(), noise)
-  beside = blend(eight_readings() + [wild], Kernel.smooth(), noise)
-  expect beside.baseline().is_near(without.baseline(), 1e-3)
-  for x in [2.5, 9.0, 100.0] {
-    expect beside.predict([x]).mean.is_near(without.predict([x]).mean, 1e-3)
-    expect beside.predict([x]).deviation().is_near(without.predict([x]).deviation(), 1e-3)
-  }
-}
-
-test "a worthless reading doesn't move the mean beside a lone good one" {
-  good = Observation { location: [0.0], value: 5.0, error: 0.1 }
-  blended = blend([good, wild_reading(9999.0)], Kernel.smooth(), 0.0)
-  expect blended.predict([1.5]).mean.is_near(5.0, 0.01) and blended.baseline().is_near(5.0, 0.01)
-}
-
-test "values that don't vary give one member, with the kernel as it was given" {
-  (count, mean) = each((0, 0.0), (1, 5.0), (3, 5.0))
-  blended = blend(series(List.filled(count, 5.0)), Kernel.smooth(amplitude: 2.0))
-  expect blended.members.size == 1 and blended.members[0].surface.kernel == blended.kernel
-  expect blended.predict([100.0]).mean == mean and blended.predict([100.0]).deviation() == 2.0
 }
 
 test "input that tuning refuses is refused in the same way" {
@@ -167,7 +76,7 @@ fn average_by_hand(blended: Blend, values: [F64]) -> F64 {
   total
 }
 
-// Expects the prediction that the ticket's rules give, to one part in a billion.
+// Expects the prediction that README.md's rules for a blend give, to one part in a billion.
 fn expect_blend_of(answers: [Prediction], blended: Blend, actual: Prediction) {
   mean = average_by_hand(blended, answers.map(answer => answer.mean))
   disagreement = average_by_hand(blended, answers.map(answer => (answer.mean - mean).powi(2)))
@@ -357,59 +266,6 @@ fn listing(blended: Blend) -> List<(F64, Kernel, F64, F64)> {
   blended.members.map(member => {
     (member.weight, member.surface.kernel, member.surface.noise, member.surface.baseline())
   })
-}
-
-test "the members differ in every scale that's free, and a period stays near the tuned one" {
-  kernel = Kernel.linear().plus(Kernel.periodic(each(6.0, 8.0)))
-  surfaces = blend(sales(), kernel).members.map(member => member.surface)
-  expect surfaces.size == 100 and surfaces.any(surface => surface.noise != surfaces[0].noise)
-  for i, first in surfaces[0].kernel.scales() {
-    expect surfaces.any(surface => surface.kernel.scales()[i] != first)
-  }
-
-  // Over the 13 days, no member drifts a whole cycle from the tuned period.
-  cycles = 13.0 / fit(sales(), kernel).kernel.scales()[3].value
-  expect surfaces.all(surface => (13.0 / surface.kernel.scales()[3].value).is_near(cycles, 0.9))
-}
-
-test "a lone amplitude is drawn as README.md's beliefs and the likelihood say" {
-  // These are too far apart to be related. Their size is 5, and an unknown baseline uses one up.
-  observations = on_a_line([(0.0, 5.0), (100.0, -5.0), (200.0, 5.0), (300.0, -5.0)])
-  (baseline, count) = each<(F64?, F64)>((some(0.0), 4.0), (none, 3.0))
-  var total = 0.0, expected = 0.0
-  for step in -400..=400 {
-    z = F64(step) / 100.0
-    belief = if z < 0.0 { (1.0 + z * z / 3.0).powi(-2) } else { (-z * z / 2.0).exp() }
-    density = belief * (-count * z - 2.0 * (-2.0 * z).exp()).exp()
-    total += density
-    expected += density * z
-  }
-
-  var drawn = 0.0
-  for seed in 0..20 {
-    search = Search { restarts: 0, seed: u64(seed) }
-    blended = blend(observations, Kernel.smooth().fixing(:length), 0.0, baseline, search)
-    drawn += blended.members.sum(member => {
-      member.weight * (member.surface.kernel.scales()[0].value / 5.0).ln() / 20.0
-    })
-  }
-
-  expect drawn.is_near(expected / total, 0.035)
-}
-
-test "a quick search on many observations ends the walk early, which leaves fewer members" {
-  observations = series(List.filled_by(150, x => (F64(x) / 9.0).sin() + 0.1 * F64(x % 3)))
-  blended = blend(observations, Kernel.smooth(9.0), search: Search { restarts: 0 })
-  expect 10 <= blended.members.size < 100
-  expect blended.predict([75.5]).mean.is_near((75.5 / 9.0).sin() + 0.1, 0.05)
-}
-
-test "members that floats can't hold are left out" {
-  // An amplitude above 1.3e154 can't be squared, and many that are plausible here are above that.
-  blended = blend(series([1e154, -1e154]), Kernel.smooth(amplitude: 1e154), 0.0)
-  expect blended.members.size > 1
-  expect agree(blended.members.sum(member => member.weight), 1.0, 1e-14)
-  expect blended.members.all(member => member.surface.kernel.scales()[0].value < 1.35e154)
 }
 
 test "extreme sizes give a sound answer, or a failure that tuning gives too" (

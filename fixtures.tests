@@ -1,5 +1,6 @@
 // The observations and the small helpers that several files of tests share.
 
+import random
 import ./kernel { Kernel }
 import ./observations { Observation }
 
@@ -64,4 +65,15 @@ pub fn sales() -> List<Observation> {
   days = [0.0, 1.0, 3.0, 5.0, 8.0, 9.0, 11.0, 13.0]
   values = [20.3, 22.9, 22.8, 19.5, 26.1, 26.8, 24.3, 24.2]
   on_a_line(List.filled_by(8, i => (days[i], values[i])))
+}
+
+pub fn fixed_kernel() -> Kernel { Kernel.smooth(2.0, 1.0).fixing(:length).fixing(:amplitude) }
+
+// Noisy samples of a wave with a period of 2 pi, at scattered places between 0 and 10.
+pub fn noisy_wave(count: Size, noise: F64) -> List<Observation> {
+  var rng = random.new(1)
+  List.filled_by(count, _ => {
+    x = 10.0 * rng.float()
+    Observation { location: [x], value: x.sin() + noise * rng.normal() }
+  })
 }

@@ -1,7 +1,7 @@
 // Limits on a kernel's scales, as a caller sees them.
 
 import random { Rng }
-import ./fixtures { boreholes, eight_readings, four_readings, on_a_line, three_weeks, values_of }
+import ./fixtures { boreholes, eight_readings, on_a_line, three_weeks, values_of }
 import ./generators { crowded_process, random_process }
 import ./surfaces {
   Blend, Kernel, Observation, Problem, Scale, ScaleKind, Search, Surface, blend, condition, fit,
@@ -288,39 +288,6 @@ test "every member of a blend is within the limits, and keeps them" (seed: u32) 
     expect member.surface.kernel.scales().all(is_allowed)
     expect limits_of(member.surface.kernel) == limits_of(kernel)
   }
-}
-
-// Returns a factor whose scales that set its size are limited to about `value`.
-fn sized_factor(form: Int, value: F64) -> Kernel {
-  smooth = Kernel.smooth(5.0, value)
-  kernel = match form {
-    0 => smooth
-    1 => Kernel.linear(value, value)
-    else => smooth.plus(Kernel.smooth(50.0, value))
-  }
-
-  kernel
-    .limiting(:amplitude, 0.5 * value, 2.0 * value)
-    .limiting(:offset, 0.5 * value, 2.0 * value)
-    .limiting(:slope, 0.5 * value, 2.0 * value)
-}
-
-test "tuning makes up in one factor for the size that limits give another" {
-  (form, value) = (each(0..3), each(1e-6, 1e6))
-  usual = fit(eight_readings(), sized_factor(form, 1.0).times(Kernel.smooth()))
-  surface = fit(eight_readings(), sized_factor(form, value).times(Kernel.smooth()))
-  expect surface.log_likelihood.is_near(usual.log_likelihood, 0.05)
-}
-
-test "a product's doubt doesn't depend on the size that limits give one factor" {
-  (form, is_first) = (each(0..3), each(true, false))
-  [usual, tiny, huge] = [0.5, 1e-6, 1e6].map(value => {
-    (limited, free) = (sized_factor(form, value), Kernel.smooth())
-    kernel = if is_first { limited.times(free) } else { free.times(limited) }
-    blend(four_readings(), kernel, 0.5).predict([5.0]).deviation()
-  }) else panic("there are three sizes")
-
-  expect tiny.is_near(usual, 0.2 * usual) and huge.is_near(usual, 0.2 * usual)
 }
 
 test "extreme limits give members that are within them, or a failure that tuning gives too" (

@@ -127,6 +127,30 @@ test "a season is found beside a far stronger one, whether that one's period is 
   faint.expect_found(fit(observations, Kernel.periodic(faint.rough_guess(edit rng)).plus(other)))
 }
 
+test "a period is found from a rough guess, though the peaks between are many" {
+  var rng = random.new(3)
+  observations = List.filled_by(30, _ => {
+    x = 100.0 * rng.float()
+    Observation { location: [x], value: 0.05 * x + (tau * x / 7.0).sin() + 0.1 * rng.normal() }
+  })
+
+  kernel = Kernel.periodic(each(5.0, 10.0)).plus(Kernel.linear())
+  period = fit(observations, kernel, search: Search { restarts: 1 }).kernel.scales()[1]
+  expect period.value.is_near(7.0, 0.03)
+}
+
+test "a period is found from a rough guess when the noise is known to be tiny" {
+  var rng = random.new(each(1, 2))
+  observations = List.filled_by(30, _ => {
+    x = 100.0 * rng.float()
+    Observation { location: [x], value: 0.05 * x + (tau * x / 7.0).sin() + 0.001 * rng.normal() }
+  })
+
+  kernel = Kernel.periodic(each(5.0, 10.0)).plus(Kernel.linear())
+  period = fit(observations, kernel, 0.001, search: Search { restarts: 1 }).kernel.scales()[1]
+  expect period.value.is_near(7.0, 0.001)
+}
+
 test "a tiny known noise doesn't keep a period from its peak" {
   var rng = random.new(each(0..6))
   shift = tau * rng.float()

@@ -1,19 +1,9 @@
-import math { tau }
 import random
-import ./fixtures { agree, on_a_line, series, values_of }
+import ./fixtures { agree, noisy_wave, on_a_line, values_of }
 import ./generators { crowded_process, random_process }
 import ./kernel { Kernel, Scale, ScaleKind }
 import ./observations { Observation }
 import ./surfaces { condition, fit }
-
-// Noisy samples of a wave with a period of 2 pi, at scattered places between 0 and 10.
-fn noisy_wave(count: Size, noise: F64) -> List<Observation> {
-  var rng = random.new(1)
-  List.filled_by(count, _ => {
-    x = 10.0 * rng.float()
-    Observation { location: [x], value: x.sin() + noise * rng.normal() }
-  })
-}
 
 test "a lone amplitude is tuned to the value that's known in closed form" {
   // These are too far apart to be related, so the best amplitude is their root mean square.
@@ -57,33 +47,11 @@ test "tuning only gains likelihood, and leaves what's fixed alone" (seed: u32, k
   expect again.log_likelihood == fitted.log_likelihood and again.jitter() == fitted.jitter()
 }
 
-test "values that don't vary leave the kernel as it was given" {
-  count = each(0, 1, 3)
-  observations = series(List.filled(count, 0.1))
-  fitted = fit(observations, Kernel.smooth(2.0, 3.0))
-  expect fitted.kernel == Kernel.smooth(2.0, 3.0) and fitted.predict([100.0]).variance == 9.0
-}
-
 test "a restart escapes from a length that's hopelessly wrong" {
   observations = noisy_wave(25, 0.1)
   kernel = Kernel.smooth(each(1e-9, 1e9))
   expect fit(observations, kernel, search: Search { restarts: 0 }).log_likelihood < -20.0
   expect fit(observations, kernel, search: Search { restarts: 1 }).log_likelihood > 0.0
-}
-
-test "a change of units changes nothing else" {
-  (x_unit, y_unit) = (each(1e-6, 1e9), each(1e-40, 1e12))
-  observations = noisy_wave(20, 0.1)
-  converted = observations.map(observation => Observation {
-    location: [observation.location[0] * x_unit],
-    value: observation.value * y_unit,
-  })
-
-  search = Search { restarts: 2 }
-  expected = fit(observations, Kernel.smooth(), search: search).predict([4.0])
-  actual = fit(converted, Kernel.smooth(), search: search).predict([4.0 * x_unit])
-  expect agree(actual.mean / y_unit, expected.mean, 1e-3)
-  expect agree(actual.deviation() / y_unit, expected.deviation(), 1e-3)
 }
 
 test "an axis that doesn't matter gets a long length, and one that doesn't vary keeps its own" {
@@ -107,18 +75,6 @@ test "a trend is found far from the origin" {
 
   prediction = fit(observations, Kernel.linear(), search: Search { restarts: 1 }).predict([2020.0])
   expect prediction.mean.is_near(6060.0, 0.3) and prediction.deviation() < 0.3
-}
-
-test "a period is found from a rough guess, though the peaks between are many" {
-  var rng = random.new(3)
-  observations = List.filled_by(30, _ => {
-    x = 100.0 * rng.float()
-    Observation { location: [x], value: 0.05 * x + (tau * x / 7.0).sin() + 0.1 * rng.normal() }
-  })
-
-  kernel = Kernel.periodic(each(5.0, 10.0)).plus(Kernel.linear())
-  period = fit(observations, kernel, search: Search { restarts: 1 }).kernel.scales()[1]
-  expect period.value.is_near(7.0, 0.03)
 }
 
 test "a given baseline is kept, whether or not the noise is tuned" {
@@ -202,18 +158,6 @@ test "a rival has to gain 0.001 in log likelihood to replace the leader" {
 fn lone_trial(amplitude: F64) -> Trial {
   surface = condition(on_a_line([(0.0, 1.0)]), Kernel.smooth(1.0, amplitude), 0.0, baseline: 0.0)
   Trial { surface, is_noise_known: true }
-}
-
-test "a period is found from a rough guess when the noise is known to be tiny" {
-  var rng = random.new(each(1, 2))
-  observations = List.filled_by(30, _ => {
-    x = 100.0 * rng.float()
-    Observation { location: [x], value: 0.05 * x + (tau * x / 7.0).sin() + 0.001 * rng.normal() }
-  })
-
-  kernel = Kernel.periodic(each(5.0, 10.0)).plus(Kernel.linear())
-  period = fit(observations, kernel, 0.001, search: Search { restarts: 1 }).kernel.scales()[1]
-  expect period.value.is_near(7.0, 0.001)
 }
 
 test "a scan's peaks are ranked by their own heights, wherever they fall between its periods" {

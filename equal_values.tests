@@ -1,9 +1,29 @@
-// What a blend makes of values that don't vary, as a caller sees it.
+// What tuning and a blend make of values that don't vary, as a caller sees it.
 
 import random
-import ./fixtures { series }
+import ./fixtures { series, wild_reading }
 import ./generators { random_formula, random_location }
 import ./surfaces { Kernel, Observation, Search, blend, fit }
+
+test "values that don't vary leave the kernel as it was given" {
+  count = each(0, 1, 3)
+  observations = series(List.filled(count, 0.1))
+  fitted = fit(observations, Kernel.smooth(2.0, 3.0))
+  expect fitted.kernel == Kernel.smooth(2.0, 3.0) and fitted.predict([100.0]).variance == 9.0
+}
+
+test "exact values that don't vary leave the kernel as it was given, beside a doubtful one" {
+  flat = series(List.filled(each(1, 3), 0.1))
+  (value, error) = each((9999.0, 1e6), (90.0, 100.0))
+  doubtful = Observation { location: [3.5], value, error }
+  surface = fit([doubtful] + flat, Kernel.smooth(2.0, 3.0))
+  expect surface.baseline() == 0.1 and surface.kernel == Kernel.smooth(2.0, 3.0)
+}
+
+test "tuning keeps my kernel on equal readings, whatever their noise" {
+  far = fit(series([5000.0; 3]), Kernel.smooth(), 100.0).predict([100.0])
+  expect far.mean == 5000.0 and far.deviation() == 1.0
+}
 
 test "equal readings leave as much doubt as their noise or their errors could hide" {
   noisy = blend(series([5000.0; 3]), Kernel.smooth(), 100.0).predict([100.0])
@@ -20,9 +40,10 @@ test "so do two noisy readings, when the one with no error is the baseline" {
   expect 4350.0 < far.mean < 4610.0 and 400.0 < far.deviation() < 1500.0
 }
 
-test "tuning keeps my kernel on equal readings, whatever their noise" {
-  far = fit(series([5000.0; 3]), Kernel.smooth(), 100.0).predict([100.0])
-  expect far.mean == 5000.0 and far.deviation() == 1.0
+test "equal readings with errors leave real doubt too, beside a wild one" {
+  equal = series([5.0, 5.0, 5.0, 5.0], error: 0.1)
+  far = blend(equal + [wild_reading(99.0)], Kernel.smooth(), 0.0).predict([100.0])
+  expect far.mean.is_near(5.0, 0.1) and 0.035 < far.deviation() < 2.0
 }
 
 test "with no size, or only one reading, the uncertainty is just my kernel's" {
@@ -35,6 +56,13 @@ test "with no size, or only one reading, the uncertainty is just my kernel's" {
   far = blended.predict([100.0])
   expect blended.members.size == 1
   expect far.mean == observations[0].value and far.deviation() == amplitude
+}
+
+test "with no noise and no errors, values that don't vary give one member, which has my kernel" {
+  (count, mean) = each((0, 0.0), (1, 5.0), (3, 5.0))
+  blended = blend(series(List.filled(count, 5.0)), Kernel.smooth(amplitude: 2.0))
+  expect blended.members.size == 1 and blended.members[0].surface.kernel == blended.kernel
+  expect blended.predict([100.0]).mean == mean and blended.predict([100.0]).deviation() == 2.0
 }
 
 test "a blend treats equal values as it treats nearly equal ones, in any units" (seed: u32) {

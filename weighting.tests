@@ -2,9 +2,9 @@
 
 import math
 import random { Rng }
-import ./fixtures { agree, eight_readings, series }
+import ./fixtures { agree, eight_readings, series, wild_reading }
 import ./generators { random_location, random_process }
-import ./surfaces { Kernel, Observation, Search, Surface, condition, fit }
+import ./surfaces { Kernel, Observation, Search, Surface, blend, condition, fit }
 import ./textbook { Process, dot }
 
 fn with_ninth(value: F64, error: F64) -> List<Observation> {
@@ -106,13 +106,6 @@ test "readings with large enough errors make no difference to where tuning start
   expect agree(surface.kernel.scales()[0].value, without.kernel.scales()[0].value, 1e-6)
 }
 
-test "exact values that don't vary leave the kernel as it was given, beside a doubtful one" {
-  flat = series(List.filled(each(1, 3), 0.1))
-  doubtful = each(with_ninth(9999.0, 1e6), with_ninth(90.0, 100.0))[8]
-  surface = fit([doubtful] + flat, Kernel.smooth(2.0, 3.0))
-  expect surface.baseline() == 0.1 and surface.kernel == Kernel.smooth(2.0, 3.0)
-}
-
 fn random_values(edit rng: Rng) -> List<F64> {
   (level, size) = (100.0 * rng.normal(), (10.0).powi(rng.between(-3, 3)))
   List.filled_by(2 + rng.below(20), _ => level + size * rng.normal())
@@ -165,4 +158,29 @@ test "the baseline is the textbook's, and the first noise is a tenth of the same
     squares = process.observations.map(at => (at.value - surface.baseline()).powi(2))
     expect agree((dot(weights, squares) / weights.sum()).sqrt(), spread, 1e-9)
   }
+}
+
+test "one precise reading doesn't make the surface seem flatter than the others can show" {
+  rough = series([5.05, 4.95, 5.02], error: 0.1)
+  precise = Observation { location: [3.0], value: 5.0, error: each(1e-2, 1e-4) }
+  far = blend(rough + [precise], Kernel.smooth(), 0.0).predict([100.0])
+  expect far.mean.is_near(5.0, 0.1) and 0.035 < far.deviation() < 0.2
+}
+
+test "a worthless reading barely changes a blend, even far from the others" {
+  wild = Observation { location: [each(1.5, 1e4)], value: 9999.0, error: 1e9 }
+  noise = each<F64?>(none, some(0.1))
+  without = blend(eight_readings(), Kernel.smooth(), noise)
+  beside = blend(eight_readings() + [wild], Kernel.smooth(), noise)
+  expect beside.baseline().is_near(without.baseline(), 1e-3)
+  for x in [2.5, 9.0, 100.0] {
+    expect beside.predict([x]).mean.is_near(without.predict([x]).mean, 1e-3)
+    expect beside.predict([x]).deviation().is_near(without.predict([x]).deviation(), 1e-3)
+  }
+}
+
+test "a worthless reading doesn't move the mean beside a lone good one" {
+  good = Observation { location: [0.0], value: 5.0, error: 0.1 }
+  blended = blend([good, wild_reading(9999.0)], Kernel.smooth(), 0.0)
+  expect blended.predict([1.5]).mean.is_near(5.0, 0.01) and blended.baseline().is_near(5.0, 0.01)
 }

@@ -1,7 +1,7 @@
 // What a blend holds and answers, as a caller sees it.
 
 import random { Rng }
-import ./fixtures { agree, eight_readings, fixed_kernel, on_a_line, sales, series }
+import ./fixtures { agree, eight_readings, eight_sales, fixed_kernel, on_a_line, series }
 import ./generators { crowded_process, random_location, random_process }
 import ./surfaces {
   Blend, Goal, Kernel, Observation, Prediction, ScaleKind, Search, Surface, blend, condition, fit,
@@ -248,18 +248,18 @@ test "candidates are still told apart when every improvement is too small for a 
 
 test "a blend of sales keeps its fixed period, matches a blend by hand, and is repeatable" {
   kernel = Kernel.linear().plus(Kernel.periodic(7.0).fixing(:period))
-  blended = blend(sales(), kernel)
+  blended = blend(eight_sales(), kernel)
   expect blended.members.all(member => member.surface.kernel.scales()[3].value == 7.0)
 
-  again = conditioned_again(blended, sales())
+  again = conditioned_again(blended, eight_sales())
   for day in [14.0, 17.0, 30.0] {
     expect_blend_of(again.map(surface => surface.predict([day])), blended, blended.predict([day]))
     expect_contributions_blended(blended, again, [day])
     expect_worths_blended(blended, again, [day])
   }
 
-  expect listing(blend(sales(), kernel)) == listing(blended)
-  expect listing(blend(sales(), kernel, search: Search { seed: 1 })) != listing(blended)
+  expect listing(blend(eight_sales(), kernel)) == listing(blended)
+  expect listing(blend(eight_sales(), kernel, search: Search { seed: 1 })) != listing(blended)
 }
 
 fn listing(blended: Blend) -> List<(F64, Kernel, F64, F64)> {

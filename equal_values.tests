@@ -97,3 +97,17 @@ test "readings that are too doubtful to count change none of that" {
   blended = blend(series(List.filled(count, 5.0)) + [worthless], Kernel.smooth(), noise)
   expect blended.members.size == 1 and blended.members[0].surface.kernel == Kernel.smooth()
 }
+
+test "beside an exact reading, errors don't give equal readings a size, but a noise does" {
+  var observations = series([5000.0; 3], error: 100.0)
+  observations[0].error = 0.0
+
+  unknown = blend(observations, Kernel.smooth())
+  expect unknown.members.size == 1
+  expect unknown.predict([100.0]).mean == 5000.0 and unknown.predict([100.0]).deviation() == 1.0
+
+  given = blend(observations, Kernel.smooth(), 100.0)
+  far = given.predict([100.0])
+  expect given.members.size == 100
+  expect far.mean.is_near(5000.0, 1.0) and far.deviation().is_near(239.0, 1.0)
+}

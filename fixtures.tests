@@ -60,12 +60,29 @@ pub fn three_weeks() -> List<Observation> {
   series(List.filled_by(21, day => week[day % 7]))
 }
 
-// These are the first eight in README.md.
+// These are the sixteen days in README.md's first example.
 pub fn sales() -> List<Observation> {
-  days = [0.0, 1.0, 3.0, 5.0, 8.0, 9.0, 11.0, 13.0]
-  values = [20.3, 22.9, 22.8, 19.5, 26.1, 26.8, 24.3, 24.2]
-  on_a_line(List.filled_by(8, i => (days[i], values[i])))
+  on_a_line([
+    (0.0, 20.3),
+    (1.0, 22.9),
+    (3.0, 22.8),
+    (5.0, 19.5),
+    (8.0, 26.1),
+    (9.0, 26.8),
+    (11.0, 24.3),
+    (13.0, 24.2),
+    (14.0, 27.1),
+    (16.0, 31.1),
+    (18.0, 27.5),
+    (19.0, 26.7),
+    (22.0, 33.5),
+    (24.0, 33.1),
+    (25.0, 31.4),
+    (27.0, 31.0),
+  ])
 }
+
+pub fn eight_sales() -> List<Observation> { copy sales()[..8] }
 
 pub fn fixed_kernel() -> Kernel { Kernel.smooth(2.0, 1.0).fixing(:length).fixing(:amplitude) }
 

@@ -1,7 +1,7 @@
 // Limits on a kernel's scales, as a caller sees them.
 
 import random { Rng }
-import ./fixtures { boreholes, eight_readings, on_a_line, three_weeks, values_of }
+import ./fixtures { boreholes, eight_readings, on_a_line, series, three_weeks, values_of }
 import ./generators { crowded_process, random_process }
 import ./surfaces {
   Blend, Kernel, Observation, Problem, Scale, ScaleKind, Search, Surface, blend, condition, fit,
@@ -145,6 +145,16 @@ test "a kernel that's more likely than any within its limits is refused, until i
   expect blend(boreholes(), kernel, noise) fails :likelier_outside_limits(stray)
   expect "{Problem.likelier_outside_limits(stray)}".starts_with("a kernel's length of ")
   expect_scales(fit(boreholes(), kernel.moved_within_limits(), 0.1), [0.661, 88.5, 300.0])
+}
+
+test "that holds even for one reading, and for a scale that I left out" {
+  kernel = Kernel.smooth().limiting(:amplitude, 2.0, 5.0)
+  amplitude = kernel.scales()[0]
+  expect fit(series([12.1]), kernel, 0.1) fails :likelier_outside_limits(amplitude)
+  expect blend(series([12.1]), kernel, 0.1) fails :likelier_outside_limits(amplitude)
+
+  far = fit(series([12.1]), kernel.moved_within_limits(), 0.1).predict([100.0])
+  expect far.mean == 12.1 and far.deviation() == 2.0
 }
 
 test "a scale that's fixed outside its limits is refused, and one that's inside stays put" {

@@ -1,7 +1,8 @@
 // Which surfaces a blend holds, as a caller sees it.
 
-import ./fixtures { agree, eight_readings, fixed_kernel, on_a_line, sales, series }
+import ./fixtures { agree, eight_readings, eight_sales, fixed_kernel, on_a_line, series, values_of }
 import ./surfaces { Blend, Kernel, Observation, Search, Surface, blend, fit }
+import ./textbook { Process, dot }
 
 fn expect_plausible(blended: Blend, tuned: Surface) {
   for member in blended.members {
@@ -50,16 +51,44 @@ test "doubt about the baseline alone adds its variance far from the readings" {
   expect far.disagreement.sqrt().is_near(0.647, 5e-4) and far.deviation().is_near(1.191, 5e-4)
 }
 
+test "the members come in pairs, whose baselines are a deviation to each side of the likeliest" {
+  surfaces = blend(eight_readings(), Kernel.smooth()).members.map(member => member.surface)
+  expect surfaces.size == 100
+  for pair in surfaces.chunks(2) {
+    expect pair[0].kernel == pair[1].kernel and pair[0].noise == pair[1].noise
+
+    (likeliest, deviation) = baseline_by_hand(eight_readings(), pair[0].kernel, pair[0].noise)
+    expect pair[0].baseline().is_near(likeliest - deviation, 1e-9)
+    expect pair[1].baseline().is_near(likeliest + deviation, 1e-9)
+  }
+}
+
+// Returns the likeliest baseline and its deviation under a smooth kernel, by generalized least
+// squares on the textbook's covariances.
+fn baseline_by_hand(observations: [Observation], smooth: Kernel, noise: F64) -> (F64, F64) {
+  [amplitude, length] = values_of(smooth) else panic("there are two scales")
+  process = Process {
+    formula: :smooth(amplitude, [length], [0]),
+    observations,
+    noise,
+    dimensions: 1,
+  }
+
+  weights = process.inverse().times(observations.map(_ => 1.0))
+  total = dot(weights, observations.map(observation => observation.value))
+  (total / weights.sum(), 1.0 / weights.sum().sqrt())
+}
+
 test "the members differ in every scale that's free, and a period stays near the tuned one" {
   kernel = Kernel.linear().plus(Kernel.periodic(each(6.0, 8.0)))
-  surfaces = blend(sales(), kernel).members.map(member => member.surface)
+  surfaces = blend(eight_sales(), kernel).members.map(member => member.surface)
   expect surfaces.size == 100 and surfaces.any(surface => surface.noise != surfaces[0].noise)
   for i, first in surfaces[0].kernel.scales() {
     expect surfaces.any(surface => surface.kernel.scales()[i] != first)
   }
 
   // Over the 13 days, no member drifts a whole cycle from the tuned period.
-  cycles = 13.0 / fit(sales(), kernel).kernel.scales()[3].value
+  cycles = 13.0 / fit(eight_sales(), kernel).kernel.scales()[3].value
   expect surfaces.all(surface => (13.0 / surface.kernel.scales()[3].value).is_near(cycles, 0.9))
 }
 

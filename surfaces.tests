@@ -1,6 +1,6 @@
 import math { tau }
 import random
-import ./fixtures { agree, on_a_line }
+import ./fixtures { agree, on_a_line, sales }
 import ./generators { crowded_process, random_formula, random_location, random_process }
 import ./precise { Posterior, Truth }
 import ./textbook { Process }
@@ -201,6 +201,17 @@ test "contributions separate a trend from a season" {
   // Either part could hold a constant, so it's their changes that the data settles.
   expect agree(trend.predictions[1].mean - trend.predictions[0].mean, 0.5, 0.01)
   expect agree(season.predictions[1].mean - season.predictions[0].mean, -2.0, 0.01)
+}
+
+test "sixteen days of sales give a forecast, its two parts and a day to measure" {
+  fitted = fit(sales(), Kernel.linear().plus(Kernel.periodic(7.0).fixing(:period)))
+  day_30 = fitted.predict([30.0])
+  expect day_30.mean.is_near(37.7, 0.05) and (2.0 * day_30.deviation()).is_near(0.4, 0.05)
+
+  [line, weekly] = fitted.contributions([[30.0]]) else panic("there are two parts")
+  expect line.predictions[0].mean.is_near(15.0, 0.05)
+  expect weekly.predictions[0].mean.is_near(-4.0, 0.05)
+  expect fitted.suggest([[28.0], [29.0], [30.0]]).location == [29.0]
 }
 
 test "any numbers at all give a sound answer or a failure" (

@@ -36,6 +36,22 @@ test "a doubtful ninth reading barely moves what tuning finds" {
   expect surface.predict([10.0]).mean.is_near(20.126, 0.02)
 }
 
+test "an error of 1e150 only drops its reading, but one of 1e160 is out of range" {
+  (nine, kernel) = (with_ninth(9999.0, 1e150), Kernel.smooth(2.0))
+  for (answer, mean, deviation) in [
+    (condition(nine, kernel, 0.1).predict([10.0]), 20.213, 0.872),
+    (fit(nine, kernel, 0.1).predict([10.0]), 20.126, 0.592),
+    (blend(nine, kernel, 0.1).predict([10.0]), 20.216, 0.943),
+  ] {
+    expect answer.mean.is_near(mean, 0.001) and answer.deviation().is_near(deviation, 0.001)
+  }
+
+  beyond = with_ninth(9999.0, 1e160)
+  expect condition(beyond, kernel, 0.1) fails :out_of_range
+  expect fit(beyond, kernel, 0.1) fails :out_of_range
+  expect blend(beyond, kernel, 0.1) fails :out_of_range
+}
+
 fn baseline_of(values: [F64], errors: [F64]) -> F64 {
   observations = List.filled_by(values.size, i => {
     Observation { location: [F64(i)], value: values[i], error: errors[i] }

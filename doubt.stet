@@ -1,8 +1,9 @@
 // Finds surfaces that the observations leave plausible, to be the members of a blend.
 
+import ./extent { Extent }
 import ./kernel { Belief, Kernel, Scale, Trade, noise_belief }
 import ./numerics/slice { Effort, Range }
-import ./observations { Observation, Sample, extent_of }
+import ./observations { Observation, Sample }
 import ./surface { Surface, most_members }
 import ./tuning { Search }
 
@@ -120,7 +121,7 @@ fn Doubt.new(
 
   var unknowns = List<Unknown>()
   sites = guide.site_guesses(telling)
-  for place, overall in guide.beliefs(extent_of(telling), size) {
+  for place, overall in guide.beliefs(Extent.of(telling), size) {
     belief = overall.allowing_for(sites[place], scales[place])
     if Unknown.of(scales[place], place, belief) is some(unknown) { unknowns.push(unknown) }
   }

@@ -1,9 +1,10 @@
 // Kernels, which say how alike the surface's values at two locations should be.
 
-part beliefs, covariance, plausible
+part beliefs, covariance, guesses, sizes
 
 import math { pi }
 import printf
+import ./extent { Extent, diagonal }
 import ./problem { Problem }
 import ./sites
 
@@ -269,6 +270,14 @@ internal fn Kernel.check(self, dimensions: Size) fails Problem {
 
 fn Basic.axes_in(self, dimensions: Size) -> List<Size> {
   if @axes is some(axes) { axes } else { List.filled_by(dimensions, axis => Size(axis)) }
+}
+
+// Returns how far the locations reach along the axes that this piece looks at.
+fn Basic.span(self, extent: Extent) -> F64 { diagonal(extent.widths(@axes_in(extent.lows.size))) }
+
+// Returns the span of each scale's piece, in the order that `scales` gives.
+internal fn Kernel.spans(self, extent: Extent) -> List<F64> {
+  @basics().flat_map(basic => List.filled(basic.scales.size, basic.span(extent)))
 }
 
 fn Kernel.basics(self) -> List<Basic> {

@@ -1,6 +1,6 @@
 // The measurements that a surface is conditioned on.
 
-import ./kernel { Extent }
+import ./extent { Extent }
 import ./problem { Problem }
 import ./weighting
 
@@ -71,21 +71,7 @@ internal fn Sample.spread(self) -> F64 {
   spread
 }
 
-internal fn Sample.extent(self) -> Extent { extent_of(@locations) }
-
-internal fn extent_of(locations: [List<F64>]) -> Extent {
-  require not locations.is_empty()
-
-  var extent = Extent { lows: locations[0], highs: locations[0], count: locations.size }
-  for location in locations {
-    for axis, x in location {
-      extent.lows[axis] = min(extent.lows[axis], x)
-      extent.highs[axis] = max(extent.highs[axis], x)
-    }
-  }
-
-  extent
-}
+internal fn Sample.extent(self) -> Extent { Extent.of(@locations) }
 
 internal fn is_location(location: [F64], dimensions: Size) -> Bool {
   location.size == dimensions and location.all(x => x.is_finite())

@@ -199,7 +199,7 @@ fn guesses_for(surface: Surface) -> List<Guess> {
 fn resized(given: Trial, guesses: [Guess]) -> Trial? {
   var values = given.values()
   for i, scale in given.surface.kernel.scales() {
-    if scale.kind is :amplitude | :offset | :slope { values[i] = guesses[i].at(0.5) }
+    if scale.kind.sets_size() { values[i] = guesses[i].at(0.5) }
   }
 
   given.with_values(values)

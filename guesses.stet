@@ -6,11 +6,6 @@ part of kernel
 // guess, which is enough for 500 cycles. Each costs a factoring, so there has to be a limit.
 const least_scan = 1000
 
-// The box that holds the observed locations, and how many there are.
-internal data Extent { lows: List<F64>, highs: List<F64>, count: Size }
-
-fn Extent.widths(self, axes: [Size]) -> List<F64> { axes.map(axis => @highs[axis] - @lows[axis]) }
-
 // A scale could well be anywhere from `low` to `high`. Tuning is free to leave this range. A scale
 // whose likelihood has many narrow peaks has alternatives instead, which are tried one by one.
 internal data Guess {
@@ -133,9 +128,8 @@ fn Scale.allowed_among(self, values: [F64]) -> List<F64> {
 // of it, or on a far shorter period that evenly spaced observations can't tell from it.
 internal fn Kernel.strides(self, extent: Extent) -> List<F64> {
   @basics().flat_map(basic => {
-    width = diagonal(extent.widths(basic.axes_in(extent.lows.size)))
     basic.scales.map(scale => {
-      if scale.kind == :period { min(1.0, scale.value / (4.0 * width)) } else { 1.0 }
+      if scale.kind == :period { min(1.0, scale.value / (4.0 * basic.span(extent))) } else { 1.0 }
     })
   })
 }
@@ -143,9 +137,3 @@ internal fn Kernel.strides(self, extent: Extent) -> List<F64> {
 fn around(value: F64) -> Guess { Guess { low: value / 3.0, high: value * 3.0 } }
 
 fn exactly(value: F64) -> Guess { Guess { low: value, high: value } }
-
-fn diagonal(sides: [F64]) -> F64 {
-  var length = 0.0
-  for side in sides { length = length.hypot(side) }
-  length
-}

@@ -41,7 +41,7 @@ internal fn Kernel.is_same_place(self, a: [F64], b: [F64]) -> Bool {
   match @form {
     :basic(basic) => basic.axes_in(a.size).all(axis => {
       a[axis] == b[axis]
-        or (basic.shape is :periodic and phase((a[axis] - b[axis]) / basic.scales[1].value) == 0.0)
+        or (basic.shape is :periodic and phase((a[axis] - b[axis]) / basic.period()) == 0.0)
     })
     :sum(kernels) | :product(kernels) => kernels.all(kernel => kernel.is_same_place(a, b))
   }
@@ -55,24 +55,24 @@ inline fn Basic.covariance(self, axes: [Size], a: [F64], b: [F64]) -> F64 {
         total += square((a[axis] - b[axis]) / @scales[@length_index(i)].value)
       }
 
-      square(@scales[0].value) * (-0.5 * total).exp()
+      square(@amplitude()) * (-0.5 * total).exp()
     }
     :periodic => {
       // Each axis has its own sine. The sine of the whole distance isn't a valid covariance.
-      (amplitude, period, smoothness) = (@scales[0].value, @scales[1].value, @scales[2].value)
+      (amplitude, period, smoothness) = (@amplitude(), @period(), @smoothness())
       for axis in axes {
         total += square(phase((a[axis] - b[axis]) / period).sin() / smoothness)
       }
 
       square(amplitude) * (-2.0 * total).exp()
     }
-    :linear(center) => square(@scales[0].value) + @slope_covariance(center, axes, a, b)
+    :linear(center) => square(@offset()) + @slope_covariance(center, axes, a, b)
   }
 }
 
 // Returns the share of a linear kernel's covariance that comes from its slope.
 fn Basic.slope_covariance(self, center: [F64], axes: [Size], a: [F64], b: [F64]) -> F64 {
-  slope = @scales[1].value
+  slope = @slope()
   var total = 0.0
   for i, axis in axes {
     middle = if center.is_empty() { 0.0 } else { center[i] }
@@ -107,7 +107,7 @@ internal fn Kernel.rounding_error(self, location: [F64], others: [List<F64>]) ->
 fn Basic.phase_error(self, location: [F64], others: [List<F64>]) -> F64 {
   if @shape is not :periodic { return 0.0 }
 
-  (period, smoothness) = (@scales[1].value, @scales[2].value)
+  (period, smoothness) = (@period(), @smoothness())
   axes = @axes_in(location.size)
   var cycles = 0.0
   for other in others {
@@ -124,7 +124,7 @@ fn Basic.phase_error(self, location: [F64], others: [List<F64>]) -> F64 {
 // exact, or if it's nil either way. A sharp pattern would magnify an allowance for those without
 // limit.
 fn Basic.feels_rounding(self, axes: [Size], a: [F64], b: [F64]) -> Bool {
-  (period, smoothness) = (@scales[1].value, @scales[2].value)
+  (period, smoothness) = (@period(), @smoothness())
   is_nil = axes.any(axis => {
     cycles = (a[axis] - b[axis]) / period
 
@@ -190,7 +190,7 @@ inline fn Basic.add_gradient(
   match @shape {
     :smooth => {
       term = weight * @covariance(axes, a, b)
-      gradient[0] += 2.0 * term
+      gradient[amplitude_index] += 2.0 * term
       for i, axis in axes {
         index = @length_index(i)
         gradient[index] += term * square((a[axis] - b[axis]) / @scales[index].value)
@@ -198,25 +198,21 @@ inline fn Basic.add_gradient(
     }
     :periodic => {
       term = weight * @covariance(axes, a, b)
-      gradient[0] += 2.0 * term
-      (period, smoothness) = (@scales[1].value, @scales[2].value)
+      gradient[amplitude_index] += 2.0 * term
+      (period, smoothness) = (@period(), @smoothness())
       for axis in axes {
         cycles = (a[axis] - b[axis]) / period
         sine = phase(cycles).sin() / smoothness
-        gradient[1] += 4.0 * term * sine * (phase(cycles).cos() / smoothness) * (pi * cycles)
-        gradient[2] += 4.0 * term * sine * sine
+        gradient[period_index] += 4.0 * term * sine * (phase(cycles).cos() / smoothness)
+          * (pi * cycles)
+        gradient[smoothness_index] += 4.0 * term * sine * sine
       }
     }
     :linear(center) => {
-      gradient[0] += 2.0 * weight * square(@scales[0].value)
-      gradient[1] += 2.0 * weight * @slope_covariance(center, axes, a, b)
+      gradient[offset_index] += 2.0 * weight * square(@offset())
+      gradient[slope_index] += 2.0 * weight * @slope_covariance(center, axes, a, b)
     }
   }
-}
-
-// Returns where a smooth kernel's scales have the length for the nth of its axes.
-fn Basic.length_index(self, nth: Size) -> Int {
-  if @scales.size == 2 { 1 } else { 1 + nth }
 }
 
 // Whole cycles are dropped first, so that the rounding of pi doesn't grow with the distance.

@@ -37,11 +37,11 @@ fn Basic.guesses(self, extent: Extent, spread: F64) -> List<Guess> {
   widths = extent.widths(axes)
   var guesses: List<Guess> = match @shape {
     :smooth => {
-      spans: List<F64> = if @scales.size == 2 { [diagonal(widths)] } else { widths }
+      spans: List<F64> = if @has_one_length() { [diagonal(widths)] } else { widths }
       [around(spread)] + spans.map(span => length_guess(span, extent.count, axes.size))
     }
     :periodic => {
-      period = @scales[1]
+      period = @scales[period_index]
       alternatives: List<F64> = if period.is_fixed {
         []
       } else {
@@ -89,7 +89,12 @@ internal fn Kernel.site_guesses(self, locations: [List<F64>]) -> List<List<SiteG
     List.filled_by(basic.scales.size, i => {
       if basic.scales[i].kind != :length or basic.scales[i].is_fixed { return List<SiteGuess>() }
 
-      own_axes = if basic.scales.size == 2 { axes[..] } else { axes[i - 1..i] }
+      own_axes: List<Size> = if basic.has_one_length() {
+        axes
+      } else {
+        [axes[i - first_length_index]]
+      }
+
       sites.find(locations, own_axes).map(site => {
         SiteGuess { guess: length_guess(site.span, site.count, axes.size), share: site.share }
       })

@@ -38,6 +38,14 @@ type Shape =
   | periodic           // An amplitude, a period and a smoothness.
   | linear(List<F64>)  // An offset and a slope. It holds the center, which is empty for the origin.
 
+// Where each scale is among its piece's, and so among that piece's guesses and derivatives.
+const amplitude_index = 0
+const first_length_index = 1
+const period_index = 1
+const smoothness_index = 2
+const offset_index = 0
+const slope_index = 1
+
 Kernel is Equal
 Basic is Equal
 
@@ -256,8 +264,7 @@ internal fn Kernel.check(self, dimensions: Size) fails Problem {
 
     match basic.shape {
       :smooth => {
-        length_count = basic.scales.size - 1
-        if length_count != 1 and length_count != axes.size { fail :bad_lengths }
+        if not basic.has_one_length() and basic.length_count() != axes.size { fail :bad_lengths }
       }
       :periodic => {}
       :linear(center) => {
@@ -266,6 +273,22 @@ internal fn Kernel.check(self, dimensions: Size) fails Problem {
       }
     }
   }
+}
+
+// Each of these is only for a shape that has such a scale.
+fn Basic.amplitude(self) -> F64 { @scales[amplitude_index].value }
+fn Basic.period(self) -> F64 { @scales[period_index].value }
+fn Basic.smoothness(self) -> F64 { @scales[smoothness_index].value }
+fn Basic.offset(self) -> F64 { @scales[offset_index].value }
+fn Basic.slope(self) -> F64 { @scales[slope_index].value }
+fn Basic.length_count(self) -> Int { @scales.size - first_length_index }
+
+// Whether one length serves every axis of a smooth piece.
+fn Basic.has_one_length(self) -> Bool { @length_count() == 1 }
+
+// Returns where a smooth piece's scales have the length for the nth of its axes.
+fn Basic.length_index(self, nth: Size) -> Int {
+  if @has_one_length() { first_length_index } else { first_length_index + nth }
 }
 
 fn Basic.axes_in(self, dimensions: Size) -> List<Size> {

@@ -4,6 +4,7 @@ import ./extent { Extent }
 import ./kernel { Belief, Kernel, Scale, Trade, noise_belief }
 import ./numerics/slice { Effort, Range }
 import ./observations { Observation, Sample }
+import ./parameters { Parameter, Parameters }
 import ./surface { Surface, most_members }
 import ./tuning { Search }
 
@@ -69,9 +70,8 @@ internal spec fn keeps_given(
     and (if baseline is some(given) { identical(surface.baseline(), given) })
 }
 
-// A scale or the noise that's in doubt, and its place in a list of the scales and then the noise.
-// `range` holds the coordinates that its limits allow.
-type Unknown { place: Size, belief: Belief, range: Range = Range {} }
+// A scale or the noise that's in doubt. `range` holds the coordinates that its limits allow.
+type Unknown { parameter: Parameter, belief: Belief, range: Range = Range {} }
 
 // Returns none if the scale is fixed, or its limits only leave it one value.
 fn Unknown.of(scale: Scale, place: Size, belief: Belief) -> Unknown? {
@@ -80,7 +80,7 @@ fn Unknown.of(scale: Scale, place: Size, belief: Belief) -> Unknown? {
   var range = Range {}
   if scale.least is some(least) { range.low = belief.coordinate_of(least) }
   if scale.greatest is some(greatest) { range.high = belief.coordinate_of(greatest) }
-  Unknown { place, belief, range }
+  Unknown { parameter: :scale(place), belief, range }
 }
 
 fn Unknown.nearest_allowed(self, coordinate: F64) -> F64 {
@@ -94,7 +94,7 @@ type Doubt {
   kernel: Kernel,
   noise: F64?,
   is_baseline_known: Bool,
-  tuned_values: List<F64>,
+  tuned_values: Parameters,
   unknowns: List<Unknown>,
 }
 
@@ -114,9 +114,9 @@ fn Doubt.new(
 
   // Of all that tuning found, the beliefs only go by the periods.
   scales = kernel.scales()
-  tuned_values = tuned.kernel.scales().map(scale => scale.value) + [tuned.noise]
+  tuned_values = tuned.parameters()
   guide = kernel.with_values(List.filled_by(scales.size, i => {
-    if scales[i].kind == :period { tuned_values[i] } else { scales[i].value }
+    if scales[i].kind == :period { tuned_values.scales[i] } else { scales[i].value }
   }))
 
   var unknowns = List<Unknown>()
@@ -127,7 +127,7 @@ fn Doubt.new(
   }
 
   if noise is none {
-    unknowns.push(Unknown { place: scales.size, belief: noise_belief(size) })
+    unknowns.push(Unknown { parameter: :noise, belief: noise_belief(size) })
   }
 
   readings = observations.map(observation => observation.value)
@@ -182,7 +182,7 @@ fn Doubt.tuning_calls(self, search: Search) -> Size {
 // take long to come back. So each one starts at its belief's center, if that's more plausible.
 fn Doubt.start(self) -> List<F64> {
   var best = @balanced(@unknowns.map(unknown => {
-    unknown.belief.coordinate_of(@tuned_values[unknown.place])
+    unknown.belief.coordinate_of(@tuned_values.get(unknown.parameter))
   }))
 
   var height = @height_at(best)
@@ -239,7 +239,7 @@ fn Doubt.evened_out(self, point: [F64], trade: Trade) -> List<F64>? {
 
 // Returns a point's axes for those of these places that are in doubt.
 fn Doubt.axes_of(self, places: [Int]) -> List<Int> {
-  places.filter_map(place => @unknowns.find_where(unknown => unknown.place == place))
+  places.filter_map(place => @unknowns.find_where(unknown => unknown.parameter == :scale(place)))
 }
 
 // Returns the log of how plausible a point is, which is its likelihood times the beliefs'
@@ -269,9 +269,11 @@ fn Doubt.surface_at(self, point: [F64]) -> Surface? {
   }
 
   var values = copy @tuned_values
-  for i, unknown in @unknowns { values[unknown.place] = unknown.belief.value_at(point[i]) }
-  last = values.size - 1
-  conditioned(@sample, @kernel.with_values(values[..last]), @noise else values[last])
+  for i, unknown in @unknowns {
+    values.set(unknown.parameter, unknown.belief.value_at(point[i]))
+  }
+
+  Surface.attempt(@sample, @kernel.with_values(values.scales), @noise else values.noise)
 }
 
 // A mean is linear in the baseline, and a variance doesn't depend on it. So two baselines, one
@@ -286,13 +288,6 @@ fn around_baseline(observations: [Observation], surface: Surface) -> List<Surfac
   estimate = surface.estimate_baseline(observations.map(observation => observation.value))
   [estimate.mean - estimate.deviation, estimate.mean + estimate.deviation].filter_map(baseline => {
     sample = Sample.new(observations, baseline) catch _ { return none }
-    conditioned(sample, surface.kernel, surface.noise)
+    Surface.attempt(sample, surface.kernel, surface.noise)
   })
-}
-
-fn conditioned(sample: Sample, kernel: Kernel, noise: F64) -> Surface? {
-  Surface.new(sample, kernel, noise) catch problem {
-    if problem is :bad_scale(_) | :bad_noise | :out_of_range | :unstable { return none }
-    panic("a change of scales can't cause this: {problem}")
-  }
 }

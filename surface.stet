@@ -7,6 +7,7 @@ import ./kernel { Kernel }
 import ./numerics/cholesky { Triangle, lane_count }
 import ./numerics/ladder { Stabilized }
 import ./observations { Sample, is_nonnegative, is_location }
+import ./parameters { Parameters }
 import ./problem { Problem }
 
 pub type Surface {
@@ -75,6 +76,15 @@ internal fn Surface.new(sample: Sample, kernel: Kernel, noise: F64) -> Surface f
   Surface { kernel, noise, log_likelihood, sample, stabilized, weights }
 }
 
+// Conditions again, on input that has worked before with other scales or another noise. Returns
+// none if floats can't cope with these ones, which only means that a search has to look elsewhere.
+internal fn Surface.attempt(sample: Sample, kernel: Kernel, noise: F64) -> Surface? {
+  Surface.new(sample, kernel, noise) catch problem {
+    if problem is :bad_scale(_) | :bad_noise | :out_of_range | :unstable { return none }
+    panic("a change of scales can't cause this: {problem}")
+  }
+}
+
 fn log_likelihood_of(misfit: F64, ln_determinant: F64, count: Size) -> F64 {
   -0.5 * (misfit + ln_determinant + F64(count) * tau.ln())
 }
@@ -92,9 +102,9 @@ fn is_in_range(matrix: Triangle) -> Bool {
   matrix.all(row => row.all(x => x.is_finite()) and row[row.size - 1] >= F64.smallest_normal())
 }
 
-// Returns the derivative of the log likelihood by the log of each scale, and then of the noise.
+// Returns the derivative of the log likelihood by the log of each scale, and of the noise.
 // For covariances A and weights w, each is ½ trace((w wᵀ - A⁻¹) dA).
-internal fn Surface.gradient(self) -> List<F64> {
+internal fn Surface.gradient(self) -> Parameters {
   var by_scale = List.filled(@kernel.scales().size, 0.0), by_noise = 0.0
   for i, inverse_row in @stabilized.factor.inverse() {
     // An entry below the diagonal stands for its mirror image too, which cancels the half.
@@ -107,7 +117,7 @@ internal fn Surface.gradient(self) -> List<F64> {
     }
   }
 
-  by_scale + [by_noise]
+  Parameters { scales: by_scale, noise: by_noise }
 }
 
 // What the observations say about the baseline, if any value was as likely as another beforehand.
@@ -137,6 +147,10 @@ internal fn Surface.estimate_baseline(self, values: [F64]) -> BaselineEstimate {
 }
 
 internal fn Surface.sample(self) -> read Sample { @sample }
+
+internal fn Surface.parameters(self) -> Parameters {
+  Parameters { scales: @kernel.scales().map(scale => scale.value), noise: @noise }
+}
 
 // Returns the value that's expected before seeing any data.
 pub fn Surface.baseline(self) -> F64 { @sample.baseline }

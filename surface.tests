@@ -100,7 +100,8 @@ test "the gradient is the slope of the likelihood" (seed: u32) {
   sample = Sample.new(process.observations, none)
   kernel = process.formula.kernel()
   values = values_of(kernel) + [process.noise]
-  gradient = Surface.new(sample, kernel, process.noise).gradient()
+  Parameters { scales, noise } = Surface.new(sample, kernel, process.noise).gradient()
+  gradient = scales + [noise]
   expect gradient.size == values.size
 
   for i, derivative in gradient {
@@ -117,7 +118,7 @@ test "the gradient is the slope of the likelihood" (seed: u32) {
 test "the gradient allows for jitter that grows with the amplitude" {
   // Scaling the amplitude scales the whole matrix, so with no residuals the slope is -1 for each.
   repeated = exact_surface([(0.0, 1.0), (0.0, 1.0)])
-  expect repeated.jitter() > 0.0 and agree(repeated.gradient()[0], -2.0, 1e-3)
+  expect repeated.jitter() > 0.0 and agree(repeated.gradient().scales[0], -2.0, 1e-3)
 }
 
 test "a baseline's estimate is as likely as conditioning there is, however far off the first was" {

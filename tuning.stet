@@ -3,6 +3,7 @@
 import random { Rng }
 import ./kernel { Guess, Kernel, SiteGuess }
 import ./numerics/ascent { Position, Wall }
+import ./parameters { Parameter, Parameters }
 import ./problem { Problem }
 import ./surface { Surface }
 
@@ -31,21 +32,21 @@ const scan_smoothness = 1.5
 // factor of about 1.5, and the period that's multiplied may be a little off.
 const longest_multiple = 1.6
 
-// A position in the search, whose coordinates are the logs of the scales and then of the noise,
-// each measured in its own stride.
+// A position in the search.
 type Trial { surface: Surface, is_noise_known: Bool }
 
+// A climb has an axis for the log of each scale, measured in its own stride, and a last one for the
+// log of the noise.
 Trial is Position {
   fn height(self) -> F64 { @surface.log_likelihood }
 
   fn gradient(self) -> List<F64> {
-    is_fixed = @surface.kernel.scales().map(scale => scale.is_fixed) + [@is_noise_known]
-    var gradient = @surface.gradient()
-    for i, stride in @strides() {
-      gradient[i] = if is_fixed[i] { 0.0 } else { stride * gradient[i] }
-    }
+    (gradient, scales, strides) = (@surface.gradient(), @surface.kernel.scales(), @strides())
+    by_scale = List.filled_by(scales.size, axis => {
+      if scales[axis].is_fixed { 0.0 } else { strides[axis] * gradient.scales[axis] }
+    })
 
-    gradient
+    by_scale + [if @is_noise_known { 0.0 } else { gradient.noise }]
   }
 
   fn walls(self) -> List<Wall> {
@@ -63,7 +64,8 @@ Trial is Position {
 
   fn moved_by(self, step: [F64]) -> Trial? {
     var values = @values()
-    for i, stride in @strides() { values[i] *= (stride * step[i]).exp() }
+    for axis, stride in @strides() { values.scales[axis] *= (stride * step[axis]).exp() }
+    values.noise *= step[values.scales.size].exp()
     @with_values(values)
   }
 
@@ -82,32 +84,24 @@ internal spec fn is_tuning_of(tuned: Surface, start: Surface, is_noise_known: Bo
     and if is_noise_known { identical(tuned.noise, start.noise) }
 }
 
-// Returns the scales' values, and then the noise.
-fn Trial.values(self) -> List<F64> {
-  @surface.kernel.scales().map(scale => scale.value) + [@surface.noise]
-}
+fn Trial.values(self) -> Parameters { @surface.parameters() }
 
-fn Trial.strides(self) -> List<F64> { @surface.kernel.strides(@surface.sample().extent()) + [1.0] }
+fn Trial.strides(self) -> List<F64> { @surface.kernel.strides(@surface.sample().extent()) }
 
 // Anything that's fixed keeps its value, and a scale stops at its limits. Returns none if floats
-// can't cope with the new values, which only means that the search has to look elsewhere.
-fn Trial.with_values(self, values: [F64]) -> Trial? {
+// can't cope with the new values.
+fn Trial.with_values(self, values: Parameters) -> Trial? {
   claim if result is some(trial) { trial.shares_function_with(self) }
 
-  kernel = @surface.kernel.with_values(values[..values.size - 1])
-  noise = if @is_noise_known { @surface.noise } else { values[values.size - 1] }
-  surface = Surface.new(@surface.sample(), kernel, noise) catch problem {
-    if problem is :bad_scale(_) | :bad_noise | :out_of_range | :unstable { return none }
-    panic("a change of scales can't cause this: {problem}")
-  }
-
+  kernel = @surface.kernel.with_values(values.scales)
+  noise = if @is_noise_known { @surface.noise } else { values.noise }
+  surface = try Surface.attempt(@surface.sample(), kernel, noise)
   Trial { surface, is_noise_known: @is_noise_known }
 }
 
-// Changes the value at one place in `values`.
-fn Trial.with_value(self, place: Size, value: F64) -> Trial? {
+fn Trial.with_scale(self, place: Size, value: F64) -> Trial? {
   var values = @values()
-  values[place] = value
+  values.scales[place] = value
   @with_values(values)
 }
 
@@ -141,7 +135,7 @@ internal fn tune(start: Surface, is_noise_known: Bool, search: Search) -> Surfac
   if search.restarts == 0 { return best.surface }
 
   guesses = choose_alternatives(given, guesses, search)
-  sites = start.kernel.site_guesses(start.sample().locations) + [List<SiteGuess>()]
+  sites = start.kernel.site_guesses(start.sample().locations)
   within_sites = start_within_sites(given, guesses, sites)
   best = more_likely(best, within_sites.map(first => ascent.climb(first, search.max_steps)))
 
@@ -152,7 +146,7 @@ internal fn tune(start: Surface, is_noise_known: Bool, search: Search) -> Surfac
     invariant best.shares_function_with(given)
 
     trial = if restart == 0 {
-      given.with_values(guesses.map(guess => guess.at(0.5)))
+      given.with_values(guesses.pick(guess => guess.at(0.5)))
     } else {
       draw_start(given, guesses, sites, edit rng)
     }
@@ -175,9 +169,9 @@ fn try_multiples(take tuned: Trial, given: Kernel, max_steps: Size) -> Trial {
     for multiple in [2.0, 1.5] {
       // The smoothness comes next. It's relative to the period, so this keeps the peaks' width.
       var values = best.values()
-      values[place] *= multiple
-      values[place + 1] /= multiple
-      if values[place] > longest_multiple * guess.value { continue }
+      values.scales[place] *= multiple
+      values.scales[place + 1] /= multiple
+      if values.scales[place] > longest_multiple * guess.value { continue }
 
       start = best.with_values(values)
       best = challenged(best, start, max_steps)
@@ -187,36 +181,45 @@ fn try_multiples(take tuned: Trial, given: Kernel, max_steps: Size) -> Trial {
   best
 }
 
-// Returns a guess for each scale, and then for the noise.
-fn guesses_for(surface: Surface) -> List<Guess> {
+// A guess for each parameter.
+type Guesses { scales: List<Guess>, noise: Guess }
+
+fn guesses_for(surface: Surface) -> Guesses {
   spread = surface.sample().spread()
-  noise = Guess { low: spread / 100.0, high: spread / 2.0 }
-  surface.kernel.guesses(surface.sample().extent(), spread) + [noise]
+  Guesses {
+    scales: surface.kernel.guesses(surface.sample().extent(), spread),
+    noise: Guess { low: spread / 100.0, high: spread / 2.0 },
+  }
+}
+
+// Takes a value from each guess.
+fn Guesses.pick(self, choose: fn(Guess) -> F64) -> Parameters {
+  Parameters { scales: @scales.map(guess => choose(guess)), noise: choose(@noise) }
 }
 
 // Keeps the caller's lengths and periods, but brings the amplitudes to the size of the values.
 // Callers often leave those at 1, and a climb from so far off would lose their lengths on the way.
-fn resized(given: Trial, guesses: [Guess]) -> Trial? {
+fn resized(given: Trial, guesses: Guesses) -> Trial? {
   var values = given.values()
   for i, scale in given.surface.kernel.scales() {
-    if scale.kind.sets_size() { values[i] = guesses[i].at(0.5) }
+    if scale.kind.sets_size() { values.scales[i] = guesses.scales[i].at(0.5) }
   }
 
   given.with_values(values)
 }
 
 // Settles each guess that has alternatives on the most likely of them.
-fn choose_alternatives(given: Trial, take guesses: List<Guess>, search: Search) -> List<Guess> {
-  if guesses.all(guess => guess.alternatives.is_empty()) { return guesses }
+fn choose_alternatives(given: Trial, take guesses: Guesses, search: Search) -> Guesses {
+  if guesses.scales.all(guess => guess.alternatives.is_empty()) { return guesses }
 
   stiffest = stiffest_trial(given.surface, guesses) else return guesses
 
   // A trend can be most of the values' spread, and that much noise would drown a season. So the
   // noise and the seasons shrink together, to the size of what the other parts leave unexplained.
-  var noise_and_seasons: List<Int> = [guesses.size - 1], lengths = List<List<Int>>()
+  var noise_and_seasons: List<Parameter> = [:noise], lengths = List<List<Parameter>>()
   for i, scale in given.surface.kernel.scales() {
-    if guesses[i].is_season { noise_and_seasons.push(i) }
-    if scale.kind == :length { lengths.push([i]) }
+    if guesses.scales[i].is_season { noise_and_seasons.push(:scale(i)) }
+    if scale.kind == :length { lengths.push([:scale(i)]) }
   }
 
   var found = scan(shrunk(stiffest, [noise_and_seasons]), guesses, search)
@@ -229,13 +232,15 @@ fn choose_alternatives(given: Trial, take guesses: List<Guess>, search: Search) 
   if looser.height() > scanned.height() { found = scan(looser, guesses, search) }
 
   for rival in found.rivals {
-    start = found.at_best_periods(guesses).with_value(rival.place, rival.period)
+    start = found.at_best_periods(guesses).with_scale(rival.place, rival.period)
     found.best = challenged(found.best, start, search.max_steps)
   }
 
   chosen = found.best.values()
-  for i, edit guess in guesses {
-    if not guess.alternatives.is_empty() { guess = Guess { low: chosen[i], high: chosen[i] } }
+  for i, edit guess in guesses.scales {
+    if not guess.alternatives.is_empty() {
+      guess = Guess { low: chosen.scales[i], high: chosen.scales[i] }
+    }
   }
 
   guesses
@@ -244,25 +249,29 @@ fn choose_alternatives(given: Trial, take guesses: List<Guess>, search: Search) 
 // Returns where periods are first compared. That's the high end of the guesses, where the kernel is
 // stiffest and the noise is greatest, even if the real noise is known. Otherwise a wrong period
 // could bend to fit the data, and beat one that's only a little off.
-fn stiffest_trial(given: Surface, guesses: [Guess]) -> Trial? {
-  values = List.filled_by(guesses.size - 1, i => {
-    if given.kernel.scales()[i].kind == :smoothness { scan_smoothness } else { guesses[i].high }
+fn stiffest_trial(given: Surface, guesses: Guesses) -> Trial? {
+  values = List.filled_by(guesses.scales.size, i => {
+    if given.kernel.scales()[i].kind == :smoothness {
+      scan_smoothness
+    } else {
+      guesses.scales[i].high
+    }
   })
 
   // The smoothness stays fixed in the climbs too. If it could shrink, a period could slide to a
   // whole number of the steps between evenly spaced observations, where any jagged shape repeats.
   kernel = given.kernel.with_values(values).fixing(:smoothness)
-  surface = Surface.new(given.sample(), kernel, guesses[values.size].high) catch _ { return none }
+  surface = try Surface.attempt(given.sample(), kernel, guesses.noise.high)
   Trial { surface, is_noise_known: false }
 }
 
-// Halves all the values in one of the groups, for as long as that gains any likelihood. The groups
-// hold places in `Trial.values`, and an earlier group comes first.
-fn shrunk(take trial: Trial, groups: [List<Int>]) -> Trial {
+// Halves all the values in one of the groups, for as long as that gains any likelihood. An earlier
+// group comes first.
+fn shrunk(take trial: Trial, groups: [List<Parameter>]) -> Trial {
   var best = trial, next = 0
   while next < groups.size {
     var values = best.values()
-    for i in groups[next] { values[i] /= 2.0 }
+    for parameter in groups[next] { values.set(parameter, values.get(parameter) / 2.0) }
     (before, halved) = (best.height(), best.with_values(values))
     best = more_likely(best, halved)
     next = if best.height() > before { 0 } else { next + 1 }
@@ -274,20 +283,20 @@ fn shrunk(take trial: Trial, groups: [List<Int>]) -> Trial {
 // A scan compares periods with the other scales at `lenient`, and then climbs to the `best`.
 type Scan { lenient: Trial, best: Trial, rivals: List<Rival> }
 
-// A period that a scan ranked lower, and its place in `Trial.values`.
+// A period that a scan ranked lower, and its place among the scales.
 type Rival { place: Size, period: F64 }
 
 // Tries each guess that has alternatives, and all of those, taking one scale at a time.
-fn scan(take trial: Trial, guesses: [Guess], search: Search) -> Scan {
+fn scan(take trial: Trial, guesses: Guesses, search: Search) -> Scan {
   var lenient = trial, rivals = List<Rival>()
-  for place, guess in guesses {
+  for place, guess in guesses.scales {
     if guess.alternatives.is_empty() { continue }
     peaks = peaks_among([guess.high] + guess.alternatives, period => {
-      lenient.with_value(place, period)?.height() else -F64.infinity()
+      lenient.with_scale(place, period)?.height() else -F64.infinity()
     })
 
     highest = peaks.first() else continue
-    moved = lenient.with_value(place, highest.period)
+    moved = lenient.with_scale(place, highest.period)
     lenient = more_likely(lenient, moved)
 
     // A caller who asks for few restarts wants a quick search.
@@ -329,10 +338,10 @@ fn peaks_among(periods: [F64], height_at: fn(F64) -> F64) -> List<Peak> {
 }
 
 // Returns the best periods so far, with the other scales as lenient as they were.
-fn Scan.at_best_periods(self, guesses: [Guess]) -> Trial {
+fn Scan.at_best_periods(self, guesses: Guesses) -> Trial {
   var values = @lenient.values()
-  for i, value in @best.values() {
-    if not guesses[i].alternatives.is_empty() { values[i] = value }
+  for i, value in @best.values().scales {
+    if not guesses.scales[i].alternatives.is_empty() { values.scales[i] = value }
   }
 
   @lenient.with_values(values) else @lenient
@@ -351,14 +360,14 @@ fn challenged(take leader: Trial, take rival: Trial?, max_steps: Size) -> Trial 
 
 // Returns a start whose lengths suit the sites, or none if there are no sites. From a length that
 // suits the distances between them, a climb would take all that varies within one for noise.
-fn start_within_sites(given: Trial, guesses: [Guess], sites: [List<SiteGuess>]) -> Trial? {
+fn start_within_sites(given: Trial, guesses: Guesses, sites: [List<SiteGuess>]) -> Trial? {
   claim if result is some(trial) { trial.shares_function_with(given) }
 
   if sites.all(own => own.is_empty()) { return none }
 
-  var values = guesses.map(guess => guess.at(0.5))
+  var values = guesses.pick(guess => guess.at(0.5))
   for place, own in sites {
-    if own.max_by(site => site.share) is some(main) { values[place] = main.guess.at(0.5) }
+    if own.max_by(site => site.share) is some(main) { values.scales[place] = main.guess.at(0.5) }
   }
 
   given.with_values(values)
@@ -377,15 +386,16 @@ fn draw_guess(whole: Guess, sites: [SiteGuess], edit rng: Rng) -> Guess {
   whole
 }
 
-fn draw_start(given: Trial, guesses: [Guess], sites: [List<SiteGuess>], edit rng: Rng) -> Trial? {
+fn draw_start(given: Trial, guesses: Guesses, sites: [List<SiteGuess>], edit rng: Rng) -> Trial? {
   claim if result is some(trial) { trial.shares_function_with(given) }
 
   var best: Trial? = none
   for _ in 0..draws_per_restart {
-    drawn = given.with_values(List.filled_by(guesses.size, i => {
-      draw_guess(guesses[i], sites[i], edit rng).at(rng.float())
-    }))
+    scales = List.filled_by(sites.size, i => {
+      draw_guess(guesses.scales[i], sites[i], edit rng).at(rng.float())
+    })
 
+    drawn = given.with_values(Parameters { scales, noise: guesses.noise.at(rng.float()) })
     best = if best is some(leader) { more_likely(leader, drawn) } else { drawn }
   }
 

@@ -128,17 +128,6 @@ fn Scale.allowed_among(self, values: [F64]) -> List<F64> {
   allowed
 }
 
-// Returns how far a unit step of a climb should move the log of each scale. A period only drifts by
-// a quarter of a cycle over the width. A longer step could clear its peak, and land on a multiple
-// of it, or on a far shorter period that evenly spaced observations can't tell from it.
-internal fn Kernel.strides(self, extent: Extent) -> List<F64> {
-  @basics().flat_map(basic => {
-    basic.scales.map(scale => {
-      if scale.kind == :period { min(1.0, scale.value / (4.0 * basic.span(extent))) } else { 1.0 }
-    })
-  })
-}
-
 fn around(value: F64) -> Guess { Guess { low: value / 3.0, high: value * 3.0 } }
 
 fn exactly(value: F64) -> Guess { Guess { low: value, high: value } }

@@ -298,9 +298,16 @@ fn Basic.axes_in(self, dimensions: Size) -> List<Size> {
 // Returns how far the locations reach along the axes that this piece looks at.
 fn Basic.span(self, extent: Extent) -> F64 { diagonal(extent.widths(@axes_in(extent.lows.size))) }
 
-// Returns the span of each scale's piece, in the order that `scales` gives.
-internal fn Kernel.spans(self, extent: Extent) -> List<F64> {
-  @basics().flat_map(basic => List.filled(basic.scales.size, basic.span(extent)))
+// Works out a number from each scale and its piece's span, in the order that `scales` gives.
+internal fn Kernel.map_scales(
+  self,
+  extent: Extent,
+  number_for: fn(Scale, F64) -> F64,
+) -> List<F64> {
+  @basics().flat_map(basic => {
+    span = basic.span(extent)
+    basic.scales.map(scale => number_for(scale, span))
+  })
 }
 
 fn Kernel.basics(self) -> List<Basic> {

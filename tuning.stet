@@ -2,10 +2,11 @@
 
 import random { Rng }
 import ./kernel { Guess, Kernel, SiteGuess }
-import ./numerics/ascent { Position, Wall }
+import ./numerics/ascent
 import ./parameters { Parameter, Parameters }
 import ./problem { Problem }
 import ./surface { Surface }
+import ./trial { Trial, is_tuning_of, more_likely }
 
 // How hard to search. One climb starts from the kernel that's given, and each restart from scales
 // that are guessed from the data, by random numbers that the seed fixes. A climb ends at a peak of
@@ -14,10 +15,6 @@ pub data Search { restarts: Size = 6, max_steps: Size = 200, seed: u64 = 0 }
 
 // A random restart begins at the most likely of this many draws, which cost far less than a climb.
 const draws_per_restart = 4
-
-// A restart has to gain this much log likelihood to replace an earlier result. So when the data
-// can't tell two kernels apart, the one that came from the caller's is kept.
-const least_improvement = 1e-3
 
 // A scan only ranks periods roughly, and observations that come in bursts give a row of peaks that
 // are almost equally high. So up to this many runners-up get a climb of this many steps.
@@ -31,79 +28,6 @@ const scan_smoothness = 1.5
 // A multiple of a period is tried up to this many times the guess. A guess has to be within a
 // factor of about 1.5, and the period that's multiplied may be a little off.
 const longest_multiple = 1.6
-
-// A position in the search.
-type Trial { surface: Surface, is_noise_known: Bool }
-
-// A climb has an axis for the log of each scale, measured in its own stride, and a last one for the
-// log of the noise.
-Trial is Position {
-  fn height(self) -> F64 { @surface.log_likelihood }
-
-  fn gradient(self) -> List<F64> {
-    (gradient, scales, strides) = (@surface.gradient(), @surface.kernel.scales(), @strides())
-    by_scale = List.filled_by(scales.size, axis => {
-      if scales[axis].is_fixed { 0.0 } else { strides[axis] * gradient.scales[axis] }
-    })
-
-    by_scale + [if @is_noise_known { 0.0 } else { gradient.noise }]
-  }
-
-  fn walls(self) -> List<Wall> {
-    var walls = List<Wall>()
-    for axis, scale in @surface.kernel.scales() {
-      for (side, limit) in [(-1.0, scale.least), (1.0, scale.greatest)] {
-        end = limit else continue
-        distance = side * (end / scale.value).ln() / @strides()[axis]
-        walls.push(Wall { axis, side, distance })
-      }
-    }
-
-    walls
-  }
-
-  fn moved_by(self, step: [F64]) -> Trial? {
-    var values = @values()
-    for axis, stride in @strides() { values.scales[axis] *= (stride * step[axis]).exp() }
-    values.noise *= step[values.scales.size].exp()
-    @with_values(values)
-  }
-
-  spec fn shares_function_with(self, other: Trial) -> Bool {
-    @is_noise_known == other.is_noise_known
-      and is_tuning_of(@surface, other.surface, @is_noise_known)
-  }
-}
-
-// The two have the same observations and baseline, and only differ in what's free to be tuned. If
-// the start is within its limits, so is the other.
-internal spec fn is_tuning_of(tuned: Surface, start: Surface, is_noise_known: Bool) -> Bool {
-  identical(tuned.sample(), start.sample())
-    and identical(tuned.kernel.fixed_part(), start.kernel.fixed_part())
-    and (if start.kernel.is_within_limits() { tuned.kernel.is_within_limits() })
-    and if is_noise_known { identical(tuned.noise, start.noise) }
-}
-
-fn Trial.values(self) -> Parameters { @surface.parameters() }
-
-fn Trial.strides(self) -> List<F64> { @surface.kernel.strides(@surface.sample().extent()) }
-
-// Anything that's fixed keeps its value, and a scale stops at its limits. Returns none if floats
-// can't cope with the new values.
-fn Trial.with_values(self, values: Parameters) -> Trial? {
-  claim if result is some(trial) { trial.shares_function_with(self) }
-
-  kernel = @surface.kernel.with_values(values.scales)
-  noise = if @is_noise_known { @surface.noise } else { values.noise }
-  surface = try Surface.attempt(@surface.sample(), kernel, noise)
-  Trial { surface, is_noise_known: @is_noise_known }
-}
-
-fn Trial.with_scale(self, place: Size, value: F64) -> Trial? {
-  var values = @values()
-  values.scales[place] = value
-  @with_values(values)
-}
 
 // Returns where tuning starts, which is this surface with its scales moved within their limits.
 internal fn start_within_limits(take given: Surface) -> Surface fails Problem {
@@ -400,12 +324,4 @@ fn draw_start(given: Trial, guesses: Guesses, sites: [List<SiteGuess>], edit rng
   }
 
   best
-}
-
-fn more_likely(take leader: Trial, take challenger: Trial?) -> Trial {
-  claim not (result.height() < (old leader).height())
-  claim identical(result, old leader) or identical(some(result), old challenger)
-
-  rival = challenger else return leader
-  if rival.height() > leader.height() + least_improvement { rival } else { leader }
 }

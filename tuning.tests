@@ -148,18 +148,6 @@ test "with no steps and no restarts, only the amplitude changes, to the size of 
   expect agree(amplitude.value, 5000.0) and length.value == 2.0 and agree(fitted.noise, 500.0)
 }
 
-test "a rival has to gain 0.001 in log likelihood to replace the leader" {
-  // For one value of 1, an amplitude of 1 is best, and one of 1 + d loses about d².
-  best = lone_trial(1.0)
-  expect more_likely(lone_trial(1.031), best).values().scales[0] == 1.031
-  expect more_likely(lone_trial(1.034), best).values().scales[0] == 1.0
-}
-
-fn lone_trial(amplitude: F64) -> Trial {
-  surface = condition(on_a_line([(0.0, 1.0)]), Kernel.smooth(1.0, amplitude), 0.0, baseline: 0.0)
-  Trial { surface, is_noise_known: true }
-}
-
 test "a scan's peaks are ranked by their own heights, wherever they fall between its periods" {
   // The periods' frequencies are 1 to 12. The highest peak is between two, and one is at the end.
   hills = [(3.0, 9.9), (7.4, 10.0), (13.0, 6.0)]

@@ -59,7 +59,7 @@ internal fn noise_belief(size: F64) -> Belief { Belief { center: size / 4.0, tai
 // Returns a belief for each scale, if the surface is to vary by about `size` over the extent.
 internal fn Kernel.beliefs(self, extent: Extent, size: F64) -> List<Belief> {
   (scales, guesses) = (@scales(), @guesses(extent, size))
-  spans = @map_scales(extent, (_, span) => span)
+  spans = @spans(extent)
   List.filled_by(scales.size, place => Belief.about(scales[place], guesses[place], spans[place]))
 }
 

@@ -2,23 +2,24 @@
 
 part of kernel
 
-// However few the observations are, the scan for a period may try this many on each side of the
-// guess, which is enough for 500 cycles. Each costs a factoring, so there has to be a limit.
-const least_scan = 1000
-
-// A scale could well be anywhere from `low` to `high`. Tuning is free to leave this range. A scale
-// whose likelihood has many narrow peaks has alternatives instead, which are tried one by one.
-internal data Guess {
-  low: F64,
-  high: F64,
-  alternatives: List<F64> = [],
-
-  // Whether it's the amplitude of a season, meaning a periodic kernel whose period is free.
-  is_season: Bool = false,
-}
+// A scale could well be anywhere from `low` to `high`. Tuning is free to leave this range.
+internal data Guess { low: F64, high: F64 }
 
 // Returns the value that's this fraction of the way from low to high, on a log scale.
 internal fn Guess.at(self, fraction: F64) -> F64 { @low * (@high / @low).pow(fraction) }
+
+// A guess for each parameter.
+internal data Guesses { scales: List<Guess>, noise: Guess }
+
+internal fn Guesses.new(kernel: Kernel, extent: Extent, spread: F64) -> Guesses {
+  noise = Guess { low: spread / 100.0, high: spread / 2.0 }
+  Guesses { scales: kernel.guesses(extent, spread), noise }
+}
+
+// Takes a value from each guess.
+internal fn Guesses.pick(self, choose: fn(Guess) -> F64) -> Parameters {
+  Parameters { scales: @scales.map(guess => choose(guess)), noise: choose(@noise) }
+}
 
 // Returns a guess for each scale, if the surface is to vary by about `spread` over the extent.
 internal fn Kernel.guesses(self, extent: Extent, spread: F64) -> List<Guess> {
@@ -40,19 +41,7 @@ fn Basic.guesses(self, extent: Extent, spread: F64) -> List<Guess> {
       spans: List<F64> = if @has_one_length() { [diagonal(widths)] } else { widths }
       [around(spread)] + spans.map(span => length_guess(span, extent.count, axes.size))
     }
-    :periodic => {
-      period = @scales[period_index]
-      alternatives: List<F64> = if period.is_fixed {
-        []
-      } else {
-        period.allowed_among(
-          nearby_periods(period.value, diagonal(widths), max(extent.count, least_scan))
-        )
-      }
-
-      amplitude = Guess { ..around(spread), is_season: not period.is_fixed }
-      [amplitude, Guess { ..exactly(period.value), alternatives }, around(1.0)]
-    }
+    :periodic => [around(spread), exactly(@period()), around(1.0)]
     :linear(center) => {
       // The further the center is from the data, the further the line can be from the baseline.
       distances = List.filled_by(axes.size, i => {
@@ -102,32 +91,6 @@ internal fn Kernel.site_guesses(self, locations: [List<F64>]) -> List<List<SiteG
   })
 }
 
-// Returns periods within a factor of 1.5 of this one, which stops short of its half and its double.
-// The nearest come first, and each drifts from the last by a quarter of a cycle over the width, so
-// that no peak falls between them. There are at most `max_each_way` shorter and longer ones.
-fn nearby_periods(period: F64, width: F64, max_each_way: Size) -> List<F64> {
-  var periods = List<F64>()
-  for step in 1..=max_each_way {
-    drift = F64(step) * period / (4.0 * width)
-    for speed in [1.0 + drift, 1.0 - drift] {
-      if 1.0 / 1.5 <= speed <= 1.5 { periods.push(period / speed) }
-    }
-  }
-
-  periods
-}
-
-// Leaves out the values that are beyond a limit, and has that limit stand for them all.
-fn Scale.allowed_among(self, values: [F64]) -> List<F64> {
-  var allowed = List<F64>()
-  for value in values {
-    nearest = @nearest_allowed(value)
-    if nearest == value or not (nearest == @value or allowed.has(nearest)) { allowed.push(nearest) }
-  }
-
-  allowed
-}
-
 fn around(value: F64) -> Guess { Guess { low: value / 3.0, high: value * 3.0 } }
 
-fn exactly(value: F64) -> Guess { Guess { low: value, high: value } }
+internal fn exactly(value: F64) -> Guess { Guess { low: value, high: value } }

@@ -5,6 +5,7 @@ part beliefs, covariance, guesses, sizes
 import math { pi }
 import printf
 import ./extent { Extent, diagonal }
+import ./parameters { Parameters }
 import ./problem { Problem }
 import ./sites
 
@@ -149,6 +150,26 @@ pub fn Kernel.scales(self) -> List<Scale> {
   @basics().flat_map(basic => basic.scales)
 }
 
+// Where `scales` lists those of a season, which is a periodic piece whose period is free.
+internal data SeasonPlaces { amplitude: Size, period: Size, smoothness: Size }
+
+internal fn Kernel.seasons(self) -> List<SeasonPlaces> {
+  var seasons = List<SeasonPlaces>(), start = 0
+  for basic in @basics() {
+    if basic.shape is :periodic and not basic.scales[period_index].is_fixed {
+      seasons.push(SeasonPlaces {
+        amplitude: start + amplitude_index,
+        period: start + period_index,
+        smoothness: start + smoothness_index,
+      })
+    }
+
+    start += basic.scales.size
+  }
+
+  seasons
+}
+
 // Every scale of every piece is within its limits.
 internal spec fn Kernel.is_within_limits(self) -> Bool {
   match @form {
@@ -184,7 +205,7 @@ internal fn Kernel.stray_scale(self) -> Scale? {
 }
 
 // Returns this value, or the limit that it's beyond. A NaN counts as beyond any limit.
-fn Scale.nearest_allowed(self, value: F64) -> F64 {
+internal fn Scale.nearest_allowed(self, value: F64) -> F64 {
   if @least is some(least) and not (value >= least) { return least }
   if @greatest is some(greatest) and not (value <= greatest) { return greatest }
   value
@@ -308,6 +329,10 @@ internal fn Kernel.map_scales(
     span = basic.span(extent)
     basic.scales.map(scale => number_for(scale, span))
   })
+}
+
+internal fn Kernel.spans(self, extent: Extent) -> List<F64> {
+  @map_scales(extent, (_, span) => span)
 }
 
 fn Kernel.basics(self) -> List<Basic> {

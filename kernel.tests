@@ -96,20 +96,3 @@ test "a period is allowed nothing more if its phases are exact, or its covarianc
   expect agree(sharp.rounding_error([7.1], [[0.1]]), 1.0)
   expect agree(Kernel.periodic(0.1, smoothness: 1e-20).rounding_error([0.0], [[1.0]]), 1.0)
 }
-
-test "the periods that are scanned cover a factor of 1.5 each way, a quarter of a cycle apart" {
-  // Over this width, the guess makes 12 cycles, so the scan should go from 8 to 18.
-  cycles = (nearby_periods(10.0, 120.1, 100) + [10.0]).map(period => 120.1 / period).sorted()
-  expect 8.0 <= cycles[0] < 8.25 and 17.75 < cycles[cycles.size - 1] < 18.02
-  for i in 1..cycles.size { expect agree(cycles[i] - cycles[i - 1], 0.25) }
-  expect nearby_periods(10.0, 120.0, 3).size == 6
-}
-
-test "the scan for a period keeps within its limits, and tries each one that cuts it short once" {
-  extent = Extent { lows: [0.0], highs: [120.0], count: 20 }
-  (least, greatest) = each((9.1, 11.2), (10.0, 11.2), (9.99, 10.01))
-  kernel = Kernel.periodic(10.0).limiting(:period, least, greatest)
-  scanned = (kernel.guesses(extent, 1.0)[1].alternatives + [10.0]).sorted()
-  inside = (nearby_periods(10.0, 120.0, 100) + [10.0]).filter(period => least < period < greatest)
-  expect scanned == [least] + inside.sorted() + [greatest]
-}

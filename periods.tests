@@ -1,9 +1,9 @@
-// Which period `fit` finds, as a caller sees it.
+// Which period `fit` finds, and how the scan looks for it.
 
 import math { tau }
 import random { Rng }
-import ./fixtures { on_a_line }
-import ./surfaces { Kernel, Observation, Search, Surface, fit }
+import ./fixtures { agree, on_a_line }
+import ./surfaces { Observation, fit }
 import ./test/drawn/drawing { between }
 
 fn periods_of(surface: Surface) -> List<F64> {
@@ -279,4 +279,34 @@ test "limits pick out the weaker of two seasons, from a guess at either end" {
   kernel = Kernel.periodic(each(7.5, 10.0))
   expect periods_of(fit(observations, kernel))[0].is_near(7.0, 0.1)
   expect periods_of(fit(observations, kernel.limiting(:period, 7.5, 10.0)))[0].is_near(8.3, 0.1)
+}
+
+test "the periods that are scanned cover a factor of 1.5 each way, a quarter of a cycle apart" {
+  // Over this width, the guess makes 12 cycles, so the scan should go from 8 to 18.
+  cycles = (nearby_periods(10.0, 120.1, 100) + [10.0]).map(period => 120.1 / period).sorted()
+  expect 8.0 <= cycles[0] < 8.25 and 17.75 < cycles[cycles.size - 1] < 18.02
+  for i in 1..cycles.size { expect agree(cycles[i] - cycles[i - 1], 0.25) }
+  expect nearby_periods(10.0, 120.0, 3).size == 6
+}
+
+test "the scan for a period keeps within its limits, and tries each one that cuts it short once" {
+  extent = Extent { lows: [0.0], highs: [120.0], count: 20 }
+  (least, greatest) = each((9.1, 11.2), (10.0, 11.2), (9.99, 10.01))
+  kernel = Kernel.periodic(10.0).limiting(:period, least, greatest)
+  scanned = choices_for(kernel, extent)[0].periods.sorted()
+  inside = (nearby_periods(10.0, 120.0, 100) + [10.0]).filter(period => least < period < greatest)
+  expect scanned == [least] + inside.sorted() + [greatest]
+}
+
+test "a scan's peaks are ranked by their own heights, wherever they fall between its periods" {
+  // The periods' frequencies are 1 to 12. The highest peak is between two, and one is at the end.
+  hills = [(3.0, 9.9), (7.4, 10.0), (13.0, 6.0)]
+  peaks = peaks_among(List.filled_by(12, i => 1.0 / F64(i + 1)), period => {
+    hills.map(((at, top)) => top - (1.0 / period - at).powi(2)).max() else panic("there are hills")
+  })
+
+  expect peaks.size == 3
+  for i, (frequency, height) in [(7.4, 10.0), (3.0, 9.9), (12.0, 5.0)] {
+    expect agree(1.0 / peaks[i].period, frequency) and agree(peaks[i].height, height)
+  }
 }

@@ -148,19 +148,6 @@ test "with no steps and no restarts, only the amplitude changes, to the size of 
   expect agree(amplitude.value, 5000.0) and length.value == 2.0 and agree(fitted.noise, 500.0)
 }
 
-test "a scan's peaks are ranked by their own heights, wherever they fall between its periods" {
-  // The periods' frequencies are 1 to 12. The highest peak is between two, and one is at the end.
-  hills = [(3.0, 9.9), (7.4, 10.0), (13.0, 6.0)]
-  peaks = peaks_among(List.filled_by(12, i => 1.0 / F64(i + 1)), period => {
-    hills.map(((at, top)) => top - (1.0 / period - at).powi(2)).max() else panic("there are hills")
-  })
-
-  expect peaks.size == 3
-  for i, (frequency, height) in [(7.4, 10.0), (3.0, 9.9), (12.0, 5.0)] {
-    expect agree(1.0 / peaks[i].period, frequency) and agree(peaks[i].height, height)
-  }
-}
-
 test "within limits, tuning ends where no small change that they allow is more likely" {
   var rng = random.new(each(0..60))
   process = random_process(edit rng)

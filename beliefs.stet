@@ -1,6 +1,7 @@
 // What a blend assumes about each scale, before it looks at the likelihood. README.md lists these.
 
-part of kernel
+import ./extent { Extent }
+import ./kernel { Guess, Guesses, Kernel, Scale, SiteGuess }
 
 // A scale is expected to be near `center`. Its coordinate is how many widths its log is from there.
 // It may be near one of the `other_centers` instead.
@@ -40,37 +41,40 @@ fn Tails.ln_density(self, coordinate: F64) -> F64 {
     :heavy => true
   }
 
-  if is_heavy { -2.0 * (square(coordinate) / 3.0).log1p() } else { -0.5 * square(coordinate) }
+  square = coordinate * coordinate
+  if is_heavy { -2.0 * (square / 3.0).log1p() } else { -0.5 * square }
+}
+
+// Returns the belief about an unknown noise, for values that vary by about `size`.
+internal fn about_noise(size: F64) -> Belief { Belief { center: size / 4.0, tails: :heavy_below } }
+
+// Returns a belief for each scale, if the surface is to vary by about `size` over the locations.
+internal fn about_scales(kernel: Kernel, locations: [List<F64>], size: F64) -> List<Belief> {
+  (scales, spans) = (kernel.scales(), kernel.spans(Extent.of(locations)))
+  guesses = Guesses.new(kernel, locations, size).scales
+  List.filled_by(scales.size, place => about_scale(scales[place], guesses[place], spans[place]))
+}
+
+fn about_scale(scale: Scale, guess: Guess, span: F64) -> Belief {
+  // A tail that reached the limits from far outside would crowd the members at the nearer one.
+  center = scale.nearest_allowed(guess.middle())
+
+  // A part may well be faint. But a heavy upper tail would let a rare, huge member dominate.
+  if scale.kind.sets_size() { return Belief { center, tails: :heavy_below } }
+  if scale.kind != :period {
+    return Belief { center, tails: :heavy }.allowing_for(guess.sites, scale)
+  }
+
+  // A period only drifts by about a quarter of a cycle over the span, so it stays on its peak.
+  Belief { center, width: min(0.2, center / (4.0 * span)), tails: :light }
 }
 
 // Returns this belief about a length, with a share of it moved to what each site suggests.
-internal fn Belief.allowing_for(self, sites: [SiteGuess], scale: Scale) -> Belief {
+fn Belief.allowing_for(self, sites: [SiteGuess], scale: Scale) -> Belief {
   other_centers = sites.map(site => OtherCenter {
-    coordinate: @coordinate_of(scale.nearest_allowed(site.guess.at(0.5))),
+    coordinate: @coordinate_of(scale.nearest_allowed(site.guess.middle())),
     share: site.share,
   })
 
   Belief { ..self, other_centers }
-}
-
-// Returns the belief about an unknown noise, for values that vary by about `size`.
-internal fn noise_belief(size: F64) -> Belief { Belief { center: size / 4.0, tails: :heavy_below } }
-
-// Returns a belief for each scale, if the surface is to vary by about `size` over the extent.
-internal fn Kernel.beliefs(self, extent: Extent, size: F64) -> List<Belief> {
-  (scales, guesses) = (@scales(), @guesses(extent, size))
-  spans = @spans(extent)
-  List.filled_by(scales.size, place => Belief.about(scales[place], guesses[place], spans[place]))
-}
-
-fn Belief.about(scale: Scale, guess: Guess, span: F64) -> Belief {
-  // A tail that reached the limits from far outside would crowd the members at the nearer one.
-  center = scale.nearest_allowed(guess.at(0.5))
-
-  // A part may well be faint. But a heavy upper tail would let a rare, huge member dominate.
-  if scale.kind.sets_size() { return Belief { center, tails: :heavy_below } }
-  if scale.kind != :period { return Belief { center, tails: :heavy } }
-
-  // A period only drifts by about a quarter of a cycle over the span, so it stays on its peak.
-  Belief { center, width: min(0.2, center / (4.0 * span)), tails: :light }
 }

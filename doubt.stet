@@ -1,7 +1,7 @@
 // Finds surfaces that the observations leave plausible, to be the members of a blend.
 
-import ./extent { Extent }
-import ./kernel { Belief, Kernel, Scale, Trade, noise_belief }
+import ./beliefs { Belief }
+import ./kernel { Kernel, Scale, Trade }
 import ./numerics/slice { Effort, Range }
 import ./observations { Observation, Sample }
 import ./parameters { Parameter, Parameters }
@@ -120,14 +120,12 @@ fn Doubt.new(
   }))
 
   var unknowns = List<Unknown>()
-  sites = guide.site_guesses(telling)
-  for place, overall in guide.beliefs(Extent.of(telling), size) {
-    belief = overall.allowing_for(sites[place], scales[place])
+  for place, belief in beliefs.about_scales(guide, telling, size) {
     if Unknown.of(scales[place], place, belief) is some(unknown) { unknowns.push(unknown) }
   }
 
   if noise is none {
-    unknowns.push(Unknown { parameter: :noise, belief: noise_belief(size) })
+    unknowns.push(Unknown { parameter: :noise, belief: beliefs.about_noise(size) })
   }
 
   readings = observations.map(observation => observation.value)

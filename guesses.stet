@@ -1,19 +1,38 @@
-// Guesses a kernel's scales from the size of the data, to give tuning places to start.
+// Guesses a kernel's scales from the size of the data. Tuning starts from these, and a blend's
+// beliefs are centered on them.
 
 part of kernel
 
-// A scale could well be anywhere from `low` to `high`. Tuning is free to leave this range.
-internal data Guess { low: F64, high: F64 }
+// A scale could well be anywhere from `low` to `high`. Tuning is free to leave this range. If the
+// locations are gathered in sites, a length could be in one of their ranges instead.
+internal data Guess { low: F64, high: F64, sites: List<SiteGuess> = [] }
+
+// The guess at a length that one site would give by itself. `share` is how much it counts, and the
+// guess from the whole extent has what the sites leave of 1.
+internal data SiteGuess { guess: Guess, share: F64 }
 
 // Returns the value that's this fraction of the way from low to high, on a log scale.
 internal fn Guess.at(self, fraction: F64) -> F64 { @low * (@high / @low).pow(fraction) }
 
+internal fn Guess.middle(self) -> F64 { @at(0.5) }
+
 // A guess for each parameter.
 internal data Guesses { scales: List<Guess>, noise: Guess }
 
-internal fn Guesses.new(kernel: Kernel, extent: Extent, spread: F64) -> Guesses {
-  noise = Guess { low: spread / 100.0, high: spread / 2.0 }
-  Guesses { scales: kernel.guesses(extent, spread), noise }
+// This costs more than `Kernel.guesses`, since it compares every two locations to look for sites.
+internal fn Guesses.new(kernel: Kernel, locations: [List<F64>], spread: F64) -> Guesses {
+  var scales = kernel.guesses(Extent.of(locations), spread), next = 0
+  for basic in kernel.basics() {
+    for index, scale in basic.scales {
+      if scale.kind == :length and not scale.is_fixed {
+        scales[next].sites = basic.site_guesses(index, locations)
+      }
+
+      next += 1
+    }
+  }
+
+  Guesses { scales, noise: Guess { low: spread / 100.0, high: spread / 2.0 } }
 }
 
 // Takes a value from each guess.
@@ -67,27 +86,12 @@ fn length_guess(span: F64, count: Size, dimensions: Size) -> Guess {
   Guess { low: span / F64(count).pow(1.0 / F64(dimensions)), high: span }
 }
 
-// The guess at a length that one site would give by itself. `share` is how much it counts, and the
-// guess from the whole extent has what the sites leave of 1.
-internal data SiteGuess { guess: Guess, share: F64 }
-
-// Returns a list for each scale, which is empty unless it's a free length and there are sites.
-internal fn Kernel.site_guesses(self, locations: [List<F64>]) -> List<List<SiteGuess>> {
-  @basics().flat_map(basic => {
-    axes = basic.axes_in(locations[0].size)
-    List.filled_by(basic.scales.size, i => {
-      if basic.scales[i].kind != :length or basic.scales[i].is_fixed { return List<SiteGuess>() }
-
-      own_axes: List<Size> = if basic.has_one_length() {
-        axes
-      } else {
-        [axes[i - first_length_index]]
-      }
-
-      sites.find(locations, own_axes).map(site => {
-        SiteGuess { guess: length_guess(site.span, site.count, axes.size), share: site.share }
-      })
-    })
+// Returns a guess from each site, for the length at this index of the piece's scales.
+fn Basic.site_guesses(self, index: Size, locations: [List<F64>]) -> List<SiteGuess> {
+  axes = @axes_in(locations[0].size)
+  own_axes: List<Size> = if @has_one_length() { axes } else { [axes[index - first_length_index]] }
+  sites.find(locations, own_axes).map(site => {
+    SiteGuess { guess: length_guess(site.span, site.count, axes.size), share: site.share }
   })
 }
 

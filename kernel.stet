@@ -1,6 +1,6 @@
 // Kernels, which say how alike the surface's values at two locations should be.
 
-part beliefs, covariance, guesses, sizes
+part covariance, guesses, sizes
 
 import math { pi }
 import printf

@@ -4,6 +4,7 @@ pub module
 
 import ./doubt
 import ./kernel as kernels
+import ./members
 import ./numerics/ladder
 import ./observations as observed { Sample }
 import ./problem
@@ -110,7 +111,7 @@ pub fn blend(
     return Blend.new(kernel, [tuned])
   }
 
-  plausible = doubt.plausible_surfaces(observations, kernel, noise, baseline, tuned, search)
+  plausible = members.plausible_surfaces(observations, kernel, noise, baseline, tuned, search)
   Blend.new(kernel, if plausible.is_empty() { [tuned] } else { plausible })
 }
 

@@ -2,6 +2,10 @@
 
 import ./extent { Extent }
 import ./kernel { Guess, Guesses, Kernel, Scale, SiteGuess }
+import ./observations { Sample }
+
+// The beliefs overlook a reading whose error is over this many times the size of the values.
+const worthless_error = 1000.0
 
 // A scale is expected to be near `center`. Its coordinate is how many widths its log is from there.
 // It may be near one of the `other_centers` instead.
@@ -77,4 +81,43 @@ fn Belief.allowing_for(self, sites: [SiteGuess], scale: Scale) -> Belief {
   })
 
   Belief { ..self, other_centers }
+}
+
+// Returns how far the surface might vary, which is the values' spread and what noise could hide.
+internal fn size_of(sample: Sample, noise: F64, is_baseline_known: Bool) -> F64 {
+  errors = sample.errors.sorted()
+  scatter = sample.spread().hypot(noise)
+
+  // With no baseline to compare it with, the best reading shows no variation without a second, so
+  // it's the second's error that could hide some. A worthless second mustn't set the size, though.
+  error = if is_baseline_known { errors[0] } else { errors.get(1) else errors[0] }
+  scatter.hypot(min(error, greatest_useful_error(scatter, errors[0])))
+}
+
+// Whether the readings have a size by which to judge the scales. If their values don't vary, that
+// takes a noise or errors, and a second reading that's good enough to compare with the best.
+internal fn can_judge_scales(sample: Sample, noise: F64) -> Bool {
+  if sample.spread() > 0.0 { return true }
+
+  [least, second, ..] = sample.errors.sorted() else return false
+  greatest = greatest_useful_error(noise, least)
+  greatest > 0.0 and second <= greatest
+}
+
+// Returns how large the second best reading's error can be before it's worthless. This can't go by
+// `size_of`, which has that very error in it, and so would grow to excuse it. It goes by the least
+// error instead. If that and the scatter are 0, nothing but the units would tell a real error from
+// a worthless one, so none is useful.
+fn greatest_useful_error(scatter: F64, least_error: F64) -> F64 {
+  worthless_error * scatter.hypot(least_error)
+}
+
+// Returns the locations of the readings that aren't worthless, for values of this size.
+internal fn telling_locations(sample: Sample, size: F64) -> List<List<F64>> {
+  var telling = List<List<F64>>()
+  for i, location in sample.locations {
+    if sample.errors[i] <= worthless_error * size { telling.push(location) }
+  }
+
+  telling
 }

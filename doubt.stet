@@ -11,19 +11,6 @@ import ./parameters { Parameter, Parameters }
 import ./surface { Surface, most_members }
 import ./tuning { Search }
 
-// The beliefs overlook a reading whose error is this many times the size of the values.
-const worthless_error = 1000.0
-
-// Whether the readings have a size by which to judge the scales. If their values don't vary, that
-// takes a noise or errors, and a second reading that's good enough to compare with the best.
-internal fn can_judge_scales(sample: Sample, noise: F64) -> Bool {
-  if sample.spread() > 0.0 { return true }
-
-  [least, second, ..] = sample.errors.sorted() else return false
-  size = noise.hypot(least)
-  size > 0.0 and second <= worthless_error * size
-}
-
 // The surface has the kernel's shape and fixed scales, and any noise and baseline that were given.
 internal spec fn keeps_given(
   surface: Surface,
@@ -52,7 +39,12 @@ fn Unknown.of(scale: Scale, place: Size, belief: Belief) -> Unknown? {
 // A point has a coordinate for each unknown.
 internal type Doubt {
   sample: Sample,
+
+  // The values as they were observed. The sample only has them less its baseline, and adding that
+  // back would round them. On exact data, their last bits can decide the likelihood, so a point has
+  // to be judged on the very floats that its members will be conditioned on.
   readings: List<F64>,
+
   kernel: Kernel,
   noise: F64?,
   is_baseline_known: Bool,
@@ -68,11 +60,8 @@ internal fn Doubt.new(
   is_baseline_known: Bool,
 ) -> Doubt {
   sample = tuned.sample()
-  size = size_of(sample, noise else 0.0, is_baseline_known)
-  var telling = List<List<F64>>()
-  for i, location in sample.locations {
-    if sample.errors[i] <= worthless_error * size { telling.push(location) }
-  }
+  size = beliefs.size_of(sample, noise else 0.0, is_baseline_known)
+  telling = beliefs.telling_locations(sample, size)
 
   // Of all that tuning found, the beliefs only go by the periods.
   scales = kernel.scales()
@@ -92,16 +81,6 @@ internal fn Doubt.new(
 
   readings = observations.map(observation => observation.value)
   Doubt { sample, readings, kernel: tuned.kernel, noise, is_baseline_known, tuned_values, unknowns }
-}
-
-// Returns how far the surface might vary, which is the values' spread and what noise could hide.
-fn size_of(sample: Sample, noise: F64, is_baseline_known: Bool) -> F64 {
-  errors = sample.errors.sorted()
-  size = sample.spread().hypot(noise)
-
-  // With no baseline to compare it with, the best reading shows no variation without a second.
-  error = if is_baseline_known { errors[0] } else { errors.get(1) else errors[0] }
-  size.hypot(min(error, worthless_error * size.hypot(errors[0])))
 }
 
 // Returns up to `count` points, which are drawn in proportion to how plausible they are.

@@ -344,6 +344,8 @@ fn Kernel.basics(self) -> List<Basic> {
   }
 }
 
+internal fn Kernel.piece_count(self) -> Size { @basics().size }
+
 // allow(deep-input): it's as deep as the caller's own nesting of sums and products.
 fn Kernel.edit_basics(edit self, change: fn(edit Basic)) {
   claim terminates

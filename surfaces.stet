@@ -2,6 +2,7 @@
 
 pub module
 
+import ./beliefs
 import ./doubt
 import ./kernel as kernels
 import ./members
@@ -107,7 +108,7 @@ pub fn blend(
 
   tuned = fit(observations, kernel, noise, baseline, search)
 
-  if not doubt.can_judge_scales(tuned.sample(), noise else 0.0) {
+  if not beliefs.can_judge_scales(tuned.sample(), noise else 0.0) {
     return Blend.new(kernel, [tuned])
   }
 

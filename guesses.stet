@@ -89,7 +89,8 @@ fn length_guess(span: F64, count: Size, dimensions: Size) -> Guess {
 // Returns a guess from each site, for the length at this index of the piece's scales.
 fn Basic.site_guesses(self, index: Size, locations: [List<F64>]) -> List<SiteGuess> {
   axes = @axes_in(locations[0].size)
-  own_axes: List<Size> = if @has_one_length() { axes } else { [axes[index - first_length_index]] }
+  nth = index - first_length_index
+  own_axes = if @has_one_length() { axes[..] } else { axes[nth..nth + 1] }
   sites.find(locations, own_axes).map(site => {
     SiteGuess { guess: length_guess(site.span, site.count, axes.size), share: site.share }
   })

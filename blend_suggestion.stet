@@ -17,24 +17,11 @@ pub fn Blend.suggest(self, candidates: [List<F64>], goal: Goal = :explore) -> Su
   // No candidate is passed over in order to repeat an exact measurement.
   claim if succeeds and @was_measured_exactly(result.location) { result.index == 0 }
 
-  // An earlier candidate is only passed over for one that has a higher score.
   claim if succeeds and @scores(candidates, goal) returns scores {
-    every i in 0..result.index {
-      any score in scores { score > scores[i] }
-    }
+    are_earlier_beaten(scores, result.index)
   }
 
-  ranges = @score_ranges(candidates, goal)
-  index = first_best(ranges) else fail :no_candidates
-  prove if @scores(candidates, goal) returns scores {
-    every i in 0..index {
-      any score in scores { score > scores[i] }
-    }
-  } by {
-    if @scores(candidates, goal) returns scores { earlier_scores_are_beaten(ranges, scores, index) }
-  }
-
-  Suggestion { index, location: candidates[index], prediction: @predict(candidates[index]) }
+  Suggestion.among(candidates, @score_ranges(candidates, goal), location => @predict(location))
 }
 
 spec fn Blend.was_measured_exactly(self, location: [F64]) -> Bool {
@@ -50,13 +37,13 @@ pub fn Blend.scores(self, candidates: [List<F64>], goal: Goal) -> List<Score> fa
     @gather(
       candidates,
       (surface, batch) => surface.predict_with(surface.kernel, 0.0, batch),
-      answers => Score(@predict_relative(answers).variance.ln()),
+      (_, answers) => Score(@predict_relative(answers).variance.ln()),
     )
   } else {
     @gather(
       candidates,
       (surface, batch) => surface.scores(batch, goal),
-      answers => @average_score(answers),
+      (_, answers) => @average_score(answers),
     )
   }
 
@@ -67,9 +54,7 @@ pub fn Blend.scores(self, candidates: [List<F64>], goal: Goal) -> List<Score> fa
 
 fn Blend.score_ranges(self, candidates: [List<F64>], goal: Goal) -> List<ScoreRange> fails Problem {
   claim if succeeds { result.size == candidates.size }
-  claim if succeeds and @scores(candidates, goal) returns scores {
-    every i, range in result { range.least <= scores[i] <= range.most }
-  }
+  claim if succeeds and @scores(candidates, goal) returns scores { ranges_hold(result, scores) }
 
   claim if succeeds {
     every i, range in result {
@@ -78,42 +63,47 @@ fn Blend.score_ranges(self, candidates: [List<F64>], goal: Goal) -> List<ScoreRa
   }
 
   scores = @scores(candidates, goal)
-  bounds = if goal == :explore {
+  ranges = if goal == :explore {
     @gather(
       candidates,
       (surface, batch) => surface.predict_rounded(batch),
-      answers => @variance_bounds(answers),
+      (i, answers) => @variance_bounds(answers, scores[i]),
     )
   } else {
     @gather(
       candidates,
       (surface, batch) => surface.score_ranges(batch, goal),
-      answers => @improvement_bounds(answers),
+      (i, answers) => @improvement_bounds(answers, scores[i]),
     )
   }
 
   List.filled_by(candidates.size, i => {
-    if @is_known_exactly(candidates[i]) { return ScoreRange { least: worthless, most: worthless } }
-
-    // Scores that are very close can come out in either order.
-    (low, high) = bounds[i]
-    ScoreRange { least: min(low, scores[i]), most: max(scores[i], high) }
+    if @is_known_exactly(candidates[i]) { worthless_range } else { ranges[i] }
   })
 }
 
-// Asks each member about the candidates, and combines the members' answers for each one.
+// Asks each member about the candidates, and combines the members' answers for each one. `combine`
+// is also given that candidate's index.
 fn Blend.gather<Answer: Plain, Result: Plain>(
   self,
   candidates: [List<F64>],
   ask: fn(Surface, [List<F64>]) -> List<Answer> fails Problem,
-  combine: fn([Answer]) -> Result fails Problem,
+  combine: fn(Size, [Answer]) -> Result fails Problem,
 ) -> List<Result> fails Problem {
+  claim if succeeds {
+    every i, gathered in result {
+      any answers: [Answer] {
+        combine(i, answers) returns combined and identical(gathered, combined)
+      }
+    }
+  }
+
   @check_locations(candidates)
   var results = List<Result>()
   while results.size < candidates.size {
     batch = candidates[results.size..].first_items(batch_size)
     rows = @members.map(member => ask(member.surface, batch))
-    for i in 0..batch.size { results.push(combine(rows.map(row => row[i]))) }
+    for i in 0..batch.size { results.push(combine(results.size, rows.map(row => row[i]))) }
   }
 
   results
@@ -142,8 +132,8 @@ fn Blend.baseline_gap(self, index: Size) -> F64 {
   @members[index].surface.baseline() - @members[0].surface.baseline()
 }
 
-// Returns the scores for exploring that rounding in the members' predictions could lead to.
-fn Blend.variance_bounds(self, estimates: [Rounded]) -> (Score, Score) fails Problem {
+// Returns how far rounding in the members' predictions could move this score for exploring.
+fn Blend.variance_bounds(self, estimates: [Rounded], score: Score) -> ScoreRange fails Problem {
   prediction = @predict_relative(estimates.map(estimate => estimate.prediction))
 
   // Errors e in the means can move the root of the disagreement by their own standard deviation.
@@ -158,14 +148,17 @@ fn Blend.variance_bounds(self, estimates: [Rounded]) -> (Score, Score) fails Pro
   error = @average(estimates.map(estimate => estimate.variance_error))
     + drift * (2.0 * prediction.disagreement.sqrt() + drift)
   if not error.is_finite() { fail :out_of_range }
-  (Score(max(prediction.variance - error, 0.0).ln()), Score((prediction.variance + error).ln()))
+
+  low = Score(max(prediction.variance - error, 0.0).ln())
+  high = Score((prediction.variance + error).ln())
+  ScoreRange.around(score, low, high)
 }
 
-fn Blend.improvement_bounds(self, ranges: [ScoreRange]) -> (Score, Score) {
-  (
-    @average_score(ranges.map(range => range.least)),
-    @average_score(ranges.map(range => range.most)),
-  )
+// Each end is the average worth at that end of the members' ranges.
+fn Blend.improvement_bounds(self, ranges: [ScoreRange], score: Score) -> ScoreRange {
+  low = @average_score(ranges.map(range => range.least))
+  high = @average_score(ranges.map(range => range.most))
+  ScoreRange.around(score, low, high)
 }
 
 // Returns the log of the average worth. The worths themselves are often too small for a float.

@@ -21,6 +21,13 @@ const worthless: Score = -F64.infinity()
 type ScoreRange { least: Score, most: Score }
   claim @least <= @most
 
+const worthless_range = ScoreRange { least: worthless, most: worthless }
+
+// Scores that are very close can come out in either order, so either end may be the score itself.
+fn ScoreRange.around(score: Score, low: Score, high: Score) -> ScoreRange {
+  ScoreRange { least: min(low, score), most: max(score, high) }
+}
+
 // Worths within one part in a billion are tied, even where the arithmetic can tell them apart.
 const tie_margin = 1e-9
 
@@ -39,24 +46,21 @@ pub fn Surface.suggest(self, candidates: [List<F64>], goal: Goal = :explore) -> 
   // No candidate is passed over in order to repeat an exact measurement.
   claim if succeeds and @was_measured_exactly(result.location) { result.index == 0 }
 
-  // An earlier candidate is only passed over for one that has a higher score.
   claim if succeeds and @scores(candidates, goal) returns scores {
-    every i in 0..result.index {
-      any score in scores { score > scores[i] }
-    }
+    are_earlier_beaten(scores, result.index)
   }
 
-  ranges = @score_ranges(candidates, goal)
+  Suggestion.among(candidates, @score_ranges(candidates, goal), location => @predict(location))
+}
+
+// Makes a surface's or a blend's suggestion, given a range for each candidate.
+fn Suggestion.among(
+  candidates: [List<F64>],
+  ranges: [ScoreRange],
+  predict: fn([F64]) -> Prediction fails Problem,
+) -> Suggestion fails Problem {
   index = first_best(ranges) else fail :no_candidates
-  prove if @scores(candidates, goal) returns scores {
-    every i in 0..index {
-      any score in scores { score > scores[i] }
-    }
-  } by {
-    if @scores(candidates, goal) returns scores { earlier_scores_are_beaten(ranges, scores, index) }
-  }
-
-  Suggestion { index, location: candidates[index], prediction: @predict(candidates[index]) }
+  Suggestion { index, location: candidates[index], prediction: predict(candidates[index]) }
 }
 
 // Whether the caller gave an observation here, with no noise and no error.
@@ -96,9 +100,7 @@ pub fn Surface.scores(self, candidates: [List<F64>], goal: Goal) -> List<Score> 
 fn Surface.score_ranges(self, candidates: [List<F64>], goal: Goal) -> List<ScoreRange>
     fails Problem {
   claim if succeeds { result.size == candidates.size }
-  claim if succeeds and @scores(candidates, goal) returns scores {
-    every i, range in result { range.least <= scores[i] <= range.most }
-  }
+  claim if succeeds and @scores(candidates, goal) returns scores { ranges_hold(result, scores) }
 
   claim if succeeds {
     every i, range in result {
@@ -116,7 +118,7 @@ fn Surface.score_ranges(self, candidates: [List<F64>], goal: Goal) -> List<Score
   best = @best_mean(goal)
   List.filled_by(candidates.size, i => {
     // Without this, a doubt about its worth would tie it with candidates that have a tiny real one.
-    if @is_known_exactly(candidates[i]) { return ScoreRange { least: worthless, most: worthless } }
+    if @is_known_exactly(candidates[i]) { return worthless_range }
     goal.score_range(estimates[i], best)
   })
 }
@@ -127,9 +129,7 @@ fn Goal.score_range(self, estimate: Rounded, best: F64) -> ScoreRange {
   score = @score_of(prediction, best)
   low = @score(gain - mean_error, max(prediction.variance - variance_error, 0.0))
   high = @score(gain + mean_error, prediction.variance + variance_error)
-
-  // Scores that are very close can come out in either order.
-  ScoreRange { least: min(low, score), most: max(score, high) }
+  ScoreRange.around(score, low, high)
 }
 
 // Each end is the score itself, or what it becomes when the prediction moves by its allowance.
@@ -213,6 +213,13 @@ fn ln_expected_improvement(mean: F64, deviation: F64) -> F64 {
 fn first_best(ranges: [ScoreRange]) -> Size? {
   claim (result is none) == ranges.is_empty()
   claim if result is some(chosen) { is_first_best(ranges, chosen) }
+  claim every scores: [Score] {
+    if result is some(chosen) and ranges_hold(ranges, scores) { are_earlier_beaten(scores, chosen) }
+  } by {
+    if result is some(chosen) and ranges_hold(ranges, scores) {
+      earlier_scores_are_beaten(ranges, scores, chosen)
+    }
+  }
 
   top = try ranges.map(range => range.least).max()
   ranges.find_where(range => range.most >= top - tie_margin)
@@ -229,12 +236,20 @@ spec fn is_first_best(ranges: [ScoreRange], chosen: Int) -> Bool {
     and every i in 0..chosen { ranges[i].most < ranges[chosen].most }
 }
 
-proof fn earlier_scores_are_beaten(ranges: [ScoreRange], scores: [Score], chosen: Int) {
-  require scores.size == ranges.size, is_first_best(ranges, chosen)
-  require every i, range in ranges { range.least <= scores[i] <= range.most }
-  claim every i in 0..chosen {
+spec fn ranges_hold(ranges: [ScoreRange], scores: [Score]) -> Bool {
+  ranges.size == scores.size and every i, range in ranges { range.least <= scores[i] <= range.most }
+}
+
+// An earlier candidate is only passed over for one that has a higher score.
+spec fn are_earlier_beaten(scores: [Score], chosen: Int) -> Bool {
+  chosen < scores.size and every i in 0..chosen {
     any score in scores { score > scores[i] }
   }
+}
+
+proof fn earlier_scores_are_beaten(ranges: [ScoreRange], scores: [Score], chosen: Int) {
+  require ranges_hold(ranges, scores), is_first_best(ranges, chosen)
+  claim are_earlier_beaten(scores, chosen)
 
   prove every range in ranges { range.least - 1e-9 <= range.least }
 }

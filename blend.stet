@@ -16,8 +16,11 @@ pub type Blend {
   pub readonly members: List<Member>,
 }
   claim 1 <= @members.size <= 100
-  claim every member in @members { 0.0 < member.weight <= 1.0 }
   claim every member in @members { member.weight == 1.0 / F64(@members.size) }
+
+  // This adds that the quotient is still positive and at most 1 once it's rounded. It's all that
+  // proofs/averages.stet needs to know of the weights.
+  claim every member in @members { 0.0 < member.weight <= 1.0 }
 
 internal fn Blend.new(kernel: Kernel, take surfaces: List<Surface>) -> Blend {
   require 1 <= surfaces.size <= most_members
@@ -31,7 +34,9 @@ internal fn Blend.new(kernel: Kernel, take surfaces: List<Surface>) -> Blend {
 }
 
 // Returns the average of the members' baselines.
-pub fn Blend.baseline(self) -> F64 { @center(@members.map(member => member.surface.baseline())) }
+pub fn Blend.baseline(self) -> F64 {
+  @anchored_average(@members.map(member => member.surface.baseline()))
+}
 
 // Returns the highest rung of stabilizing noise that any member needed. See `Surface.jitter`.
 pub fn Blend.jitter(self) -> F64 {
@@ -200,7 +205,7 @@ fn Blend.shifts(self, location: [F64]) -> List<F64> {
     member.surface.relation(member.surface.kernel.parts(), location).shifts
   })
 
-  List.filled_by(@kernel.parts().size, part => @center(rows.map(row => row[part])))
+  List.filled_by(@kernel.parts().size, part => @anchored_average(rows.map(row => row[part])))
 }
 
 // Combines a prediction from each member, given the average of their means.
@@ -233,6 +238,6 @@ fn Blend.average(self, values: [F64]) -> F64 {
 }
 
 // This average is taken of the differences from the first value, so equal values give exactly that.
-fn Blend.center(self, values: [F64]) -> F64 {
+fn Blend.anchored_average(self, values: [F64]) -> F64 {
   values[0] + @average(values.map(value => value - values[0]))
 }

@@ -125,7 +125,7 @@ fn Blend.predict_relative(self, answers: [Prediction]) -> Prediction fails Probl
     Prediction { ..answers[i], mean }
   })
 
-  @blended(moved, @center(moved.map(answer => answer.mean)))
+  @blended(moved, @anchored_average(moved.map(answer => answer.mean)))
 }
 
 fn Blend.baseline_gap(self, index: Size) -> F64 {

@@ -58,13 +58,14 @@ pub fn fit(
     not kernel.is_within_limits()
   }
 
-  claim if succeeds and noise is some(known) {
-    result.log_likelihood >= condition(observations, kernel, known, baseline).log_likelihood
-  }
-
   // Whether or not the noise was tuned, the given kernel is no more likely with the same noise.
   claim if succeeds and condition(observations, kernel, result.noise, baseline) returns untuned {
     result.log_likelihood >= untuned.log_likelihood
+  }
+
+  // With a known noise, that comparison can always be made.
+  claim if succeeds and noise is some(known) {
+    condition(observations, kernel, known, baseline) succeeds
   }
 
   sample = Sample.new(observations, baseline)

@@ -33,17 +33,18 @@ spec fn Blend.was_measured_exactly(self, location: [F64]) -> Bool {
 pub fn Blend.scores(self, candidates: [List<F64>], goal: Goal) -> List<Score> fails Problem {
   claim if succeeds { result.size == candidates.size }
 
-  scores = if goal == :explore {
+  var scores = List<Score>()
+  if goal == :explore {
     @gather(
       candidates,
       (surface, batch) => surface.predict_with(surface.kernel, 0.0, batch),
-      (_, answers) => Score(@predict_relative(answers).variance.ln()),
+      answers => scores.push(Score(@predict_relative(answers).variance.ln())),
     )
   } else {
     @gather(
       candidates,
       (surface, batch) => surface.scores(batch, goal),
-      (_, answers) => @average_score(answers),
+      answers => scores.push(@average_score(answers)),
     )
   }
 
@@ -63,17 +64,26 @@ fn Blend.score_ranges(self, candidates: [List<F64>], goal: Goal) -> List<ScoreRa
   }
 
   scores = @scores(candidates, goal)
-  ranges = if goal == :explore {
+  var ranges = List<ScoreRange>()
+  if goal == :explore {
     @gather(
       candidates,
       (surface, batch) => surface.predict_rounded(batch),
-      (i, answers) => @variance_bounds(answers, scores[i]),
+      answers => {
+        invariant ranges.size <= scores.size and ranges_hold(ranges, scores[..ranges.size])
+
+        ranges.push(@variance_bounds(answers, scores[ranges.size]))
+      },
     )
   } else {
     @gather(
       candidates,
       (surface, batch) => surface.score_ranges(batch, goal),
-      (i, answers) => @improvement_bounds(answers, scores[i]),
+      answers => {
+        invariant ranges.size <= scores.size and ranges_hold(ranges, scores[..ranges.size])
+
+        ranges.push(@improvement_bounds(answers, scores[ranges.size]))
+      },
     )
   }
 
@@ -82,31 +92,18 @@ fn Blend.score_ranges(self, candidates: [List<F64>], goal: Goal) -> List<ScoreRa
   })
 }
 
-// Asks each member about the candidates, and combines the members' answers for each one. `combine`
-// is also given that candidate's index.
-fn Blend.gather<Answer: Plain, Result: Plain>(
+// Asks each member about the candidates, and passes on the members' answers for each one in turn.
+fn Blend.gather<Answer: Plain>(
   self,
   candidates: [List<F64>],
   ask: fn(Surface, [List<F64>]) -> List<Answer> fails Problem,
-  combine: fn(Size, [Answer]) -> Result fails Problem,
-) -> List<Result> fails Problem {
-  claim if succeeds {
-    every i, gathered in result {
-      any answers: [Answer] {
-        combine(i, answers) returns combined and identical(gathered, combined)
-      }
-    }
-  }
-
+  receive: fn([Answer]) fails Problem,
+) fails Problem {
   @check_locations(candidates)
-  var results = List<Result>()
-  while results.size < candidates.size {
-    batch = candidates[results.size..].first_items(batch_size)
+  for batch in candidates.chunks(batch_size) {
     rows = @members.map(member => ask(member.surface, batch))
-    for i in 0..batch.size { results.push(combine(results.size, rows.map(row => row[i]))) }
+    for i in 0..batch.size { receive(rows.map(row => row[i])) }
   }
-
-  results
 }
 
 // Members whose periods differ have to agree that a location was measured.

@@ -1,4 +1,4 @@
-// What a blend holds and answers, as a caller sees it.
+// What a blend answers, as a caller sees it.
 
 import random { Rng }
 import ./fixtures { agree, eight_readings, eight_sales, fixed_kernel, on_a_line, series }
